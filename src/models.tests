@@ -1,0 +1,48 @@
+// Generated graphs for the tests, and slow, obvious answers to compare the real ones with.
+import ./dag { Dag }
+import ./rows { Rows }
+
+type Picks = List<u8> where it.size <= 3
+
+// A step for a generated graph. Each pick chooses one of the steps before it.
+pub data Sketch { cost: u8, picks: Picks }
+
+pub fn dag_of(sketches: [Sketch]) -> Dag {
+  var needs = List<List<u32>>()
+  for node, sketch in sketches {
+    var row = List<u32>()
+    if node > 0 {
+      for pick in sketch.picks { row.push_unique(u32(node - 1 - Int(pick) % node)) }
+    }
+
+    needs.push(row)
+  }
+
+  Dag { costs: sketches.map(sketch => Int(sketch.cost)), needs: Rows.of(needs) }
+}
+
+// Every dependency, as (the node that's needed, the node that needs it).
+pub fn edges_of(graph: Dag) -> List<(Int, Int)> {
+  var edges = List<(Int, Int)>()
+  for node in 0..graph.costs.size {
+    for need in graph.needs.row(node) { edges.push((Int(need), node)) }
+  }
+
+  edges
+}
+
+// Lengthens chains until none can grow, whatever order the nodes are in. Returns none for a circle,
+// whose chains never stop growing.
+pub fn longest_chain(costs: [Int], edges: [(Int, Int)], handoff: Int) -> Int? {
+  var longest = costs.map(cost => cost + handoff)
+  for _ in 0..=costs.size {
+    before = copy longest
+    for (from, to) in edges {
+      longest[to] = max(longest[to], longest[from] + costs[to] + handoff)
+    }
+
+    if longest == before { return longest.max() else 0 }
+  }
+
+  none
+}

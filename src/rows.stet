@@ -1,0 +1,59 @@
+// Many short lists of numbers, stored end to end so that a million of them take two allocations.
+
+pub type Rows { bounds: List<u32>, pub readonly items: List<u32> }
+
+pub fn Rows.new() -> Rows { Rows { bounds: [0], items: [] } }
+
+pub fn Rows.of(lists: [List<u32>]) -> Rows {
+  var rows = Rows.new()
+  for list in lists {
+    rows.items.extend(list)
+    rows.end_row()
+  }
+
+  rows
+}
+
+pub fn Rows.count(self) -> Int { @bounds.size - 1 }
+
+// The position in `items` where a row begins. The row after the last begins at the end.
+pub fn Rows.start(self, row: Int) -> Int { @bounds[row] }
+
+pub fn Rows.row(self, row: Int) -> [u32] { @items[@bounds[row]..@bounds[row + 1]] }
+
+// Adds an item to the row that the next `end_row` finishes.
+pub fn Rows.add(edit self, item: u32) { @items.push(item) }
+
+pub fn Rows.end_row(edit self) { @bounds.push(u32(@items.size)) }
+
+// Returns rows in which row `k` lists the positions in `keys` that hold `k`, in rising order.
+pub fn Rows.by_key(keys: [u32], row_count: Size) -> Rows {
+  var bounds = row_ends(keys, row_count), items = List<u32>.filled(keys.size, 0)
+  for at, key in reverse keys {
+    bounds[key] -= 1
+    items[bounds[key]] = u32(at)
+  }
+
+  Rows { bounds, items }
+}
+
+// Returns rows in which row `k` lists the rows here that hold `k`, in rising order.
+pub fn Rows.transposed(self) -> Rows {
+  var bounds = row_ends(@items, @count()), items = List<u32>.filled(@items.size, 0)
+  for row in reverse 0..@count() {
+    for key in @row(row) {
+      bounds[key] -= 1
+      items[bounds[key]] = u32(row)
+    }
+  }
+
+  Rows { bounds, items }
+}
+
+// The first half of a counting sort. Filling each row from its end turns these into its bounds.
+fn row_ends(keys: [u32], row_count: Size) -> List<u32> {
+  var ends = List<u32>.filled(row_count + 1, 0)
+  for key in keys { ends[key] += 1 }
+  for row in 0..row_count { ends[row + 1] += ends[row] }
+  ends
+}

@@ -13,21 +13,88 @@ pub data Dag { costs: List<Int>, needs: Rows }
 
 pub fn Dag.size(self) -> Size { @costs.size }
 
+// Whether each node of a chain needs the one before it.
+pub spec fn Dag.is_chain(self, chain: [u32]) -> Bool {
+  (every node in chain { node < @costs.size })
+    and (every at in 1..chain.size { @needs.listed(chain[at]).has(chain[at - 1]) })
+}
+
+pub spec fn Dag.cost_of(self, nodes: [u32]) -> Int { nodes.sum(node => @costs.get(node) else 0) }
+
+// Whether every node comes after those that it needs, and has time to run between their ends and
+// its own.
+pub spec fn Dag.can_end_at(self, ends: [Int], handoff: Int) -> Bool {
+  ends.size <= @costs.size and every node in 0..ends.size {
+    handoff + @costs[node] <= ends[node] and every need in @needs.listed(node) {
+      need < node and ends[need] + handoff + @costs[node] <= ends[node]
+    }
+  }
+}
+
 // When each node would end if it had a thread as soon as it was ready, and paid for one handoff.
 pub fn Dag.earliest_ends(self, handoff: Handoff) -> List<Int> {
+  claim result.size == @costs.size and @can_end_at(result, handoff)
+
   var ends = List<Int>()
   ends.reserve(@size())
   for node, cost in @costs {
-    var start = 0
-    for need in @needs.row(node) { start = max(start, ends[need]) }
-    ends.push(start + handoff + cost)
+    invariant ends.size == node and @can_end_at(ends, handoff)
+
+    ends.push(last_end(ends, @needs.row(node)) + handoff + cost)
   }
 
   ends
 }
 
+fn last_end(ends: [Int], nodes: [u32]) -> Int {
+  claim result >= 0 and every node in nodes { node < ends.size and ends[node] <= result }
+
+  var last = 0
+  for node in nodes { last = max(last, ends[node]) }
+  last
+}
+
 // The time that the longest chain of nodes takes, with a handoff for each.
-pub fn Dag.critical_path(self, handoff: Handoff) -> Int { @earliest_ends(handoff).max() else 0 }
+pub fn Dag.critical_path(self, handoff: Handoff) -> Int {
+  claim @has_no_circle() and @is_within(result, handoff)
+
+  ends = @earliest_ends(handoff)
+  prove every chain: [u32] {
+    if chain.size > 0 and @is_chain(chain) { @holds_for(chain, ends, handoff) }
+  } by {
+    along_chain(self, chain, ends, handoff)
+  }
+
+  ends.max() else 0
+}
+
+// No chain comes back to the node that it began with.
+pub spec fn Dag.has_no_circle(self) -> Bool {
+  every chain: [u32] {
+    if chain.size > 1 and @is_chain(chain) { chain[0] != chain[chain.size - 1] }
+  }
+}
+
+// No chain takes longer than `limit`, with a handoff for each of its nodes.
+pub spec fn Dag.is_within(self, limit: Int, handoff: Int) -> Bool {
+  every chain: [u32] {
+    if chain.size > 0 and @is_chain(chain) { @cost_of(chain) + chain.size * handoff <= limit }
+  }
+}
+
+spec fn Dag.holds_for(self, chain: [u32], ends: [Int], handoff: Int) -> Bool {
+  last = chain.last() else return true
+  last < ends.size
+    and @cost_of(chain) + chain.size * handoff <= ends[last]
+    and (chain.size == 1 or chain[0] < last)
+}
+
+proof fn along_chain(graph: Dag, chain: [u32], ends: [Int], handoff: Int) {
+  require ends.size == graph.costs.size, graph.can_end_at(ends, handoff)
+  claim if graph.is_chain(chain) { graph.holds_for(chain, ends, handoff) }
+
+  if chain.size > 1 { along_chain(graph, chain[..chain.size - 1], ends, handoff) }
+}
 
 // Returns the graph of groups, where node `n` is in group `group_of[n]`. Each group lists the other
 // groups that it needs once. It's up to the caller to number the groups in dependency order.

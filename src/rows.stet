@@ -19,7 +19,18 @@ pub fn Rows.count(self) -> Int { @bounds.size - 1 }
 // The position in `items` where a row begins. The row after the last begins at the end.
 pub fn Rows.start(self, row: Int) -> Int { @bounds[row] }
 
-pub fn Rows.row(self, row: Int) -> [u32] { @items[@bounds[row]..@bounds[row + 1]] }
+pub fn Rows.row(self, row: Int) -> [u32] {
+  claim result == @listed(row)
+
+  @items[@bounds[row]..@bounds[row + 1]]
+}
+
+// A row as claims see it, which is empty if there's no such row.
+pub spec fn Rows.listed(self, row: Int) -> [u32] {
+  start = @bounds.get(row) else return []
+  end = @bounds.get(row + 1) else return []
+  if start <= end <= @items.size { @items[start..end] } else { [] }
+}
 
 // Adds an item to the row that the next `end_row` finishes.
 pub fn Rows.add(edit self, item: u32) { @items.push(item) }

@@ -37,6 +37,10 @@ pub fn Rows.add(edit self, item: u32) { @items.push(item) }
 
 pub fn Rows.end_row(edit self) { @bounds.push(u32(@items.size)) }
 
+pub fn Rows.sort_each(edit self) {
+  for row in 0..@count() { @items[@bounds[row]..@bounds[row + 1]].sort() }
+}
+
 // Returns rows in which row `k` lists the positions in `keys` that hold `k`, in rising order.
 pub fn Rows.by_key(keys: [u32], row_count: Size) -> Rows {
   var bounds = row_ends(keys, row_count), items = List<u32>.filled(keys.size, 0)

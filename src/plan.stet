@@ -1,0 +1,141 @@
+// The finished bundles. Merging only proposes a grouping: a Plan can't be made from one that breaks
+// a rule, so nothing that's written or run depends on the merging being right.
+import ./dag { Dag, Handoff }
+import ./rows { Rows }
+
+// Row `b` of `members` lists the steps of bundle `b`, in the order that they run.
+pub type Plan {
+  pub readonly steps: Dag,
+  pub readonly bundles: Dag,
+  pub readonly members: Rows,
+  pub readonly bundle_of: List<u32>,
+  pub readonly handoff: Handoff,
+  pub readonly limit: Int,
+  pub readonly critical_path: Int,
+}
+  claim is_partition(@steps, @bundles, @members, @bundle_of)
+  claim keeps_needs(@steps, @bundles, @bundle_of)
+  claim has_true_costs(@steps, @bundles, @members)
+  claim @bundles.has_no_circle()
+  claim @bundles.is_within(@limit, @handoff)
+
+// Every step is listed by its own bundle, by no other, and only once.
+spec fn is_partition(steps: Dag, bundles: Dag, members: Rows, bundle_of: [u32]) -> Bool {
+  bundle_of.size == steps.costs.size
+    and (every step, bundle in bundle_of {
+      bundle < bundles.costs.size and any member in members.listed(bundle) { member == step }
+    })
+    and (every bundle in 0..bundles.costs.size {
+      rises(members.listed(bundle)) and every step in members.listed(bundle) {
+        step < bundle_of.size and bundle_of[step] == bundle
+      }
+    })
+}
+
+spec fn rises(numbers: [u32]) -> Bool {
+  every at in 1..numbers.size { numbers[at - 1] < numbers[at] }
+}
+
+// What a step needs is earlier in its own bundle, or in one that its bundle waits for.
+spec fn keeps_needs(steps: Dag, bundles: Dag, bundle_of: [u32]) -> Bool {
+  every step, bundle in bundle_of {
+    every need in steps.needs.listed(step) {
+      need < step
+        and (bundle_of[need] == bundle or bundles.needs.listed(bundle).has(bundle_of[need]))
+    }
+  }
+}
+
+spec fn has_true_costs(steps: Dag, bundles: Dag, members: Rows) -> Bool {
+  every bundle, cost in bundles.costs { cost == steps.cost_of(members.listed(bundle)) }
+}
+
+pub type Flaw = misplaced_step | lost_dependency | wrong_cost | out_of_order | too_slow
+
+// Returns the plan that puts each step in `bundle_of[step]`, if its critical path is at most
+// `limit`. The bundles have to be numbered from 0, in dependency order.
+pub fn Plan.new(take steps: Dag, take bundle_of: List<u32>, handoff: Handoff, limit: Int) -> Plan {
+  claim if succeeds {
+    identical(result.steps, old steps) and result.handoff == handoff and result.limit == limit
+  }
+
+  if bundle_of.size != steps.size() { fail Flaw.misplaced_step }
+  count = bundle_of.max().map(last => Int(last) + 1) else 0
+  members = Rows.by_key(bundle_of, count)
+  var bundles = steps.grouped(bundle_of, count)
+  bundles.needs.sort_each()
+
+  check_partition(steps, bundles, members, bundle_of)
+  check_needs(steps, bundles, bundle_of)
+  check_costs(steps, bundles, members)
+  check_order(bundles)
+  critical_path = bundles.critical_path(handoff)
+  if critical_path > limit { fail Flaw.too_slow }
+
+  Plan { steps, bundles, members, bundle_of, handoff, limit, critical_path }
+}
+
+fn check_partition(steps: Dag, bundles: Dag, members: Rows, bundle_of: [u32]) {
+  claim if succeeds { is_partition(steps, bundles, members, bundle_of) }
+
+  if bundle_of.size != steps.size() { fail Flaw.misplaced_step }
+  for step, bundle in bundle_of {
+    if bundle >= bundles.size() or not sorted_has(members.row(bundle), u32(step)) {
+      fail Flaw.misplaced_step
+    }
+  }
+
+  for bundle in 0..bundles.size() {
+    row = members.row(bundle)
+    for at in 1..row.size {
+      if row[at - 1] >= row[at] { fail Flaw.misplaced_step }
+    }
+
+    if not row.all(step => step < bundle_of.size and bundle_of[step] == bundle) {
+      fail Flaw.misplaced_step
+    }
+  }
+}
+
+fn check_needs(steps: Dag, bundles: Dag, bundle_of: [u32]) {
+  claim if succeeds { keeps_needs(steps, bundles, bundle_of) }
+
+  for step, bundle in bundle_of {
+    waits_for = bundles.needs.row(bundle)
+    is_kept = steps.needs.row(step).all(
+      need => need < step and (bundle_of[need] == bundle or sorted_has(waits_for, bundle_of[need]))
+    )
+
+    if not is_kept { fail Flaw.lost_dependency }
+  }
+}
+
+fn check_costs(steps: Dag, bundles: Dag, members: Rows) {
+  claim if succeeds { has_true_costs(steps, bundles, members) }
+
+  for bundle, cost in bundles.costs {
+    if cost != members.row(bundle).sum(step => steps.costs[step]) { fail Flaw.wrong_cost }
+  }
+}
+
+// A circle can't be numbered in dependency order, so this refuses one too.
+fn check_order(bundles: Dag) {
+  for bundle in 0..bundles.size() {
+    if bundles.needs.row(bundle).any(need => need >= bundle) { fail Flaw.out_of_order }
+  }
+}
+
+fn sorted_has(sorted: [u32], wanted: u32) -> Bool {
+  claim if result { sorted.has(wanted) }
+
+  sorted.get(sorted.partition_point(number => number < wanted)) == wanted
+}
+
+// Appends a bundle's line of the output, such as "7 cost 450 after 2 5 steps mesh skin".
+pub fn Plan.write_bundle(self, bundle: Int, names: [Str], edit out: Text) {
+  out.add("{bundle} cost {@bundles.costs[bundle]} after")
+  for need in @bundles.needs.row(bundle) { out.add(" {need}") }
+  out.add(" steps")
+  for step in @members.row(bundle) { out.add(" {names[step]}") }
+  out.push('\n')
+}

@@ -1,0 +1,77 @@
+import random
+import ./models { Sketch, dag_of, edges_of, longest_chain }
+import ./rows { Rows }
+
+// Checks the rules from the lists of members alone, with none of the plan's own checks.
+fn expect_rules_kept(steps: Dag, handoff: Handoff, slack: Int) {
+  limit = slack + (longest_chain(steps.costs, edges_of(steps), handoff) else panic("a circle"))
+  plan = merge(steps, handoff, limit).plan
+  lists = List.filled_by(plan.members.count(), bundle => copy plan.members.row(bundle))
+  expect lists.flatten().sorted() == List.filled_by(steps.size(), step => u32(step))
+  expect lists.all(list => not list.is_empty())
+
+  homes = List.filled_by(
+    steps.size(),
+    step => lists.find_where(list => list.has(u32(step))) else panic("a lost step"),
+  )
+
+  edges =
+    edges_of(steps).map(((from, to)) => (homes[from], homes[to])).filter(((from, to)) => from != to)
+  expect Set.of(edges_of(plan.bundles)) == Set.of(edges)
+
+  costs = lists.map(list => list.sum(step => steps.costs[step]))
+  expect longest_chain(costs, edges, handoff) == plan.critical_path
+  expect plan.critical_path <= limit
+}
+
+test "merging keeps the rules" (sketches: List<Sketch>, extra: u8, slack: u8) {
+  expect_rules_kept(dag_of(sketches), 1 + Int(extra), slack)
+}
+
+test "merging keeps the rules in wider graphs, with many ties" (seed: u32) {
+  var rng = random.new(seed)
+  reach = 1 + rng.below(60)
+  top_cost = 1 + rng.below(4).pow(3)
+  sketches = List.filled_by(80, _ => Sketch {
+    cost: u8(rng.below(top_cost)),
+    picks: List.filled_by(rng.below(4), _ => u8(rng.below(reach))),
+  })
+
+  expect_rules_kept(dag_of(sketches), 1 + rng.below(30), rng.below(4).pow(4))
+}
+
+test "merging keeps the rules in every graph of four steps" {
+  for links in 0..64 {
+    var needs = Rows.new(), bit = 0
+    for node in 0..4 {
+      for need in 0..node {
+        if (links >> bit) % 2 == 1 { needs.add(u32(need)) }
+        bit += 1
+      }
+
+      needs.end_row()
+    }
+
+    for costs in 0..16 {
+      steps = Dag { costs: List.filled_by(4, step => (costs >> step) % 2 * 3), needs }
+      for slack in [0, 3, 50] { expect_rules_kept(steps, 2, slack) }
+    }
+  }
+}
+
+test "merging keeps the rules at the largest times" {
+  quarter = dag.max_time / 4
+  steps = Dag { costs: [quarter, 0, quarter, 2 * quarter], needs: Rows.of([[], [0], [0], [1]]) }
+  expect_rules_kept(steps, quarter, each(0, dag.max_time))
+}
+
+test "a tree of tiny steps with plenty of slack becomes one bundle" {
+  steps = Dag { costs: [1, 2, 3, 4, 5], needs: Rows.of([[], [0], [0], [1], [1]]) }
+  expect merge(steps, 100, 9999).plan.bundles.size() == 1
+}
+
+test "large steps that could run side by side stay apart" {
+  steps = Dag { costs: [1, 50_000, 50_000], needs: Rows.of([[], [0], [0]]) }
+  plan = merge(steps, 100, 999_999).plan
+  expect plan.bundle_of[1] != plan.bundle_of[2]
+}

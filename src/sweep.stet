@@ -1,0 +1,188 @@
+// One round of merging: a single pass over the graph, in dependency order.
+//
+// Searching the graph for each merge would take far too long, so the pass keeps a timetable. The
+// nodes behind it are in bundles, each with a start and an end. The nodes ahead of it each have the
+// latest start that still meets the limit. A merge has to fit between its neighbors in that
+// timetable, which takes a few comparisons. Every dependency then still runs forward in time, so
+// there's no circle, and everything still ends by the limit, so no chain is too long.
+import ./dag { Dag, Handoff }
+
+const nobody = u32.max_value()
+
+// When something has to end, for the sake of the nodes that need it. The most urgent of those is
+// `owner`, and `otherwise` is early enough for all the rest, in case the owner joins the bundle.
+data Deadline { time: Int, owner: u32, otherwise: Int }
+
+fn Deadline.and_also(self, other: Deadline) -> Deadline {
+  (first, second) = if @time <= other.time { (self, other) } else { (other, self) }
+  Deadline { ..first, otherwise: min(first.otherwise, second.without(first.owner).time) }
+}
+
+fn Deadline.without(self, node: u32) -> Deadline {
+  if @owner == node {
+    Deadline { time: @otherwise, owner: nobody, otherwise: @otherwise }
+  } else {
+    self
+  }
+}
+
+fn deadlines(graph: Dag, handoff: Handoff, limit: Int) -> List<Deadline> {
+  var all = List.filled(graph.size(), Deadline { time: limit, owner: nobody, otherwise: limit })
+  for node, cost in reverse graph.costs {
+    latest_start = Deadline {
+      time: all[node].time - cost - handoff,
+      owner: u32(node),
+      otherwise: limit,
+    }
+
+    for need in graph.needs.row(node) { all[need] = all[need].and_also(latest_start) }
+  }
+
+  all
+}
+
+// A bundle's place in the timetable.
+data Slot {
+  start: Int,
+  end: Int,
+  deadline: Deadline,
+  next_start: Int,    // The first start of a bundle that needs this one, or else the limit.
+  promised_end: Int,  // The first time that any of its members would have ended by itself.
+}
+
+// The node that's being placed. Its last input comes from the bundle `last_needed`, at `ready`, and
+// those from other bundles are all there by `others_ready`.
+data Arrival {
+  node: u32,
+  cost: Int,
+  deadline: Deadline,
+  own_end: Int,
+  ready: Int,
+  last_needed: u32,
+  others_ready: Int,
+}
+
+fn Arrival.ready_to_join(self, bundle: u32) -> Int {
+  if bundle == @last_needed { @others_ready } else { @ready }
+}
+
+type Verdict = fits(Slot) | may_close_circle | may_stretch_path
+
+// Decides whether a node may join the bundle in `slot`, given when its inputs from outside that
+// bundle are ready.
+fn judge(slot: Slot, arrival: Arrival, ready: Int) -> Verdict {
+  // A route from the bundle to the node through a third bundle would start before `ready`.
+  if slot.next_start < ready { return :may_close_circle }
+
+  start = max(slot.start, ready)
+  end = start + (slot.end - slot.start) + arrival.cost
+  deadline = slot.deadline.without(arrival.node).and_also(arrival.deadline)
+  if end > deadline.time or end > slot.next_start { return :may_stretch_path }
+
+  :fits(Slot { ..slot, start, end, deadline })
+}
+
+// What became of the merges that were tried.
+pub data Tally { along_edges: Int = 0, may_close_circle: Int = 0, may_stretch_path: Int = 0 }
+
+pub data Rules {
+  handoff: Handoff,
+  limit: Int,
+  max_delay: Int,  // A merge that delays a node by more than this is left for a later round.
+}
+
+// `least_delay` is the smallest `max_delay` that would have let in another merge.
+pub data Round { bundle_of: List<u32>, ends: List<Int>, least_delay: Int? }
+
+type Sweep {
+  rules: Rules,
+  slots: List<Slot>,
+  bundle_of: List<u32>,
+  least_delay: Int?,
+  tally: Tally,
+}
+
+// Groups the nodes into bundles. The graph's critical path has to be within the limit.
+pub fn run(graph: Dag, rules: Rules, edit tally: Tally) -> Round {
+  var sweep = Sweep { rules, slots: [], bundle_of: [], least_delay: none, tally }
+  for node, deadline in deadlines(graph, rules.handoff, rules.limit) {
+    needs = graph.needs.row(node)
+    sweep.place(sweep.arrival(u32(node), graph.costs[node], deadline, needs), needs)
+  }
+
+  tally = sweep.tally
+  Round {
+    ends: sweep.slots.map(slot => slot.end),
+    least_delay: sweep.least_delay,
+    bundle_of: take sweep.bundle_of,
+  }
+}
+
+fn Sweep.arrival(self, node: u32, cost: Int, deadline: Deadline, needs: [u32]) -> Arrival {
+  var ready = 0, last_needed = nobody, others_ready = 0
+  for need in needs {
+    bundle = @bundle_of[need]
+    if bundle == last_needed { continue }
+    end = @slots[bundle].end
+    others_ready = max(others_ready, min(end, ready))
+    if end > ready { (ready, last_needed) = (end, bundle) }
+  }
+
+  own_end = ready + @rules.handoff + cost
+  Arrival { node, cost, deadline, own_end, ready, last_needed, others_ready }
+}
+
+fn Sweep.place(edit self, arrival: Arrival, needs: [u32]) {
+  bundle = if @try_join(arrival.last_needed, arrival) {
+    @tally.along_edges += 1
+    arrival.last_needed
+  } else {
+    @open_bundle(arrival)
+  }
+
+  @bundle_of.push(bundle)
+  start = @slots[bundle].start
+  for need in needs {
+    if @bundle_of[need] == bundle { continue }
+    edit needed = @slots[@bundle_of[need]]
+    needed.next_start = min(needed.next_start, start)
+  }
+}
+
+fn Sweep.open_bundle(edit self, arrival: Arrival) -> u32 {
+  @slots.push(Slot {
+    start: arrival.ready,
+    end: arrival.own_end,
+    deadline: arrival.deadline,
+    next_start: @rules.limit,
+    promised_end: arrival.own_end,
+  })
+
+  u32(@slots.size - 1)
+}
+
+fn Sweep.try_join(edit self, bundle: u32, arrival: Arrival) -> Bool {
+  if bundle == nobody { return false }
+  match judge(@slots[bundle], arrival, arrival.ready_to_join(bundle)) {
+    :may_close_circle => @tally.may_close_circle += 1
+    :may_stretch_path => @tally.may_stretch_path += 1
+    :fits(merged) => {
+      promised_end = @promised_end(@slots[bundle], arrival)
+      delay = merged.end - promised_end
+      if delay <= @rules.max_delay {
+        @slots[bundle] = Slot { ..merged, promised_end }
+        return true
+      }
+
+      @least_delay = min(delay, @least_delay else delay)
+    }
+  }
+
+  false
+}
+
+// If nothing but the new node needs a bundle, then it doesn't matter when its members end.
+fn Sweep.promised_end(self, slot: Slot, arrival: Arrival) -> Int {
+  is_only_user = slot.deadline.owner == arrival.node and slot.deadline.otherwise == @rules.limit
+  if is_only_user { arrival.own_end } else { min(slot.promised_end, arrival.own_end) }
+}

@@ -1,0 +1,42 @@
+import ./rows { Rows }
+
+// Returns each node's bundle, with a handoff of 100.
+fn swept(graph: Dag, limit: Int, max_delay: Int = 9999) -> (List<u32>, Tally) {
+  var tally = Tally {}
+  round = run(graph, Rules { handoff: 100, limit, max_delay }, edit tally)
+  (round.bundle_of, tally)
+}
+
+test "a chain merges with no slack and no delay" {
+  chain = Dag { costs: [5, 5, 5], needs: Rows.of([[], [0], [1]]) }
+  expect swept(chain, 315, max_delay: 0) == ([0, 0, 0], Tally { along_edges: 2 })
+}
+
+test "a merge may use the slack exactly, and no more" {
+  // If 1 joins 0, then 2 starts 10 later.
+  fork = Dag { costs: [5, 10, 500], needs: Rows.of([[], [0], [0]]) }
+  expect swept(fork, 715, max_delay: 10).0 == [0, 0, 1]
+  expect swept(fork, 714, max_delay: 10).0 == [0, 1, 2]
+}
+
+test "a node can't join a bundle that it also needs through another" {
+  slot = Slot {
+    start: 0,
+    end: 105,
+    deadline: Deadline { time: 9999, owner: nobody, otherwise: 9999 },
+    next_start: 105,
+    promised_end: 105,
+  }
+
+  arrival = Arrival {
+    node: 2,
+    cost: 0,
+    deadline: slot.deadline,
+    own_end: 310,
+    ready: 210,
+    last_needed: 1,
+    others_ready: 105,
+  }
+
+  expect judge(slot, arrival, arrival.ready_to_join(0)) == :may_close_circle
+}

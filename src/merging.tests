@@ -65,9 +65,8 @@ test "merging keeps the rules at the largest times" {
   expect_rules_kept(steps, quarter, each(0, dag.max_time))
 }
 
-test "a tree of tiny steps with plenty of slack becomes one bundle" {
-  steps = Dag { costs: [1, 2, 3, 4, 5], needs: Rows.of([[], [0], [0], [1], [1]]) }
-  expect merge(steps, 100, 9999).plan.bundles.size() == 1
+test "tiny steps with plenty of slack become one bundle" (sketches: List<Sketch>) {
+  expect merge(dag_of(sketches), 100_000, 1 << 40).plan.bundles.size() == min(sketches.size, 1)
 }
 
 test "large steps that could run side by side stay apart" {

@@ -46,8 +46,9 @@ data Slot {
   start: Int,
   end: Int,
   deadline: Deadline,
-  next_start: Int,    // The first start of a bundle that needs this one, or else the limit.
-  promised_end: Int,  // The first time that any of its members would have ended by itself.
+  next_start: Int,            // The first start of a bundle that needs this one, or else the limit.
+  promised_end: Int,          // The first time that any of its members would have ended by itself.
+  newest_user: u32 = nobody,  // The bundle that last took in a node which needs this one.
 }
 
 // The node that's being placed. Its last input comes from the bundle `last_needed`, at `ready`, and
@@ -83,7 +84,12 @@ fn judge(slot: Slot, arrival: Arrival, ready: Int) -> Verdict {
 }
 
 // What became of the merges that were tried.
-pub data Tally { along_edges: Int = 0, may_close_circle: Int = 0, may_stretch_path: Int = 0 }
+pub data Tally {
+  along_edges: Int = 0,
+  of_siblings: Int = 0,
+  may_close_circle: Int = 0,
+  may_stretch_path: Int = 0,
+}
 
 pub data Rules {
   handoff: Handoff,
@@ -100,6 +106,7 @@ type Sweep {
   bundle_of: List<u32>,
   least_delay: Int?,
   tally: Tally,
+  newest_root: u32 = nobody,  // The bundle that last took in a node which needs nothing.
 }
 
 // Groups the nodes into bundles. The graph's critical path has to be within the limit.
@@ -133,20 +140,33 @@ fn Sweep.arrival(self, node: u32, cost: Int, deadline: Deadline, needs: [u32]) -
 }
 
 fn Sweep.place(edit self, arrival: Arrival, needs: [u32]) {
-  bundle = if @try_join(arrival.last_needed, arrival) {
-    @tally.along_edges += 1
-    arrival.last_needed
-  } else {
-    @open_bundle(arrival)
-  }
-
+  bundle = @join_any(arrival, needs) else @open_bundle(arrival)
   @bundle_of.push(bundle)
+  if needs.is_empty() { @newest_root = bundle }
+
   start = @slots[bundle].start
   for need in needs {
     if @bundle_of[need] == bundle { continue }
     edit needed = @slots[@bundle_of[need]]
     needed.next_start = min(needed.next_start, start)
+    needed.newest_user = bundle
   }
+}
+
+// Tries the edge that holds the node up, since merging along another would save it no time, and
+// then its siblings. Nodes are siblings if they need the same bundle, or if neither needs any.
+fn Sweep.join_any(edit self, arrival: Arrival, needs: [u32]) -> u32? {
+  var tried = if needs.is_empty() { @newest_root } else { arrival.last_needed }
+  if @try_join(tried, arrival) { return tried }
+
+  for need in needs {
+    sibling = @slots[@bundle_of[need]].newest_user
+    if sibling == tried or sibling == arrival.last_needed { continue }
+    if @try_join(sibling, arrival) { return sibling }
+    tried = sibling
+  }
+
+  none
 }
 
 fn Sweep.open_bundle(edit self, arrival: Arrival) -> u32 {
@@ -171,6 +191,12 @@ fn Sweep.try_join(edit self, bundle: u32, arrival: Arrival) -> Bool {
       delay = merged.end - promised_end
       if delay <= @rules.max_delay {
         @slots[bundle] = Slot { ..merged, promised_end }
+        if bundle == arrival.last_needed {
+          @tally.along_edges += 1
+        } else {
+          @tally.of_siblings += 1
+        }
+
         return true
       }
 

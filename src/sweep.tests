@@ -40,3 +40,22 @@ test "a node can't join a bundle that it also needs through another" {
 
   expect judge(slot, arrival, arrival.ready_to_join(0)) == :may_close_circle
 }
+
+test "siblings are grouped until the slack is used up" {
+  // Node 1 can't join 0, since that would hold up 5, but 2 and 3 can join 1.
+  fan = Dag { costs: [0, 10, 10, 10, 10, 30], needs: Rows.of([[], [0], [0], [0], [0], [0]]) }
+  (bundle_of, tally) = swept(fan, 230)
+  expect bundle_of == [0, 1, 1, 1, 2, 3]
+  expect tally.of_siblings == 2 and tally.along_edges == 0
+}
+
+test "nodes that need nothing are siblings" {
+  expect swept(Dag { costs: [5, 5, 5], needs: Rows.of([[], [], []]) }, 110).0 == [0, 0, 1]
+}
+
+test "siblings stay apart if one needs the other through a third node" {
+  // 1 and 3 both need 0, and 3 needs 1 through 2. Node 4 keeps 1 from taking in 2 for free.
+  graph = Dag { costs: [0, 50, 50, 50, 50], needs: Rows.of([[], [0], [1], [2, 0], [1, 2]]) }
+  (bundle_of, tally) = swept(graph, 9999, max_delay: 0)
+  expect bundle_of[1] != bundle_of[3] and tally.may_close_circle > 0
+}

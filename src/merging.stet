@@ -1,8 +1,9 @@
 // Merges steps into bundles, in rounds that each work on the last one's bundles.
 //
-// The slack is shared, and whatever is merged first would use it all. So the first round only makes
-// merges that delay nothing, and the delay that's allowed then doubles. The rounds go forward and
-// backward in turn, since a pass can only add a node to a bundle that's behind it.
+// The slack is shared, and whatever is merged first would use it all. So each merge has a price,
+// which grows with the delay that it causes. The first round only makes the free merges, and the
+// price that's allowed then doubles. The rounds go forward and backward in turn, since a pass can
+// only add a node to a bundle that's behind it.
 import ./dag { Dag, Handoff }
 import ./plan { Plan }
 import ./sweep { Round, Rules, Tally }
@@ -12,14 +13,14 @@ pub data Merged { plan: Plan, rounds: Int, tally: Tally }
 // Merging stops after a round in each direction that saves less than one bundle in this many.
 const worthwhile_share = 200
 
-// Saving one handoff isn't worth a longer wait than this, so large steps stay apart and can be
+// Saving one handoff isn't worth a higher price than this, so large steps stay apart and can be
 // spread over the threads.
-const most_handoffs_of_delay = 100
+const top_price_in_handoffs = 200
 
 // Returns bundles whose critical path is at most `limit`, which the steps' own has to be too.
 pub fn merge(take steps: Dag, handoff: Handoff, limit: Int) -> Merged {
   var bundle_of = List.filled_by(steps.size(), step => u32(step)), graph = copy steps
-  var rules = Rules { handoff, limit, max_delay: 0 }, tally = Tally {}
+  var rules = Rules { handoff, limit, max_price: 0 }, tally = Tally {}
   var rounds = 0, idle_rounds = 0
   while idle_rounds < 2 or rounds % 2 == 1 {
     round = sweep.run(graph, rules, edit tally)
@@ -27,10 +28,10 @@ pub fn merge(take steps: Dag, handoff: Handoff, limit: Int) -> Merged {
     for edit bundle in bundle_of { bundle = next_of[bundle] }
 
     saved = graph.size() - round.ends.size
-    max_delay = next_max_delay(rules, round.least_delay)
-    is_idle = saved * worthwhile_share <= graph.size() and max_delay == rules.max_delay
+    max_price = next_max_price(rules, round.next_price)
+    is_idle = saved * worthwhile_share <= graph.size() and max_price == rules.max_price
     idle_rounds = if is_idle { idle_rounds + 1 } else { 0 }
-    rules.max_delay = max_delay
+    rules.max_price = max_price
     graph = graph.grouped(next_of, round.ends.size)
     graph.needs = graph.needs.transposed()
     rounds += 1
@@ -40,12 +41,12 @@ pub fn merge(take steps: Dag, handoff: Handoff, limit: Int) -> Merged {
   Merged { plan, rounds, tally }
 }
 
-// Skips ahead to a delay that lets in another merge, if there's one that's worth making.
-fn next_max_delay(rules: Rules, least_delay: Int?) -> Int {
-  ceiling = i128(rules.handoff) * most_handoffs_of_delay
-  match least_delay {
-    some(delay) if delay <= ceiling => Int(min(i128(max(delay, 2 * rules.max_delay)), ceiling))
-    else => rules.max_delay
+// Skips ahead to a price that lets in another merge, if there's one that's worth making.
+fn next_max_price(rules: Rules, next_price: i128?) -> i128 {
+  ceiling = i128(rules.handoff) * top_price_in_handoffs
+  match next_price {
+    some(price) if price <= ceiling => min(max(price, 2 * rules.max_price), ceiling)
+    else => rules.max_price
   }
 }
 

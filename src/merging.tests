@@ -74,3 +74,11 @@ test "large steps that could run side by side stay apart" {
   plan = merge(steps, 100, 999_999).plan
   expect plan.bundle_of[1] != plan.bundle_of[2]
 }
+
+test "the slack in a fan goes to its many siblings, and not to the step at either end" {
+  leaves = List.filled_by(2000, leaf => u32(leaf + 1))
+  needs = Rows.of([[]] + List<List<u32>>.filled(2000, [0]) + [leaves])
+  steps = Dag { costs: List.filled(2002, 10), needs }
+  plan = merge(steps, 1000, steps.critical_path(1000) + 90).plan
+  expect plan.bundles.size() == 1 + 2000 / 10 + 1
+}

@@ -48,6 +48,7 @@ data Slot {
   deadline: Deadline,
   next_start: Int,            // The first start of a bundle that needs this one, or else the limit.
   promised_end: Int,          // The first time that any of its members would have ended by itself.
+  user_count: Int,            // About how many edges lead out of the bundle.
   newest_user: u32 = nobody,  // The bundle that last took in a node which needs this one.
 }
 
@@ -57,6 +58,8 @@ data Arrival {
   node: u32,
   cost: Int,
   deadline: Deadline,
+  need_count: Int,
+  user_count: Int,
   own_end: Int,
   ready: Int,
   last_needed: u32,
@@ -94,38 +97,42 @@ pub data Tally {
 pub data Rules {
   handoff: Handoff,
   limit: Int,
-  max_delay: Int,  // A merge that delays a node by more than this is left for a later round.
+  max_price: i128,  // A dearer merge is left for a later round.
 }
 
-// `least_delay` is the smallest `max_delay` that would have let in another merge.
-pub data Round { bundle_of: List<u32>, ends: List<Int>, least_delay: Int? }
+// `next_price` is the smallest `max_price` that would have let in another merge.
+pub data Round { bundle_of: List<u32>, ends: List<Int>, next_price: i128? }
 
 type Sweep {
   rules: Rules,
   slots: List<Slot>,
   bundle_of: List<u32>,
-  least_delay: Int?,
+  next_price: i128?,
   tally: Tally,
   newest_root: u32 = nobody,  // The bundle that last took in a node which needs nothing.
 }
 
 // Groups the nodes into bundles. The graph's critical path has to be within the limit.
 pub fn run(graph: Dag, rules: Rules, edit tally: Tally) -> Round {
-  var sweep = Sweep { rules, slots: [], bundle_of: [], least_delay: none, tally }
+  var sweep = Sweep { rules, slots: [], bundle_of: [], next_price: none, tally }
+  var user_counts = List<u32>.filled(graph.size(), 0)
+  for need in graph.needs.items { user_counts[need] += 1 }
+
   for node, deadline in deadlines(graph, rules.handoff, rules.limit) {
-    needs = graph.needs.row(node)
-    sweep.place(sweep.arrival(u32(node), graph.costs[node], deadline, needs), needs)
+    sweep.place(sweep.arrival(graph, u32(node), deadline, user_counts[node]), graph.needs.row(node))
   }
 
   tally = sweep.tally
   Round {
     ends: sweep.slots.map(slot => slot.end),
-    least_delay: sweep.least_delay,
+    next_price: sweep.next_price,
     bundle_of: take sweep.bundle_of,
   }
 }
 
-fn Sweep.arrival(self, node: u32, cost: Int, deadline: Deadline, needs: [u32]) -> Arrival {
+fn Sweep.arrival(self, graph: Dag, node: u32, deadline: Deadline, user_count: Int) -> Arrival {
+  needs = graph.needs.row(node)
+  cost = graph.costs[node]
   var ready = 0, last_needed = nobody, others_ready = 0
   for need in needs {
     bundle = @bundle_of[need]
@@ -136,7 +143,17 @@ fn Sweep.arrival(self, node: u32, cost: Int, deadline: Deadline, needs: [u32]) -
   }
 
   own_end = ready + @rules.handoff + cost
-  Arrival { node, cost, deadline, own_end, ready, last_needed, others_ready }
+  Arrival {
+    node,
+    cost,
+    deadline,
+    need_count: needs.size,
+    user_count,
+    own_end,
+    ready,
+    last_needed,
+    others_ready,
+  }
 }
 
 fn Sweep.place(edit self, arrival: Arrival, needs: [u32]) {
@@ -176,6 +193,7 @@ fn Sweep.open_bundle(edit self, arrival: Arrival) -> u32 {
     deadline: arrival.deadline,
     next_start: @rules.limit,
     promised_end: arrival.own_end,
+    user_count: arrival.user_count,
   })
 
   u32(@slots.size - 1)
@@ -186,26 +204,42 @@ fn Sweep.try_join(edit self, bundle: u32, arrival: Arrival) -> Bool {
   match judge(@slots[bundle], arrival, arrival.ready_to_join(bundle)) {
     :may_close_circle => @tally.may_close_circle += 1
     :may_stretch_path => @tally.may_stretch_path += 1
-    :fits(merged) => {
-      promised_end = @promised_end(@slots[bundle], arrival)
-      delay = merged.end - promised_end
-      if delay <= @rules.max_delay {
-        @slots[bundle] = Slot { ..merged, promised_end }
-        if bundle == arrival.last_needed {
-          @tally.along_edges += 1
-        } else {
-          @tally.of_siblings += 1
-        }
-
-        return true
-      }
-
-      @least_delay = min(delay, @least_delay else delay)
-    }
+    :fits(merged) => return @join_if_cheap(bundle, merged, arrival)
   }
 
   false
 }
+
+fn Sweep.join_if_cheap(edit self, bundle: u32, merged: Slot, arrival: Arrival) -> Bool {
+  slot = @slots[bundle]
+  promised_end = @promised_end(slot, arrival)
+  delay = merged.end - promised_end
+  is_along_edge = bundle == arrival.last_needed
+  price = if is_along_edge {
+    edge_price(delay, slot.user_count + arrival.need_count)
+  } else {
+    sibling_price(delay, @rules.handoff)
+  }
+
+  if price > @rules.max_price {
+    @next_price = min(price, @next_price else price)
+    return false
+  }
+
+  user_count = slot.user_count + arrival.user_count - Int(is_along_edge)
+  @slots[bundle] = Slot { ..merged, promised_end, user_count }
+  if is_along_edge { @tally.along_edges += 1 } else { @tally.of_siblings += 1 }
+  true
+}
+
+// Prices only decide which merges get the slack first, so they can't break a rule. Their weights
+// come from trying the shapes in examples/make-graph.sh.
+//
+// A merge beside a node with many edges takes slack from every one of them, to save one handoff.
+fn edge_price(delay: Int, edge_count: Int) -> i128 { i128(delay) * max(1, edge_count - 8) }
+
+// Grouping siblings takes no handoff off any chain, so it waits for the merges that do.
+fn sibling_price(delay: Int, handoff: Handoff) -> i128 { 2 * (i128(delay) + handoff) }
 
 // If nothing but the new node needs a bundle, then it doesn't matter when its members end.
 fn Sweep.promised_end(self, slot: Slot, arrival: Arrival) -> Int {

@@ -1,22 +1,22 @@
 import ./rows { Rows }
 
 // Returns each node's bundle, with a handoff of 100.
-fn swept(graph: Dag, limit: Int, max_delay: Int = 9999) -> (List<u32>, Tally) {
+fn swept(graph: Dag, limit: Int, max_price: Int = 9999) -> (List<u32>, Tally) {
   var tally = Tally {}
-  round = run(graph, Rules { handoff: 100, limit, max_delay }, edit tally)
+  round = run(graph, Rules { handoff: 100, limit, max_price }, edit tally)
   (round.bundle_of, tally)
 }
 
 test "a chain merges with no slack and no delay" {
   chain = Dag { costs: [5, 5, 5], needs: Rows.of([[], [0], [1]]) }
-  expect swept(chain, 315, max_delay: 0) == ([0, 0, 0], Tally { along_edges: 2 })
+  expect swept(chain, 315, max_price: 0) == ([0, 0, 0], Tally { along_edges: 2 })
 }
 
 test "a merge may use the slack exactly, and no more" {
   // If 1 joins 0, then 2 starts 10 later.
   fork = Dag { costs: [5, 10, 500], needs: Rows.of([[], [0], [0]]) }
-  expect swept(fork, 715, max_delay: 10).0 == [0, 0, 1]
-  expect swept(fork, 714, max_delay: 10).0 == [0, 1, 2]
+  expect swept(fork, 715, max_price: 10).0 == [0, 0, 1]
+  expect swept(fork, 714, max_price: 10).0 == [0, 1, 2]
 }
 
 test "a node can't join a bundle that it also needs through another" {
@@ -26,12 +26,15 @@ test "a node can't join a bundle that it also needs through another" {
     deadline: Deadline { time: 9999, owner: nobody, otherwise: 9999 },
     next_start: 105,
     promised_end: 105,
+    user_count: 2,
   }
 
   arrival = Arrival {
     node: 2,
     cost: 0,
     deadline: slot.deadline,
+    need_count: 2,
+    user_count: 0,
     own_end: 310,
     ready: 210,
     last_needed: 1,
@@ -56,6 +59,6 @@ test "nodes that need nothing are siblings" {
 test "siblings stay apart if one needs the other through a third node" {
   // 1 and 3 both need 0, and 3 needs 1 through 2. Node 4 keeps 1 from taking in 2 for free.
   graph = Dag { costs: [0, 50, 50, 50, 50], needs: Rows.of([[], [0], [1], [2, 0], [1, 2]]) }
-  (bundle_of, tally) = swept(graph, 9999, max_delay: 0)
+  (bundle_of, tally) = swept(graph, 9999, max_price: 0)
   expect bundle_of[1] != bundle_of[3] and tally.may_close_circle > 0
 }

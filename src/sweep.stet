@@ -48,7 +48,7 @@ data Slot {
   deadline: Deadline,
   next_start: Int,            // The first start of a bundle that needs this one, or else the limit.
   promised_end: Int,          // The first time that any of its members would have ended by itself.
-  user_count: Int,            // About how many edges lead out of the bundle.
+  user_count: u32,            // About how many edges lead out of the bundle.
   newest_user: u32 = nobody,  // The bundle that last took in a node which needs this one.
 }
 
@@ -59,7 +59,7 @@ data Arrival {
   cost: Int,
   deadline: Deadline,
   need_count: Int,
-  user_count: Int,
+  user_count: u32,
   own_end: Int,
   ready: Int,
   last_needed: u32,
@@ -115,10 +115,13 @@ type Sweep {
 // Groups the nodes into bundles. The graph's critical path has to be within the limit.
 pub fn run(graph: Dag, rules: Rules, edit tally: Tally) -> Round {
   var sweep = Sweep { rules, slots: [], bundle_of: [], next_price: none, tally }
+  sweep.slots.reserve(graph.size())
+  sweep.bundle_of.reserve(graph.size())
   var user_counts = List<u32>.filled(graph.size(), 0)
   for need in graph.needs.items { user_counts[need] += 1 }
 
   for node, deadline in deadlines(graph, rules.handoff, rules.limit) {
+    sweep.prefetch(graph, node)
     sweep.place(sweep.arrival(graph, u32(node), deadline, user_counts[node]), graph.needs.row(node))
   }
 
@@ -130,7 +133,21 @@ pub fn run(graph: Dag, rules: Rules, edit tally: Tally) -> Round {
   }
 }
 
-fn Sweep.arrival(self, graph: Dag, node: u32, deadline: Deadline, user_count: Int) -> Arrival {
+// Placing a node reads its needs' bundle numbers, then their slots, and then its siblings' slots.
+// Those are all over memory, so each is asked for a few nodes before the next.
+fn Sweep.prefetch(self, graph: Dag, node: Int) {
+  if node + 12 >= graph.size() { return }
+  for need in graph.needs.row(node + 12) { @bundle_of.prefetch(need) }
+  for need in graph.needs.row(node + 8) {
+    if @bundle_of.get(need) is some(bundle) { @slots.prefetch(bundle) }
+  }
+
+  for need in graph.needs.row(node + 4) {
+    if @bundle_of.get(need) is some(bundle) { @slots.prefetch(@slots[bundle].newest_user) }
+  }
+}
+
+fn Sweep.arrival(self, graph: Dag, node: u32, deadline: Deadline, user_count: u32) -> Arrival {
   needs = graph.needs.row(node)
   cost = graph.costs[node]
   var ready = 0, last_needed = nobody, others_ready = 0
@@ -226,7 +243,7 @@ fn Sweep.join_if_cheap(edit self, bundle: u32, merged: Slot, arrival: Arrival) -
     return false
   }
 
-  user_count = slot.user_count + arrival.user_count - Int(is_along_edge)
+  user_count = slot.user_count + arrival.user_count - u32(is_along_edge)
   @slots[bundle] = Slot { ..merged, promised_end, user_count }
   if is_along_edge { @tally.along_edges += 1 } else { @tally.of_siblings += 1 }
   true

@@ -1,46 +1,82 @@
-// The command: reads a graph of steps, and reports on it.
+// The command: reads a graph of steps, merges them, and writes the bundles.
 import cli
 import io
 import system
 import ./dag { Handoff, max_time }
+import ./merging
+import ./plan { Plan }
+import ./report
+import ./slack { Slack }
 import ./steps
 
 // Merges a graph of tiny steps into bundles.
 data Options {
   graph: cli.File,          // a line for each step: NAME COST [NEEDED_STEP...]
+  bundles: cli.File,        // where to write the bundles
   handoff: Handoff = 1000,  // the cost of passing a job to a thread, in nanoseconds
+  // how much the critical path may grow: N% or nanoseconds
+  slack: Slack = Slack { amount: 10, is_percent: true },
 }
 
-Options is cli.Cli { graph as "GRAPH", handoff as "--handoff NS" }
+Options is cli.Cli {
+  graph as "GRAPH", bundles as "BUNDLES", handoff as "--handoff NS", slack as "--slack SLACK"
+}
 
-// Why the command stopped early, with its exit code.
-type Stop { code: u8, message: Text }
+// The ways that the command can stop early.
+table Trouble  | exit_code: u8 {
+  bad_graph    | 1
+  cannot_start | 2
+  cannot_write | 3
+}
 
-const bad_graph: u8 = 1
-const cannot_start: u8 = 2
+type Stop { trouble: Trouble, message: Text }
+
+fn stop(trouble: Trouble, take message: Text) -> Stop { Stop { trouble, message } }
+
+fn read_graph(graph: Path, bundles: Path) -> Text {
+  {
+    if io.is_same_file(graph, bundles) {
+      fail stop(:cannot_start, "the bundles would overwrite the graph")
+    }
+
+    io.read_text(graph, max_bytes: steps.max_file_bytes)
+  } catch io.Error(e) {
+    fail stop(:cannot_start, "{e}")
+  }
+}
+
+fn write_bundles(to: Path, plan: Plan, names: [Str]) {
+  io.save_or_print(to, add => {
+    var line = ""
+    for bundle in 0..plan.bundles.size() {
+      line.clear()
+      plan.write_bundle(bundle, names, edit line)
+      add(line)
+    }
+  }) catch e {
+    fail stop(:cannot_write, "{e}")
+  }
+}
 
 fn run(options: Options) {
-  text = io.read_text(options.graph.path(), max_bytes: steps.max_file_bytes) catch e {
-    fail Stop { code: cannot_start, message: "{e}" }
-  }
-
-  build = steps.parse(text) catch mistake {
-    fail Stop { code: bad_graph, message: mistake.message() }
-  }
-
+  text = read_graph(options.graph.path(), options.bundles.path())
+  build = steps.parse(text) catch mistake { fail stop(:bad_graph, mistake.message()) }
   if i128(build.dag.size()) * options.handoff > max_time {
-    fail Stop { code: cannot_start, message: "the handoffs add up to more than 2^60 nanoseconds" }
+    fail stop(:cannot_start, "the handoffs add up to more than 2^60 nanoseconds")
   }
 
-  Console.print(
-    "{build.dag.size()} steps, critical path {build.dag.critical_path(options.handoff)} ns"
-  )
+  path = build.dag.critical_path(options.handoff)
+  limit = options.slack.limit(path)
+    else fail stop(:cannot_start, "the slack is more than 2^60 nanoseconds")
+  merged = merging.merge(take build.dag, options.handoff, limit)
+  write_bundles(options.bundles.path(), merged.plan, build.names)
+  Console.print(report.of_merging(merged, path).trim_end())
 }
 
 fn main() -> u8 {
   options = cli.read<Options>("bundle") catch e { return cli.report(e) }
-  run(options) catch stop {
-    return io.report(stop.code, "bundle: {system.unquoted_line(stop.message)}")
+  run(options) catch e {
+    return io.report(e.trouble.exit_code, "bundle: {system.unquoted_line(e.message)}")
   }
 
   0

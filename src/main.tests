@@ -1,29 +1,75 @@
 // These tests run the real main on a simulated machine.
-import server/scenarios { CommandResult, run_command, write_file }
+import server/scenarios { CommandResult, check_all_or_nothing, read_file, run_command, write_file }
 
 const diamond = "load 100\nmesh 200 load\nskin 300 load\npack 400 mesh skin\n"
 
 fn with_tool(scene: fn()) {
-  scenarios.run(main, autostart: false, files: [("graph", diamond)], scene)
+  scenarios.run(main, autostart: false, files: [("graph", diamond), ("out", "old")], scene)
 }
 
 fn refusal(exit_code: u8, message: Str) -> CommandResult {
   CommandResult { exit_code, stderr: "bundle: {message}\n" }
 }
 
-test "it reports the critical path" with scenarios {
+test "it writes the bundles, and reports on them" with scenarios {
   with_tool(() => {
-    expect run_command("graph") == CommandResult { stdout: "4 steps, critical path 3800 ns\n" }
+    stdout = """
+                            steps  bundles
+      jobs                      4        1
+      dependencies              4        0
+      critical path (ns)    3,800    2,000
+      longest allowed (ns)           4,180
+
+      merged along an edge             3
+      merged with a sibling            0
+      refused: could close a circle    0
+      refused: could exceed the slack  2
+      """
+    expect run_command("graph out") == CommandResult { stdout: stdout + "\n" }
+    expect read_file("out") == "0 cost 1000 after steps load mesh skin pack\n"
   })
 }
 
-test "it refuses a bad graph or option" with scenarios {
+test "merges that would exceed the slack aren't made" with scenarios {
+  with_tool(() => {
+    expect run_command("graph out --handoff 10 --slack 199").exit_code == 0
+    expect read_file("out") == """
+      0 cost 100 after steps load
+      1 cost 300 after 0 steps skin
+      2 cost 200 after 0 steps mesh
+      3 cost 400 after 1 2 steps pack
+
+      """
+    expect run_command("graph out --handoff 10 --slack 200").exit_code == 0
+    expect read_file("out") == "0 cost 1000 after steps load mesh skin pack\n"
+  })
+}
+
+test "an empty graph has no bundles" with scenarios {
+  with_tool(() => {
+    write_file("empty", "# nothing to do\n")
+    expect run_command("empty out").exit_code == 0
+    expect read_file("out") == ""
+  })
+}
+
+test "it refuses a bad graph or option, and leaves the files alone" with scenarios {
   with_tool(() => {
     write_file("bad", "a 1 b\n")
-    expect run_command("bad") == refusal(1, "line 1: there is no step named b")
-    expect run_command("x") == refusal(2, "\"x\": no such file or folder")
-    expect run_command("graph --handoff 0").exit_code == 2
-    expect run_command("graph --handoff 1152921504606846976")
+    expect run_command("bad out") == refusal(1, "line 1: there is no step named b")
+    expect run_command("x out") == refusal(2, "\"x\": no such file or folder")
+    expect run_command("graph ./graph") == refusal(2, "the bundles would overwrite the graph")
+    expect run_command("graph no/out") == refusal(3, "\"no/out\": no such file or folder")
+    expect run_command("graph out --handoff 0").exit_code == 2
+    expect run_command("graph out --slack lots").exit_code == 2
+    expect run_command("graph out --handoff 1152921504606846976")
       == refusal(2, "the handoffs add up to more than 2^60 nanoseconds")
+    expect run_command("graph out --slack 1152921504606846977")
+      == refusal(2, "the slack is more than 2^60 nanoseconds")
+    expect read_file("graph") == diamond and read_file("out") == "old"
   })
+}
+
+test "whatever fails, the bundles are the old ones or the new ones" with scenarios {
+  with_tool(() => check_all_or_nothing("graph out"))
 }

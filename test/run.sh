@@ -3,4 +3,5 @@
 set -eu
 
 printf 'a 5\nb 7 a\n' > graph
-"$PROGRAM" graph --handoff 10 | grep -qx '2 steps, critical path 32 ns'
+"$PROGRAM" graph bundles > report
+grep -qx '0 cost 12 after steps a b' bundles

@@ -1,25 +1,37 @@
-// The command: reads a graph of steps, merges them, and writes the bundles.
+// The command: reads a graph of steps, merges them, writes the bundles, and runs both versions.
 import cli
+import cores
 import io
 import system
 import ./dag { Handoff, max_time }
 import ./merging
 import ./plan { Plan }
+import ./pool { Threads }
 import ./report
 import ./slack { Slack }
 import ./steps
+import ./trial { Repeats }
 
-// Merges a graph of tiny steps into bundles.
+const usual_slack = Slack { amount: 10, is_percent: true }
+
+// Merges a graph of tiny steps into bundles, and runs both versions to measure the handoffs saved.
 data Options {
-  graph: cli.File,          // a line for each step: NAME COST [NEEDED_STEP...]
-  bundles: cli.File,        // where to write the bundles
-  handoff: Handoff = 1000,  // the cost of passing a job to a thread, in nanoseconds
-  // how much the critical path may grow: N% or nanoseconds
-  slack: Slack = Slack { amount: 10, is_percent: true },
+  graph: cli.File,             // a line for each step: NAME COST [NEEDED_STEP...]
+  bundles: cli.File,           // where to write the bundles
+  handoff: Handoff = 1000,     // the cost of passing a job to a thread, in nanoseconds
+  slack: Slack = usual_slack,  // how much the critical path may grow: N% or nanoseconds
+  threads: Threads?,           // the size of the pool (one for each core by default)
+  runs: Repeats = 3,           // how many times to run each version
+  no_run: Bool,                // only write the bundles
 }
 
 Options is cli.Cli {
-  graph as "GRAPH", bundles as "BUNDLES", handoff as "--handoff NS", slack as "--slack SLACK"
+  graph as "GRAPH",
+  bundles as "BUNDLES",
+  handoff as "--handoff NS",
+  slack as "--slack SLACK",
+  threads as "--threads N",
+  runs as "--runs N"
 }
 
 // The ways that the command can stop early.
@@ -27,6 +39,7 @@ table Trouble  | exit_code: u8 {
   bad_graph    | 1
   cannot_start | 2
   cannot_write | 3
+  wrong_result | 4
 }
 
 type Stop { trouble: Trouble, message: Text }
@@ -58,6 +71,11 @@ fn write_bundles(to: Path, plan: Plan, names: [Str]) {
   }
 }
 
+// This isn't buffered, since the runs take as long as the costs say, which may be a while.
+fn print(text: Str) {
+  io.write_stdout(text) catch e { fail stop(:cannot_write, "{e}") }
+}
+
 fn run(options: Options) {
   text = read_graph(options.graph.path(), options.bundles.path())
   build = steps.parse(text) catch mistake { fail stop(:bad_graph, mistake.message()) }
@@ -70,7 +88,14 @@ fn run(options: Options) {
     else fail stop(:cannot_start, "the slack is more than 2^60 nanoseconds")
   merged = merging.merge(take build.dag, options.handoff, limit)
   write_bundles(options.bundles.path(), merged.plan, build.names)
-  Console.print(report.of_merging(merged, path).trim_end())
+  print(report.of_merging(merged, path))
+  if options.no_run { return }
+
+  outcome = trial.compare(merged.plan, options.threads else cores.count(), options.runs) catch e {
+    fail stop(:wrong_result, "the runs disagree on the result of {build.names[e.step]}")
+  }
+
+  print("\n{report.of_trial(outcome)}")
 }
 
 fn main() -> u8 {

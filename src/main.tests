@@ -25,8 +25,18 @@ test "it writes the bundles, and reports on them" with scenarios {
       refused: could close a circle    0
       refused: could exceed the slack  2
       """
-    expect run_command("graph out") == CommandResult { stdout: stdout + "\n" }
+    expect run_command("graph out --no-run") == CommandResult { stdout: stdout + "\n" }
     expect read_file("out") == "0 cost 1000 after steps load mesh skin pack\n"
+  })
+}
+
+test "it runs both versions, and counts the handoffs saved" with scenarios {
+  with_tool(() => {
+    result = run_command("graph out --threads 2 --runs 2")
+    expect result.exit_code == 0 and result.stderr == ""
+    expect result.stdout.contains("2 threads, best of 2")
+    expect result.stdout.contains("Bundling saved 3 of 4 handoffs")
+    expect result.stdout.contains("Every step had the same result in every run")
   })
 }
 
@@ -61,6 +71,8 @@ test "it refuses a bad graph or option, and leaves the files alone" with scenari
     expect run_command("graph ./graph") == refusal(2, "the bundles would overwrite the graph")
     expect run_command("graph no/out") == refusal(3, "\"no/out\": no such file or folder")
     expect run_command("graph out --handoff 0").exit_code == 2
+    expect run_command("graph out --threads 257").exit_code == 2
+    expect run_command("graph out --runs 0").exit_code == 2
     expect run_command("graph out --slack lots").exit_code == 2
     expect run_command("graph out --handoff 1152921504606846976")
       == refusal(2, "the handoffs add up to more than 2^60 nanoseconds")
@@ -71,5 +83,5 @@ test "it refuses a bad graph or option, and leaves the files alone" with scenari
 }
 
 test "whatever fails, the bundles are the old ones or the new ones" with scenarios {
-  with_tool(() => check_all_or_nothing("graph out"))
+  with_tool(() => check_all_or_nothing("graph out --no-run"))
 }

@@ -1,6 +1,7 @@
 // What the command prints.
 import unicode
 import ./merging { Merged }
+import ./trial { Trial }
 
 pub fn of_merging(merged: Merged, path_before: Int) -> Text {
   plan = merged.plan
@@ -26,5 +27,28 @@ pub fn of_merging(merged: Merged, path_before: Int) -> Text {
 
   "{sizes}\n{merges}"
 }
+
+pub fn of_trial(trial: Trial) -> Text {
+  (before, after) = (trial.unbundled, trial.bundled)
+  timings = table_of([
+    ["{trial.threads.with_noun("thread", "threads")}, best of {trial.repeats}", "steps", "bundles"],
+    ["handoffs", before.handoffs.with_commas(), after.handoffs.with_commas()],
+    ["time (ms)", milliseconds(before.time), milliseconds(after.time)],
+  ])
+
+  saved = before.handoffs - after.handoffs
+  var out =
+    "{timings}\nBundling saved {saved.with_commas()} of {before.handoffs.with_commas()} handoffs"
+  if after.time > 0s {
+    speedup = before.time.float_seconds() / after.time.float_seconds()
+    out.add(", and ran {speedup.to_fixed(2)} times as fast")
+  }
+
+  out.add(".\nOne thread with no pool took {milliseconds(trial.plain_time)} ms.\n")
+  out.add("Every step had the same result in every run (checksum {trial.checksum.hex(16)}).\n")
+  out
+}
+
+fn milliseconds(time: Duration) -> Text { (time.float_seconds() * 1000.0).to_fixed(3) }
 
 fn table_of(rows: [List<Text>]) -> Text { unicode.format_table(rows, [:left, :right, :right]) }

@@ -1,0 +1,59 @@
+// Runs the steps and the bundles on the same pool, and compares them.
+import splitmix
+import ./jobs { Jobs }
+import ./plan { Plan }
+import ./pool { Threads }
+import ./work
+
+pub type Repeats = Int where it >= 1, "must be at least 1"
+
+pub data Timing { handoffs: Int, time: Duration }
+
+// `plain_time` is what one thread takes, with no pool. Each of the others is the best of `repeats`.
+pub data Trial {
+  threads: Threads,
+  repeats: Repeats,
+  unbundled: Timing,
+  bundled: Timing,
+  plain_time: Duration,
+  checksum: u64,
+}
+
+pub data Mismatch { step: Int }
+
+// Fails if any run gives a step a different result than one thread does.
+pub fn compare(plan: Plan, threads: Threads, repeats: Repeats) -> Trial {
+  start = Clock.monotonic()
+  expected = work.run_in_order(plan.steps)
+  plain_time = Clock.monotonic() - start
+
+  single_steps = Jobs(Plan.unbundled(plan.steps, plan.handoff))
+  bundles = Jobs(plan)
+  var unbundled = time_run(single_steps, threads, expected)
+  var bundled = time_run(bundles, threads, expected)
+
+  // The two take turns, so that a busy spell on the machine doesn't count against just one.
+  for _ in 1..repeats {
+    unbundled.time = min(unbundled.time, time_run(single_steps, threads, expected).time)
+    bundled.time = min(bundled.time, time_run(bundles, threads, expected).time)
+  }
+
+  var checksum = u64(0)
+  for result in expected { checksum = splitmix.mix(checksum ^ result) }
+  Trial { threads, repeats, unbundled, bundled, plain_time, checksum }
+}
+
+fn time_run(jobs: Jobs, threads: Threads, expected: [u64]) -> Timing {
+  finished = pool.run(jobs, threads)
+  check_results(finished.results, expected)
+  Timing { handoffs: finished.handoffs, time: finished.time }
+}
+
+fn check_results(results: [u64], expected: [u64]) {
+  require results.size == expected.size
+  claim succeeds == (results == expected)
+
+  for step, result in results {
+    if result != expected[step] { fail Mismatch { step } }
+  }
+}

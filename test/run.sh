@@ -13,6 +13,11 @@ try_shape tree 30000 1000
 try_shape chain 30000 1
 try_shape fan 30000 8100
 
+# Far more threads than cores, and most of them asleep at any time.
+sh "$top/examples/make-graph.sh" grid 30000 > graph
+"$PROGRAM" graph bundles --threads 256 --runs 1 > report
+grep -q '^Every step had the same result in every run' report
+
 printf 'a 5\nb 7 a\n' > graph
 "$PROGRAM" graph bundles > report
 grep -qx '0 cost 12 after steps a b' bundles

@@ -31,14 +31,24 @@ pub spec fn Dag.can_end_at(self, ends: [Int], handoff: Int) -> Bool {
   }
 }
 
+// Whether every node starts at once, or just as one that it needs ends.
+spec fn Dag.never_idles(self, ends: [Int], handoff: Int) -> Bool {
+  ends.size <= @costs.size and every node in 0..ends.size {
+    ends[node] == handoff + @costs[node] or any need in @needs.listed(node) {
+      need < node and ends[need] + handoff + @costs[node] == ends[node]
+    }
+  }
+}
+
 // When each node would end if it had a thread as soon as it was ready, and paid for one handoff.
 pub fn Dag.earliest_ends(self, handoff: Handoff) -> List<Int> {
   claim result.size == @costs.size and @can_end_at(result, handoff)
+  claim @never_idles(result, handoff)
 
   var ends = List<Int>()
   ends.reserve(@size())
   for node, cost in @costs {
-    invariant ends.size == node and @can_end_at(ends, handoff)
+    invariant ends.size == node and @can_end_at(ends, handoff) and @never_idles(ends, handoff)
 
     ends.push(last_end(ends, @needs.row(node)) + handoff + cost)
   }
@@ -48,6 +58,7 @@ pub fn Dag.earliest_ends(self, handoff: Handoff) -> List<Int> {
 
 fn last_end(ends: [Int], nodes: [u32]) -> Int {
   claim result >= 0 and every node in nodes { node < ends.size and ends[node] <= result }
+  claim result == 0 or any node in nodes { ends[node] == result }
 
   var last = 0
   for node in nodes { last = max(last, ends[node]) }
@@ -56,7 +67,13 @@ fn last_end(ends: [Int], nodes: [u32]) -> Int {
 
 // The time that the longest chain of nodes takes, with a handoff for each.
 pub fn Dag.critical_path(self, handoff: Handoff) -> Int {
+  require @costs.size <= 1 << 32
   claim @has_no_circle() and @is_within(result, handoff)
+
+  // Some chain does take that long, so the slack isn't measured from an inflated path.
+  claim any chain: [u32] {
+    @is_chain(chain) and @cost_of(chain) + chain.size * handoff == result
+  }
 
   ends = @earliest_ends(handoff)
   prove every chain: [u32] {
@@ -65,7 +82,10 @@ pub fn Dag.critical_path(self, handoff: Handoff) -> Int {
     along_chain(self, chain, ends, handoff)
   }
 
-  ends.max() else 0
+  longest = ends.max() else 0
+  spec chain = if ends.find(longest) is some(last) { @chain_to(last, ends, handoff) } else { [] }
+  prove @is_chain(chain) and @cost_of(chain) + chain.size * handoff == longest
+  longest
 }
 
 // No chain comes back to the node that it began with.
@@ -87,6 +107,22 @@ spec fn Dag.holds_for(self, chain: [u32], ends: [Int], handoff: Int) -> Bool {
   last < ends.size
     and @cost_of(chain) + chain.size * handoff <= ends[last]
     and (chain.size == 1 or chain[0] < last)
+}
+
+// Follows the needs that held each node up, back from `node`.
+spec fn Dag.chain_to(self, node: Int, ends: [Int], handoff: Int) -> [u32] {
+  decreases max(node, 0)
+  claim if 0 <= node < ends.size <= 1 << 32 and @never_idles(ends, handoff) {
+    0 < result.size <= node + 1
+      and result[result.size - 1] == node
+      and @is_chain(result)
+      and @cost_of(result) + result.size * handoff == ends[node]
+  }
+
+  if not (0 <= node < ends.size <= min(@costs.size, 1 << 32)) { return [] }
+  held_up_by = @needs.listed(node)
+    .first_where(need => need < node and ends[need] + handoff + @costs[node] == ends[node])
+  if held_up_by is some(need) { @chain_to(need, ends, handoff) + [u32(node)] } else { [u32(node)] }
 }
 
 proof fn along_chain(graph: Dag, chain: [u32], ends: [Int], handoff: Int) {

@@ -19,6 +19,9 @@ const top_price_in_handoffs = 200
 
 // Returns bundles whose critical path is at most `limit`, which the steps' own has to be too.
 pub fn merge(take steps: Dag, handoff: Handoff, limit: Int) -> Merged {
+  claim identical(result.plan.steps, old steps)
+  claim result.plan.handoff == handoff and result.plan.limit == limit
+
   var bundle_of = List.filled_by(steps.size(), step => u32(step)), graph = copy steps
   var rules = Rules { handoff, limit, max_price: 0 }, tally = Tally {}
   var rounds = 0, idle_rounds = 0

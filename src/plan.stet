@@ -17,7 +17,7 @@ pub type Plan {
   claim keeps_needs(@steps, @bundles, @bundle_of)
   claim has_true_costs(@steps, @bundles, @members)
   claim @bundles.has_no_circle()
-  claim @bundles.is_within(@limit, @handoff)
+  claim @bundles.is_within(@critical_path, @handoff) and @critical_path <= @limit
 
 // Every step is listed by its own bundle, by no other, and only once.
 spec fn is_partition(steps: Dag, bundles: Dag, members: Rows, bundle_of: [u32]) -> Bool {

@@ -75,6 +75,19 @@ type Verdict = fits(Slot) | may_close_circle | may_stretch_path
 // Decides whether a node may join the bundle in `slot`, given when its inputs from outside that
 // bundle are ready.
 fn judge(slot: Slot, arrival: Arrival, ready: Int) -> Verdict {
+  // The merged bundle has time for all of its work, after its inputs and before its users.
+  claim if result is :fits(merged) {
+    merged.start >= max(slot.start, ready)
+      and merged.end - merged.start == slot.end - slot.start + arrival.cost
+      and merged.end <= min(slot.next_start, arrival.deadline.time)
+      and merged.end
+        <= if slot.deadline.owner == arrival.node {
+          slot.deadline.otherwise
+        } else {
+          slot.deadline.time
+        }
+  }
+
   // A route from the bundle to the node through a third bundle would start before `ready`.
   if slot.next_start < ready { return :may_close_circle }
 

@@ -1,3 +1,4 @@
+import ./models { Sketch, dag_of, edges_of, longest_chain }
 import ./rows { Rows }
 
 // Returns each node's bundle, with a handoff of 100.
@@ -61,4 +62,16 @@ test "siblings stay apart if one needs the other through a third node" {
   graph = Dag { costs: [0, 50, 50, 50, 50], needs: Rows.of([[], [0], [1], [2, 0], [1, 2]]) }
   (bundle_of, tally) = swept(graph, 9999, max_price: 0)
   expect bundle_of[1] != bundle_of[3] and tally.may_close_circle > 0
+}
+
+test "no round closes a circle or exceeds the limit" (
+  sketches: List<Sketch>,
+  slack: u8,
+  price: u16,
+) {
+  graph = dag_of(sketches)
+  limit = graph.critical_path(100) + slack
+  (bundle_of, _) = swept(graph, limit, price)
+  bundles = graph.grouped(bundle_of, Set.of(bundle_of).size)
+  expect longest_chain(bundles.costs, edges_of(bundles), 100) is some(path) and path <= limit
 }

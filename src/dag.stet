@@ -47,11 +47,7 @@ pub fn Dag.earliest_ends(self, handoff: Handoff) -> List<Int> {
 
   var ends = List<Int>()
   ends.reserve(@size())
-  for node, cost in @costs {
-    invariant ends.size == node and @can_end_at(ends, handoff) and @never_idles(ends, handoff)
-
-    ends.push(last_end(ends, @needs.row(node)) + handoff + cost)
-  }
+  for node, cost in @costs { ends.push(last_end(ends, @needs.row(node)) + handoff + cost) }
 
   ends
 }

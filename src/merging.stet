@@ -8,7 +8,7 @@ import ./dag { Dag, Handoff }
 import ./plan { Plan }
 import ./sweep { Round, Rules, Tally }
 
-pub data Merged { plan: Plan, rounds: Int, tally: Tally }
+pub data Merged { plan: Plan, tally: Tally }
 
 // Merging stops after a round in each direction that saves less than one bundle in this many.
 const worthwhile_share = 200
@@ -24,8 +24,8 @@ pub fn merge(take steps: Dag, handoff: Handoff, limit: Int) -> Merged {
 
   var bundle_of = List.filled_by(steps.size(), step => u32(step)), graph = copy steps
   var rules = Rules { handoff, limit, max_price: 0 }, tally = Tally {}
-  var rounds = 0, idle_rounds = 0
-  while idle_rounds < 2 or rounds % 2 == 1 {
+  var is_backward = false, idle_rounds = 0
+  while idle_rounds < 2 or is_backward {
     round = sweep.run(graph, rules, edit tally)
     next_of = last_to_first(round)
     for edit bundle in bundle_of { bundle = next_of[bundle] }
@@ -37,11 +37,11 @@ pub fn merge(take steps: Dag, handoff: Handoff, limit: Int) -> Merged {
     rules.max_price = max_price
     graph = graph.grouped(next_of, round.ends.size)
     graph.needs = graph.needs.transposed()
-    rounds += 1
+    is_backward = not is_backward
   }
 
   plan = Plan(steps, bundle_of, handoff, limit) catch flaw { panic("merging broke a rule: {flaw}") }
-  Merged { plan, rounds, tally }
+  Merged { plan, tally }
 }
 
 // Skips ahead to a price that lets in another merge, if there's one that's worth making.

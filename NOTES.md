@@ -15,3 +15,21 @@ SPEC.md is a brief, so these were decided here. Say if you meant otherwise.
 4. Merging never stretches the estimated critical path beyond the slack that I allowed.
 5. Both runs give every step the same result.
 6. A graph with a mistake in it is refused, and my files are left as they were.
+
+## Other rules
+- The check on a merge is cautious. It may refuse one that a search of the whole graph would allow,
+  and a merge that's refused in several rounds is counted in each.
+- Steps are siblings if they need the same bundle, are needed by the same one, or have no needs or no
+  users at all.
+- Only small merges are made. One that would hold a step up by more than 200 handoffs, or 100 for
+  siblings, is left out even if there's slack for it.
+- The same graph and options always give the same bundles and the same checksum.
+- A step's made-up work is one turn of a short loop for each nanosecond of its cost, so a run takes
+  about as long as the costs say.
+- A handoff is one job taken from the pool's queue, whichever thread takes it. The times include
+  starting the threads, but not merging or laying out the jobs.
+- A name is any UTF-8 without spaces or `#`. A need that's listed twice counts once. An empty graph
+  has no bundles.
+- The graph file has to be under 4 GiB. The total cost, the total of the handoffs and the slack can
+  each be at most 2^60 nanoseconds, and a handoff is at least 1.
+- The bundles file is replaced all at once, before the runs, and can't be the graph file.

@@ -1,4 +1,5 @@
 // A dependency graph. Its nodes are steps, or bundles of them, and its times are in nanoseconds.
+import parallel
 import ./rows { Rows }
 
 // Times are limited to about 36 years, so that a few of them can be added without overflow.
@@ -151,4 +152,25 @@ pub fn Dag.grouped(self, group_of: [u32], group_count: Size) -> Dag {
   }
 
   Dag { costs, needs }
+}
+
+// Returns the same graph, in which node `order[n]` has become node `n`. `number_of` is the inverse.
+pub fn Dag.reordered(self, order: [u32], number_of: [u32]) -> Dag {
+  Dag {
+    costs: parallel.map(order, node => @costs[node]),
+    needs: @needs.picked(order, need => number_of[need]),
+  }
+}
+
+// Row `d` lists the nodes of *depth* `d`, which have that many before them on their longest chain.
+pub fn Dag.by_depth(self) -> Rows {
+  var depths = List<u32>.filled(@size(), 0), deepest = u32(0)
+  for node in 0..@size() {
+    var depth = u32(0)
+    for need in @needs.row(node) { depth = max(depth, depths[need] + 1) }
+    depths[node] = depth
+    deepest = max(deepest, depth)
+  }
+
+  Rows.by_key(depths, deepest + 1)
 }

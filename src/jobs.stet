@@ -1,78 +1,102 @@
-// A plan, laid out for running. Each bundle is a job that can run on its own once it has been given
-// the results that it needs from other jobs.
+// Steps or bundles, laid out for running. Each is a job that can run on its own once it has been
+// given the results that it needs from other jobs.
+import ./dag { Dag }
 import ./plan { Plan }
 import ./rows { Rows }
 import ./work
 
-// A step's *place* is its position in `steps.items`, so each job's results lie side by side.
+// A step's *place* is its position in `steps`. Each job's places lie side by side, and the jobs are
+// sorted by depth, so that one seldom needs another that's just ahead of it.
 pub type Jobs {
-  pub readonly steps: Rows,  // For each job, its steps.
-  pub readonly imports: Rows,  // For each job, the places of the results that it's given.
-  pub readonly users: Rows,  // For each job, the jobs that wait for it.
-  costs: List<Int>,  // For each place, the step's cost.
-  inputs: Rows,  // For each place, where the step's inputs are among its job's values.
+  pub readonly steps: List<u32>,
+  pub readonly places: List<u32>,        // For each step, its place.
+  pub readonly depth_starts: List<u32>,  // The first job of each depth, and then the count.
+  by_place: Dag,                         // The steps' costs and needs, with places for numbers.
+  bundles: Bundles?,                     // Without these, each step is a job.
 }
 
-pub fn Jobs.new(plan: Plan) -> Jobs {
-  steps = plan.members
-  var place_of = List<u32>.filled(steps.items.size, 0)
-  for place, step in steps.items { place_of[step] = u32(place) }
+// For each bundle, its first place, and those of the bundles that it waits for.
+type Bundles { starts: List<u32>, waits: Rows }
 
-  // A job's values are its own steps' results, and then its imports.
-  var imports = Rows.new(), inputs = Rows.new()
-  var value_of = List.filled(steps.items.size, Value { job: u32.max_value(), at: 0 })
-  for job in 0..steps.count() {
-    var value_count = u32(steps.row(job).size)
-    for at, step in steps.row(job) {
-      for need in plan.steps.needs.row(step) {
-        if value_of[need].job != job {
-          value_of[need] = Value { job: u32(job), at: value_count }
-          value_count += 1
-          imports.add(place_of[need])
-        }
+pub fn Jobs.of_steps(graph: Dag) -> Jobs {
+  (depth_starts, steps) = graph.by_depth().into_parts()
+  lay_out(graph, steps, depth_starts, none)
+}
 
-        inputs.add(value_of[need].at)
-      }
+pub fn Jobs.of_bundles(plan: Plan) -> Jobs {
+  (depth_starts, order) = plan.bundles.by_depth().into_parts()
+  job_of = rows.positions_in(order)
+  (starts, steps) = plan.members.picked(order, step => step).into_parts()
+  waits = plan.bundles.needs.picked(order, bundle => starts[job_of[bundle]])
+  lay_out(plan.steps, steps, depth_starts, Bundles { starts, waits })
+}
 
-      inputs.end_row()
-      value_of[step] = Value { job: u32(job), at: u32(at) }
+fn lay_out(
+  graph: Dag,
+  take steps: List<u32>,
+  take depth_starts: List<u32>,
+  take bundles: Bundles?,
+) -> Jobs {
+  places = rows.positions_in(steps)
+  Jobs { by_place: graph.reordered(steps, places), steps, places, depth_starts, bundles }
+}
+
+pub inline fn Jobs.count(self) -> Int {
+  if @bundles is some(bundles) { bundles.waits.count() } else { @steps.size }
+}
+
+// A job's first place. The job after the last begins at the end.
+pub inline fn Jobs.start(self, job: u32) -> u32 {
+  if @bundles is some(bundles) { bundles.starts[job] } else { job }
+}
+
+// The first places of the jobs that have to end before this one starts.
+pub inline fn Jobs.waits(self, job: u32) -> [u32] {
+  if @bundles is some(bundles) { bundles.waits.row(job) } else { @by_place.needs.row(job) }
+}
+
+// The values that a thread's job reads and writes.
+pub type Values {
+  inputs: List<u64>,
+  pub readonly outputs: List<u64>,
+  prefetched: Int,  // The thread has asked for the results that the needs up to here refer to.
+}
+
+pub fn Values.new() -> Values { Values { inputs: [], outputs: [], prefetched: 0 } }
+
+// A thread that waits for memory while it has the pool's lock holds up all the others. It can't
+// tell which job it will get next, so it asks for what the next few dozen will read.
+const lookahead = 32
+
+// Fetches a job's inputs from the results so far, which are by place. Those that the job makes
+// itself are fetched too, since that's quicker than leaving them out, but they're never used.
+pub inline fn Jobs.load(self, job: u32, results: [u64], edit values: Values) {
+  needs = @by_place.needs
+  end = needs.start(@start(job + 1))
+  values.inputs.clear()
+  for place in needs.items[needs.start(@start(job))..end] { values.inputs.push(results[place]) }
+
+  ahead = min(end + lookahead, needs.items.size)
+  for at in max(values.prefetched, end)..ahead { results.prefetch(needs.items[at]) }
+  values.prefetched = ahead
+}
+
+pub fn Jobs.run(self, job: u32, edit values: Values) {
+  first = @start(job)
+  @by_place.needs.prefetch(Int(first) + lookahead + 16)
+  @by_place.needs.items.prefetch(values.prefetched + lookahead)
+  @by_place.needs.items.prefetch(values.prefetched + lookahead + 16)
+
+  var input = 0
+  values.outputs.clear()
+  for here in first..@start(job + 1) {
+    var state = work.begin(@steps[here])
+    for place in @by_place.needs.row(here) {
+      value = if place >= first { values.outputs[place - first] } else { values.inputs[input] }
+      state = work.take_in(state, value)
+      input += 1
     }
 
-    imports.end_row()
+    values.outputs.push(work.finish(state, @by_place.costs[here]))
   }
-
-  costs = steps.items.map(step => plan.steps.costs[step])
-  Jobs { steps, imports, users: plan.bundles.needs.transposed(), costs, inputs }
-}
-
-// Where a step's result is among the values of the last job that had it.
-data Value { job: u32, at: u32 }
-
-pub fn Jobs.count(self) -> Int { @steps.count() }
-
-// Sets up a job's values, from the results so far, which are by place.
-pub fn Jobs.load(self, job: u32, results: [u64], edit values: List<u64>) {
-  values.clear()
-  values.grow_by(@steps.row(job).size, 0)
-  for place in @imports.row(job) { values.push(results[place]) }
-}
-
-pub fn Jobs.run(self, job: u32, edit values: [u64]) {
-  first = @steps.start(job)
-  for at, step in @steps.row(job) {
-    values[at] = work.run_step(step, @costs[first + at], @inputs.row(first + at), values)
-  }
-}
-
-pub fn Jobs.store(self, job: u32, values: [u64], edit results: [u64]) {
-  first = @steps.start(job)
-  count = @steps.row(job).size
-  results[first..first + count].copy_from(values[..count])
-}
-
-// Puts results that are by place in the order of the steps.
-pub fn Jobs.by_step(self, results: [u64]) -> List<u64> {
-  var ordered = List<u64>.filled(results.size, 0)
-  for place, step in @steps.items { ordered[step] = results[place] }
-  ordered
 }

@@ -75,13 +75,6 @@ pub fn Plan.new(take steps: Dag, take bundle_of: List<u32>, handoff: Handoff, li
   Plan { steps, bundles, members, bundle_of, handoff, limit, critical_path }
 }
 
-// Returns the plan in which each step is a bundle of its own.
-pub fn Plan.unbundled(take steps: Dag, handoff: Handoff) -> Plan {
-  limit = steps.critical_path(handoff)
-  bundle_of = List.filled_by(steps.size(), step => u32(step))
-  Plan(steps, bundle_of, handoff, limit) catch flaw { panic("the steps break a rule: {flaw}") }
-}
-
 fn check_partition(steps: Dag, bundles: Dag, members: Rows, bundle_of: [u32]) {
   claim if succeeds { is_partition(steps, bundles, members, bundle_of) }
 

@@ -2,12 +2,13 @@
 // each trip is a *handoff*: a thread takes the lock, hands in its last job and takes the next.
 import cores
 import tasks
-import ./jobs { Jobs }
+import ./job_queue { JobQueue }
+import ./jobs { Jobs, Values }
 
 pub type Threads = Int where 1 <= it <= 256, "must be from 1 to 256"
 
 // What a thread has in hand.
-type Desk { thread: Int, job: u32? = none, values: List<u64> = [] }
+type Desk { thread: Int, job: u32? = none, values: Values = Values.new() }
 
 // A thread that has been called back from sleep is `waking` until its next trade.
 type Activity = busy | asleep | waking
@@ -15,10 +16,7 @@ type Activity = busy | asleep | waking
 type Turn = work(u32) | sleep | stop
 
 type JobBoard {
-  results: List<u64>,
-  unmet_needs: List<u32>,
-  ready: List<u32>,    // Every job that has become ready, in that order.
-  handoffs: Size = 0,  // How many of those have been taken.
+  queue: JobQueue,
   activities: List<Activity>,
   sleepers: List<Int> = [],
   waking_count: Size = 0,
@@ -30,19 +28,7 @@ locked port Board = JobBoard { trade, is_called, finish }
 const alarms = tasks.Notify.new()
 
 fn JobBoard.new(jobs: Jobs, threads: Threads) -> JobBoard {
-  var unmet_needs = List<u32>.filled(jobs.count(), 0), ready = List<u32>()
-  for user in jobs.users.items { unmet_needs[user] += 1 }
-  ready.reserve(jobs.count())
-  for job, count in unmet_needs {
-    if count == 0 { ready.push(u32(job)) }
-  }
-
-  JobBoard {
-    results: List.filled(jobs.steps.items.size, 0),
-    unmet_needs,
-    ready,
-    activities: List.filled(threads, :busy),
-  }
+  JobBoard { queue: JobQueue(jobs), activities: List.filled(threads, :busy) }
 }
 
 // Takes in the job on the desk, and puts the next one there if any is ready.
@@ -52,32 +38,26 @@ fn JobBoard.trade(edit self, jobs: Jobs, edit desk: Desk) -> Turn {
     @waking_count -= 1
   }
 
-  if desk.job.take() is some(done) {
-    jobs.store(done, desk.values, edit @results)
-    for user in jobs.users.row(done) {
-      @unmet_needs[user] -= 1
-      if @unmet_needs[user] == 0 { @ready.push(user) }
-    }
-  }
+  if desk.job.take() is some(done) { @queue.finish(jobs, jobs.start(done), desk.values.outputs) }
 
-  if @handoffs == jobs.count() { return :stop }
-  job = @ready.get(@handoffs) else {
+  if @queue.taken == jobs.count() { return :stop }
+  job = @queue.next(jobs) else {
     @activities[desk.thread] = :asleep
     @sleepers.push(desk.thread)
     return :sleep
   }
 
-  @handoffs += 1
   desk.job = job
-  jobs.load(job, @results, edit desk.values)
-  @call_sleepers(is_over: @handoffs == jobs.count())
+  jobs.load(job, @queue.results, edit desk.values)
+  if not @sleepers.is_empty() { @call_sleepers(jobs) }
   :work(job)
 }
 
 // Wakes a thread for each job that's waiting, or all of them once the last job has been taken.
-fn JobBoard.call_sleepers(edit self, is_over: Bool) {
-  while is_over or @waking_count < @ready.size - @handoffs {
-    thread = @sleepers.pop() else return
+fn JobBoard.call_sleepers(edit self, jobs: Jobs) {
+  while @sleepers.last() is some(thread) {
+    if @queue.taken < jobs.count() and not @queue.has_ready(jobs, @waking_count + 1) { return }
+    @sleepers.pop()
     @activities[thread] = :waking
     @waking_count += 1
     alarms.derive(thread).wake_all()
@@ -86,7 +66,7 @@ fn JobBoard.call_sleepers(edit self, is_over: Bool) {
 
 fn JobBoard.is_called(self, thread: Int) -> Bool { @activities[thread] == :waking }
 
-fn JobBoard.finish(edit self) -> (List<u64>, Int) { (replace(edit @results, []), @handoffs) }
+fn JobBoard.finish(edit self) -> (List<u64>, Int) { (@queue.take_results(), @queue.taken) }
 
 fn work_until_done(jobs: Jobs, thread: Int) {
   var desk = Desk { thread }
@@ -101,7 +81,7 @@ fn work_until_done(jobs: Jobs, thread: Int) {
   }
 }
 
-// `results` are in the order of the steps. `time` includes starting the threads.
+// `results` are by place. `time` includes starting the threads.
 pub data Run { results: List<u64>, handoffs: Int, time: Duration }
 
 pub fn run(jobs: Jobs, threads: Threads) -> Run {
@@ -110,6 +90,6 @@ pub fn run(jobs: Jobs, threads: Threads) -> Run {
     cores.each(threads, thread => work_until_done(jobs, thread))
     time = Clock.monotonic() - start
     (results, handoffs) = Board.finish()
-    Run { results: jobs.by_step(results), handoffs, time }
+    Run { results, handoffs, time }
   }
 }

@@ -1,4 +1,6 @@
 // Many short lists of numbers, stored end to end so that a million of them take two allocations.
+import parallel
+import ./parts
 
 pub type Rows { bounds: List<u32>, pub readonly items: List<u32> }
 
@@ -14,6 +16,9 @@ pub fn Rows.of(lists: [List<u32>]) -> Rows {
   rows
 }
 
+// Returns where each row begins, followed by the end, and the items.
+pub fn Rows.into_parts(take self) -> (List<u32>, List<u32>) { (take @bounds, take @items) }
+
 pub fn Rows.count(self) -> Int { @bounds.size - 1 }
 
 // The position in `items` where a row begins. The row after the last begins at the end.
@@ -24,6 +29,8 @@ pub fn Rows.row(self, row: Int) -> [u32] {
 
   @items[@bounds[row]..@bounds[row + 1]]
 }
+
+pub fn Rows.prefetch(self, row: Int) { @bounds.prefetch(row) }
 
 // A row as claims see it, which is empty if there's no such row.
 pub spec fn Rows.listed(self, row: Int) -> [u32] {
@@ -39,6 +46,34 @@ pub fn Rows.end_row(edit self) { @bounds.push(u32(@items.size)) }
 
 pub fn Rows.sort_each(edit self) {
   for row in 0..@count() { @items[@bounds[row]..@bounds[row + 1]].sort() }
+}
+
+// Returns the rows that `order` lists, with `rename` applied to each item.
+pub inline fn Rows.picked(self, order: [u32], rename: pure fn(u32) -> u32) -> Rows {
+  var bounds = List<u32>.filled(order.size + 1, 0), total = u32(0)
+  parallel.each_index(order.size, at => { bounds[at] = u32(@row(order[at]).size) })
+  for edit bound in bounds { (bound, total) = (total, total + bound) }
+
+  var items = List<u32>.filled(total, 0)
+  firsts = parts.cuts(order.size)
+  parallel.parts(edit items, firsts.map(first => Int(bounds[first])), (part, edit out) => {
+    var at = 0
+    for row in order[firsts[part]..firsts[part + 1]] {
+      for item in @row(row) {
+        out[at] = rename(item)
+        at += 1
+      }
+    }
+  })
+
+  Rows { bounds, items }
+}
+
+// Returns where each number is in `order`, which lists them all once.
+pub fn positions_in(order: [u32]) -> List<u32> {
+  var positions = List<u32>.filled(order.size, 0)
+  for at, number in order { positions[number] = u32(at) }
+  positions
 }
 
 // Returns rows in which row `k` lists the positions in `keys` that hold `k`, in rising order.

@@ -27,8 +27,8 @@ pub fn compare(plan: Plan, threads: Threads, repeats: Repeats) -> Trial {
   expected = work.run_in_order(plan.steps)
   plain_time = Clock.monotonic() - start
 
-  single_steps = Jobs(Plan.unbundled(plan.steps, plan.handoff))
-  bundles = Jobs(plan)
+  single_steps = Jobs.of_steps(plan.steps)
+  bundles = Jobs.of_bundles(plan)
   var unbundled = time_run(single_steps, threads, expected)
   var bundled = time_run(bundles, threads, expected)
 
@@ -45,15 +45,15 @@ pub fn compare(plan: Plan, threads: Threads, repeats: Repeats) -> Trial {
 
 fn time_run(jobs: Jobs, threads: Threads, expected: [u64]) -> Timing {
   finished = pool.run(jobs, threads)
-  check_results(finished.results, expected)
+  check_results(finished.results, jobs.places, expected)
   Timing { handoffs: finished.handoffs, time: finished.time }
 }
 
-fn check_results(results: [u64], expected: [u64]) {
-  require results.size == expected.size
-  claim succeeds == (results == expected)
+fn check_results(results: [u64], places: [u32], expected: [u64]) {
+  require places.size == expected.size
+  tested claim succeeds == (every step, place in places { results[place] == expected[step] })
 
-  for step, result in results {
-    if result != expected[step] { fail Mismatch { step } }
+  for step, place in places {
+    if results[place] != expected[step] { fail Mismatch { step } }
   }
 }

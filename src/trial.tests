@@ -18,5 +18,5 @@ test "the checksum depends on the graph, and not on the threads" {
 
 test "a run with a wrong result is caught" {
   expected = work.run_in_order(plan_with(2).steps)
-  expect time_run(Jobs(plan_with(5)), 2, expected) fails Mismatch { step: 1 }
+  expect time_run(Jobs.of_bundles(plan_with(5)), 2, expected) fails Mismatch { step: 1 }
 }

@@ -1,6 +1,13 @@
 import random
-import ./models { Sketch, dag_of, edges_of, longest_chain }
+import ./models { Sketch, dag_of, edges_of, longest_chain, random_dag }
+import ./plain_merging
 import ./rows { Rows }
+
+fn expect_plain_choices(steps: Dag, handoff: Handoff, slack: Int) {
+  limit = steps.critical_path(handoff) + slack
+  merged = merge(steps, handoff, limit)
+  expect (merged.plan.bundle_of, merged.tally) == plain_merging.merge(steps, handoff, limit)
+}
 
 // Checks the rules from the lists of members alone, with none of the plan's own checks.
 fn expect_rules_kept(steps: Dag, handoff: Handoff, slack: Int) {
@@ -22,6 +29,7 @@ fn expect_rules_kept(steps: Dag, handoff: Handoff, slack: Int) {
   costs = lists.map(list => list.sum(step => steps.costs[step]))
   expect longest_chain(costs, edges, handoff) == plan.critical_path
   expect plan.critical_path <= limit
+  expect_plain_choices(steps, handoff, slack)
 }
 
 test "merging keeps the rules" (sketches: List<Sketch>, extra: u8, slack: u8) {
@@ -81,4 +89,22 @@ test "the slack in a fan goes to its many siblings, and not to the step at eithe
   steps = Dag { costs: List.filled(2002, 10), needs }
   plan = merge(steps, 1000, steps.critical_path(1000) + 90).plan
   expect plan.bundles.size() == 1 + 2000 / 10 + 1
+}
+
+test "it makes the plain version's choices, at every scale of time" (seed: u32, size: u8) {
+  var rng = random.new(seed)
+  unit = 1 << [0, 0, 17, 20, 40][rng.below(5)]
+  steps = random_dag(seed, size, unit)
+  expect_plain_choices(steps, unit * (1 + rng.below(100)), unit * rng.below(8).pow(4))
+}
+
+test "it makes the plain version's choices on either side of a limit of 31 bits" {
+  steps = random_dag(each(1, 2, 3), 200, 1 << 17)
+  handoff = 1 << 23
+  expect_plain_choices(steps, handoff, (1 << 31) - steps.critical_path(handoff) - each(0, 1))
+}
+
+test "it makes the plain version's choices in a graph that's split among the cores" {
+  set_time_limit(120s)
+  expect_plain_choices(random_dag(each(1, 2), 20_000), 100, 500)
 }

@@ -1,4 +1,5 @@
 // Generated graphs for the tests, and slow, obvious answers to compare the real ones with.
+import random
 import ./dag { Dag }
 import ./rows { Rows }
 
@@ -19,6 +20,26 @@ pub fn dag_of(sketches: [Sketch]) -> Dag {
   }
 
   Dag { costs: sketches.map(sketch => Int(sketch.cost)), needs: Rows.of(needs) }
+}
+
+// A graph of any size, whose seed chooses how far back the needs reach, and how alike the costs
+// are. A few nodes have many needs or many users. Each cost is a multiple of `unit`.
+pub fn random_dag(seed: u32, size: Size, unit: Int = 1) -> Dag {
+  var rng = random.new(seed), needs = Rows.new()
+  reach = 1 + rng.below(size + 1) / (1 + rng.below(4).pow(3))
+  top_cost = 1 + rng.below(7).pow(3)
+  for node in 0..size {
+    var row = List<u32>()
+    for _ in 0..min(node, rng.below(if rng.below(30) == 0 { 25 } else { 4 })) {
+      need = if rng.below(8) == 0 { node / 50 } else { node - 1 - rng.below(min(node, reach)) }
+      row.push_unique(u32(need))
+    }
+
+    for need in row { needs.add(need) }
+    needs.end_row()
+  }
+
+  Dag { costs: List.filled_by(size, _ => unit * rng.below(top_cost)), needs }
 }
 
 // Every dependency, as (the node that's needed, the node that needs it).

@@ -5,98 +5,66 @@
 // latest start that still meets the limit. A merge has to fit between its neighbors in that
 // timetable, which takes a few comparisons. Every dependency then still runs forward in time, so
 // there's no circle, and everything still ends by the limit, so no chain is too long.
-import ./dag { Dag, Handoff }
+//
+// Most of the merges that are tried aren't made, for reasons that a processor can't predict. So
+// they're judged and counted without a branch, and only a promising one is priced.
+import ./dag { Handoff }
+import ./nodes { Deadline, Node, nobody, pick }
+import ./prices { Prices, edge_price, sibling_price }
+import ./rows { Rows }
+import ./times { Time }
 
-const nobody = u32.max_value()
-
-// When something has to end, for the sake of the nodes that need it. The most urgent of those is
-// `owner`, and `otherwise` is early enough for all the rest, in case the owner joins the bundle.
-data Deadline { time: Int, owner: u32, otherwise: Int }
-
-fn Deadline.and_also(self, other: Deadline) -> Deadline {
-  (first, second) = if @time <= other.time { (self, other) } else { (other, self) }
-  Deadline { ..first, otherwise: min(first.otherwise, second.without(first.owner).time) }
-}
-
-fn Deadline.without(self, node: u32) -> Deadline {
-  if @owner == node {
-    Deadline { time: @otherwise, owner: nobody, otherwise: @otherwise }
-  } else {
-    self
-  }
-}
-
-fn deadlines(graph: Dag, handoff: Handoff, limit: Int) -> List<Deadline> {
-  var all = List.filled(graph.size(), Deadline { time: limit, owner: nobody, otherwise: limit })
-  for node, cost in reverse graph.costs {
-    latest_start = Deadline {
-      time: all[node].time - cost - handoff,
-      owner: u32(node),
-      otherwise: limit,
-    }
-
-    for need in graph.needs.row(node) { all[need] = all[need].and_also(latest_start) }
-  }
-
-  all
-}
+// Bundles are numbered from 1, and this stands for none. Joining its slot may always close a
+// circle.
+const no_bundle = u32(0)
 
 // A bundle's place in the timetable.
-data Slot {
-  start: Int,
-  end: Int,
-  deadline: Deadline,
-  next_start: Int,            // The first start of a bundle that needs this one, or else the limit.
-  promised_end: Int,          // The first time that any of its members would have ended by itself.
-  user_count: u32,            // About how many edges lead out of the bundle.
-  newest_user: u32 = nobody,  // The bundle that last took in a node which needs this one.
+pub data Slot<T: Time> {
+  start: T,
+  end: T,
+  next_start: T,     // The first start of a bundle that needs this one, or else the limit.
+  newest_user: u32,  // The bundle that last took in a node which needs this one.
+  deadline: Deadline<T>,
+  promised_end: T,  // The first time that any of its members would have ended by itself.
 }
 
 // The node that's being placed. Its last input comes from the bundle `last_needed`, at `ready`, and
 // those from other bundles are all there by `others_ready`.
-data Arrival {
-  node: u32,
-  cost: Int,
-  deadline: Deadline,
-  need_count: Int,
-  user_count: u32,
+data Arrival<T: Time> {
+  number: u32,
+  node: Node<T>,
   own_end: Int,
   ready: Int,
   last_needed: u32,
   others_ready: Int,
 }
 
-fn Arrival.ready_to_join(self, bundle: u32) -> Int {
-  if bundle == @last_needed { @others_ready } else { @ready }
-}
-
-type Verdict = fits(Slot) | may_close_circle | may_stretch_path
+// The merged bundle would run from `start` to `end`, and fits if it ends by `latest_end`.
+data Verdict { start: Int, end: Int, latest_end: Int, may_close_circle: Bool }
 
 // Decides whether a node may join the bundle in `slot`, given when its inputs from outside that
 // bundle are ready.
-fn judge(slot: Slot, arrival: Arrival, ready: Int) -> Verdict {
+inline fn judge<T: Time>(slot: Slot<T>, arrival: Arrival<T>, ready: Int) -> Verdict {
   // The merged bundle has time for all of its work, after its inputs and before its users.
-  claim if result is :fits(merged) {
-    merged.start >= max(slot.start, ready)
-      and merged.end - merged.start == slot.end - slot.start + arrival.cost
-      and merged.end <= min(slot.next_start, arrival.deadline.time)
-      and merged.end
-        <= if slot.deadline.owner == arrival.node {
-          slot.deadline.otherwise
-        } else {
-          slot.deadline.time
-        }
+  tested claim result.start >= max(slot.start.ns(), ready)
+    and result.end - result.start == slot.end.ns() - slot.start.ns() + arrival.node.cost.ns()
+    and result.latest_end <= min(slot.next_start.ns(), arrival.node.deadline.time.ns())
+    and result.latest_end
+      <= if slot.deadline.owner == arrival.number {
+        slot.deadline.otherwise.ns()
+      } else {
+        slot.deadline.time.ns()
+      }
+
+  start = max(slot.start.ns(), ready)
+  deadline = min(slot.deadline.time_without(arrival.number), arrival.node.deadline.time.ns())
+  Verdict {
+    start,
+    end: start + (slot.end.ns() - slot.start.ns()) + arrival.node.cost.ns(),
+    latest_end: min(deadline, slot.next_start.ns()),
+    // A route from the bundle to the node through a third bundle would start before `ready`.
+    may_close_circle: slot.next_start.ns() < ready,
   }
-
-  // A route from the bundle to the node through a third bundle would start before `ready`.
-  if slot.next_start < ready { return :may_close_circle }
-
-  start = max(slot.start, ready)
-  end = start + (slot.end - slot.start) + arrival.cost
-  deadline = slot.deadline.without(arrival.node).and_also(arrival.deadline)
-  if end > deadline.time or end > slot.next_start { return :may_stretch_path }
-
-  :fits(Slot { ..slot, start, end, deadline })
 }
 
 // What became of the merges that were tried.
@@ -113,166 +81,203 @@ pub data Rules {
   max_price: i128,  // A dearer merge is left for a later round.
 }
 
-// `next_price` is the smallest `max_price` that would have let in another merge.
-pub data Round { bundle_of: List<u32>, ends: List<Int>, next_price: i128? }
+// `next_price` is the next round's `max_price`.
+pub data Round<T: Time> { bundle_of: List<u32>, slots: List<Slot<T>>, next_price: i128 }
 
-type Sweep {
-  rules: Rules,
-  slots: List<Slot>,
+type Sweep<T: Time> {
+  handoff: Handoff,
+  limit: Int,
+  slots: List<Slot<T>>,
+  user_counts: List<u32>,  // For each bundle, about how many edges lead out of it.
   bundle_of: List<u32>,
-  next_price: i128?,
-  tally: Tally,
-  newest_root: u32 = nobody,  // The bundle that last took in a node which needs nothing.
+  newest_root: u32 = no_bundle,  // The bundle that last took in a node which needs nothing.
+  along_edges: Int = 0,
+  of_siblings: Int = 0,
+  misfits: Int = 0,    // The merges that didn't fit,
+  circles: Int = 0,    // those of them that may close a circle,
+  non_tries: Int = 0,  // and those of both that were with `no_bundle`.
 }
 
-// Groups the nodes into bundles. The graph's critical path has to be within the limit.
-pub fn run(graph: Dag, rules: Rules, edit tally: Tally) -> Round {
-  var sweep = Sweep { rules, slots: [], bundle_of: [], next_price: none, tally }
-  sweep.slots.reserve(graph.size())
-  sweep.bundle_of.reserve(graph.size())
-  var user_counts = List<u32>.filled(graph.size(), 0)
-  for need in graph.needs.items { user_counts[need] += 1 }
-
-  for node, deadline in deadlines(graph, rules.handoff, rules.limit) {
-    sweep.prefetch(graph, node)
-    sweep.place(sweep.arrival(graph, u32(node), deadline, user_counts[node]), graph.needs.row(node))
+// Groups the nodes into bundles. Row `n` of `needs` is for node `n`.
+pub simd fn run<T: Time>(
+  ahead: [Node<T>],
+  needs: Rows,
+  rules: Rules,
+  edit tally: Tally,
+) -> Round<T> {
+  var sweep = Sweep<T>.new(ahead.size, rules)
+  var prices = Prices(rules.max_price, rules.handoff, rules.limit)
+  for at, node in ahead {
+    sweep.place(sweep.arrival(u32(at), node, needs), needs.row(at), edit prices)
   }
 
-  tally = sweep.tally
-  Round {
-    ends: sweep.slots.map(slot => slot.end),
-    next_price: sweep.next_price,
-    bundle_of: take sweep.bundle_of,
-  }
+  tally.along_edges += sweep.along_edges
+  tally.of_siblings += sweep.of_siblings
+  tally.may_close_circle += sweep.circles - sweep.non_tries
+  tally.may_stretch_path += sweep.misfits - sweep.circles
+  Round { bundle_of: take sweep.bundle_of, slots: take sweep.slots, next_price: prices.next }
 }
 
-// Placing a node reads its needs' bundle numbers, then their slots, and then its siblings' slots.
-// Those are all over memory, so each is asked for a few nodes before the next.
-fn Sweep.prefetch(self, graph: Dag, node: Int) {
-  if node + 12 >= graph.size() { return }
-  for need in graph.needs.row(node + 12) { @bundle_of.prefetch(need) }
-  for need in graph.needs.row(node + 8) {
-    if @bundle_of.get(need) is some(bundle) { @slots.prefetch(bundle) }
-  }
-
-  for need in graph.needs.row(node + 4) {
-    if @bundle_of.get(need) is some(bundle) { @slots.prefetch(@slots[bundle].newest_user) }
-  }
-}
-
-fn Sweep.arrival(self, graph: Dag, node: u32, deadline: Deadline, user_count: u32) -> Arrival {
-  needs = graph.needs.row(node)
-  cost = graph.costs[node]
-  var ready = 0, last_needed = nobody, others_ready = 0
-  for need in needs {
-    bundle = @bundle_of[need]
-    if bundle == last_needed { continue }
-    end = @slots[bundle].end
-    others_ready = max(others_ready, min(end, ready))
-    if end > ready { (ready, last_needed) = (end, bundle) }
-  }
-
-  own_end = ready + @rules.handoff + cost
-  Arrival {
-    node,
-    cost,
+inline fn Sweep.new<T: Time>(size: Size, rules: Rules) -> Sweep<T> {
+  zero = T.of_ns(0)
+  deadline = Deadline { time: zero, owner: nobody, otherwise: zero }
+  var slots = List<Slot<T>>(), user_counts = List<u32>()
+  slots.reserve(size + 1)
+  user_counts.reserve(size + 1)
+  slots.push(Slot {
+    start: zero,
+    end: zero,
+    next_start: zero,
+    newest_user: no_bundle,
     deadline,
-    need_count: needs.size,
-    user_count,
-    own_end,
-    ready,
-    last_needed,
-    others_ready,
-  }
+    promised_end: zero,
+  })
+
+  user_counts.push(0)
+  bundle_of = List.filled(size, no_bundle)
+  Sweep { handoff: rules.handoff, limit: rules.limit, slots, user_counts, bundle_of }
 }
 
-fn Sweep.place(edit self, arrival: Arrival, needs: [u32]) {
-  bundle = @join_any(arrival, needs) else @open_bundle(arrival)
-  @bundle_of.push(bundle)
+// Placing a node reads its needs' slots, and then its siblings'. Those may be all over memory, so
+// each is asked for some edges before the next.
+inline fn Sweep.prefetch<T: Time>(self, edges: [u32], at: Int) {
+  if at + 32 >= edges.size { return }
+  @slots.prefetch(@bundle_of[edges[at + 32]])
+  @slots.prefetch(@slots[@bundle_of[edges[at + 16]]].newest_user)
+}
+
+inline fn Sweep.arrival<T: Time>(self, number: u32, node: Node<T>, needs: Rows) -> Arrival<T> {
+  var ready = 0, last_needed = no_bundle, others_ready = 0
+  for at, need in needs.row(number) {
+    @prefetch(needs.items, needs.start(number) + at)
+    bundle = @bundle_of[need]
+    end = @slots[bundle].end.ns()
+    others_ready = pick(bundle == last_needed, others_ready, max(others_ready, min(end, ready)))
+    last_needed = pick(end > ready, bundle, last_needed)
+    ready = max(ready, end)
+  }
+
+  own_end = ready + @handoff + node.cost.ns()
+  Arrival { number, node, own_end, ready, last_needed, others_ready }
+}
+
+inline fn Sweep.place<T: Time>(edit self, arrival: Arrival<T>, needs: [u32], edit prices: Prices) {
+  var bundle = @join_any(arrival, needs, edit prices)
+  if bundle == no_bundle { bundle = @open_bundle(arrival) }
+  @bundle_of[arrival.number] = bundle
   if needs.is_empty() { @newest_root = bundle }
 
   start = @slots[bundle].start
   for need in needs {
-    if @bundle_of[need] == bundle { continue }
-    edit needed = @slots[@bundle_of[need]]
-    needed.next_start = min(needed.next_start, start)
+    other = @bundle_of[need]
+    edit needed = @slots[pick(other == bundle, no_bundle, other)]
+    needed.next_start = pick(start.ns() < needed.next_start.ns(), start, needed.next_start)
     needed.newest_user = bundle
   }
 }
 
 // Tries the edge that holds the node up, since merging along another would save it no time, and
 // then its siblings. Nodes are siblings if they need the same bundle, or if neither needs any.
-fn Sweep.join_any(edit self, arrival: Arrival, needs: [u32]) -> u32? {
-  var tried = if needs.is_empty() { @newest_root } else { arrival.last_needed }
-  if @try_join(tried, arrival) { return tried }
-
-  for need in needs {
-    sibling = @slots[@bundle_of[need]].newest_user
-    if sibling == tried or sibling == arrival.last_needed { continue }
-    if @try_join(sibling, arrival) { return sibling }
-    tried = sibling
+inline fn Sweep.join_any<T: Time>(
+  edit self,
+  arrival: Arrival<T>,
+  needs: [u32],
+  edit prices: Prices,
+) -> u32 {
+  if needs.is_empty() {
+    has_joined = @newest_root != no_bundle and @try_sibling(@newest_root, arrival, edit prices)
+    return if has_joined { @newest_root } else { no_bundle }
   }
 
-  none
+  var tried = arrival.last_needed
+  if @try_edge(arrival, needs.size, edit prices) { return tried }
+
+  for need in needs {
+    user = @slots[@bundle_of[need]].newest_user
+    sibling = pick((user == tried) | (user == arrival.last_needed), no_bundle, user)
+    tried = pick(user == arrival.last_needed, tried, user)
+    @non_tries += Int(sibling == no_bundle)
+    if @try_sibling(sibling, arrival, edit prices) { return sibling }
+  }
+
+  no_bundle
 }
 
-fn Sweep.open_bundle(edit self, arrival: Arrival) -> u32 {
+inline fn Sweep.open_bundle<T: Time>(edit self, arrival: Arrival<T>) -> u32 {
+  end = T.of_ns(arrival.own_end)
   @slots.push(Slot {
-    start: arrival.ready,
-    end: arrival.own_end,
-    deadline: arrival.deadline,
-    next_start: @rules.limit,
-    promised_end: arrival.own_end,
-    user_count: arrival.user_count,
+    start: T.of_ns(arrival.ready),
+    end,
+    next_start: T.of_ns(@limit),
+    newest_user: no_bundle,
+    deadline: arrival.node.deadline,
+    promised_end: end,
   })
 
+  @user_counts.push(arrival.node.user_count)
   u32(@slots.size - 1)
 }
 
-fn Sweep.try_join(edit self, bundle: u32, arrival: Arrival) -> Bool {
-  if bundle == nobody { return false }
-  match judge(@slots[bundle], arrival, arrival.ready_to_join(bundle)) {
-    :may_close_circle => @tally.may_close_circle += 1
-    :may_stretch_path => @tally.may_stretch_path += 1
-    :fits(merged) => return @join_if_cheap(bundle, merged, arrival)
-  }
+inline fn Sweep.try_edge<T: Time>(
+  edit self,
+  arrival: Arrival<T>,
+  need_count: Int,
+  edit prices: Prices,
+) -> Bool {
+  bundle = arrival.last_needed
+  verdict = judge(@slots[bundle], arrival, arrival.others_ready)
+  @count(verdict)
+  promised_end = @promised_end(bundle, arrival)
+  if verdict.end > min(verdict.latest_end, promised_end + prices.edge_delay) { return false }
 
-  false
-}
-
-fn Sweep.join_if_cheap(edit self, bundle: u32, merged: Slot, arrival: Arrival) -> Bool {
-  slot = @slots[bundle]
-  promised_end = @promised_end(slot, arrival)
-  delay = merged.end - promised_end
-  is_along_edge = bundle == arrival.last_needed
-  price = if is_along_edge {
-    edge_price(delay, slot.user_count + arrival.need_count)
-  } else {
-    sibling_price(delay, @rules.handoff)
-  }
-
-  if price > @rules.max_price {
-    @next_price = min(price, @next_price else price)
-    return false
-  }
-
-  user_count = slot.user_count + arrival.user_count - u32(is_along_edge)
-  @slots[bundle] = Slot { ..merged, promised_end, user_count }
-  if is_along_edge { @tally.along_edges += 1 } else { @tally.of_siblings += 1 }
+  edge_count = Int(@user_counts[bundle]) + need_count
+  if not prices.offer(edge_price(verdict.end - promised_end, edge_count)) { return false }
+  @join(bundle, arrival, verdict, promised_end)
+  @user_counts[bundle] -= 1
+  @along_edges += 1
   true
 }
 
-// Prices only decide which merges get the slack first, so they can't break a rule. Their weights
-// come from trying the shapes in examples/make-graph.sh.
-//
-// A merge beside a node with many edges takes slack from every one of them, to save one handoff.
-fn edge_price(delay: Int, edge_count: Int) -> i128 { i128(delay) * max(1, edge_count - 8) }
+inline fn Sweep.try_sibling<T: Time>(
+  edit self,
+  bundle: u32,
+  arrival: Arrival<T>,
+  edit prices: Prices,
+) -> Bool {
+  verdict = judge(@slots[bundle], arrival, arrival.ready)
+  @count(verdict)
+  if verdict.end > min(verdict.latest_end, arrival.own_end + prices.sibling_delay) { return false }
 
-// Grouping siblings takes no handoff off any chain, so it waits for the merges that do.
-fn sibling_price(delay: Int, handoff: Handoff) -> i128 { 2 * (i128(delay) + handoff) }
+  promised_end = @promised_end(bundle, arrival)
+  if not prices.offer(sibling_price(verdict.end - promised_end, @handoff)) { return false }
+  @join(bundle, arrival, verdict, promised_end)
+  @of_siblings += 1
+  true
+}
+
+inline fn Sweep.count<T: Time>(edit self, verdict: Verdict) {
+  @misfits += Int(verdict.end > verdict.latest_end)
+  @circles += Int(verdict.may_close_circle)
+}
 
 // If nothing but the new node needs a bundle, then it doesn't matter when its members end.
-fn Sweep.promised_end(self, slot: Slot, arrival: Arrival) -> Int {
-  is_only_user = slot.deadline.owner == arrival.node and slot.deadline.otherwise == @rules.limit
-  if is_only_user { arrival.own_end } else { min(slot.promised_end, arrival.own_end) }
+inline fn Sweep.promised_end<T: Time>(self, bundle: u32, arrival: Arrival<T>) -> Int {
+  slot = @slots[bundle]
+  is_only_user = (slot.deadline.owner == arrival.number) & (slot.deadline.otherwise.ns() == @limit)
+  pick(is_only_user, arrival.own_end, min(slot.promised_end.ns(), arrival.own_end))
+}
+
+inline fn Sweep.join<T: Time>(
+  edit self,
+  bundle: u32,
+  arrival: Arrival<T>,
+  verdict: Verdict,
+  promised_end: Int,
+) {
+  edit slot = @slots[bundle]
+  slot.start = T.of_ns(verdict.start)
+  slot.end = T.of_ns(verdict.end)
+  slot.promised_end = T.of_ns(promised_end)
+  slot.deadline = slot.deadline.without(arrival.number).and_also(arrival.node.deadline)
+  @user_counts[bundle] += arrival.node.user_count
 }

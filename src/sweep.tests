@@ -1,11 +1,12 @@
+import ./dag { Dag }
 import ./models { Sketch, dag_of, edges_of, longest_chain }
-import ./rows { Rows }
 
-// Returns each node's bundle, with a handoff of 100.
+// Returns each node's bundle, counted from 0, with a handoff of 100.
 fn swept(graph: Dag, limit: Int, max_price: Int = 9999) -> (List<u32>, Tally) {
   var tally = Tally {}
-  round = run(graph, Rules { handoff: 100, limit, max_price }, edit tally)
-  (round.bundle_of, tally)
+  ahead = nodes.of_graph<u32>(graph, 100, limit)
+  round = run(ahead, graph.needs, Rules { handoff: 100, limit, max_price }, edit tally)
+  (round.bundle_of.map(bundle => bundle - 1), tally)
 }
 
 test "a chain merges with no slack and no delay" {
@@ -21,28 +22,26 @@ test "a merge may use the slack exactly, and no more" {
 }
 
 test "a node can't join a bundle that it also needs through another" {
-  slot = Slot {
+  slot = Slot<Int> {
     start: 0,
     end: 105,
     deadline: Deadline { time: 9999, owner: nobody, otherwise: 9999 },
     next_start: 105,
     promised_end: 105,
-    user_count: 2,
+    newest_user: 2,
   }
 
   arrival = Arrival {
-    node: 2,
-    cost: 0,
-    deadline: slot.deadline,
-    need_count: 2,
-    user_count: 0,
+    number: 2,
+    node: Node { cost: 0, deadline: slot.deadline, user_count: 0 },
     own_end: 310,
     ready: 210,
     last_needed: 1,
     others_ready: 105,
   }
 
-  expect judge(slot, arrival, arrival.ready_to_join(0)) == :may_close_circle
+  verdict = judge(slot, arrival, arrival.ready)
+  expect verdict.may_close_circle and verdict.end > verdict.latest_end
 }
 
 test "siblings are grouped until the slack is used up" {

@@ -99,6 +99,7 @@ fn run(options: Options) {
 }
 
 fn main() -> u8 {
+  cores.use_huge_pages()
   options = cli.read<Options>("bundle") catch e { return cli.report(e) }
   run(options) catch e {
     return io.report(e.trouble.exit_code, "bundle: {system.unquoted_line(e.message)}")

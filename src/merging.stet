@@ -7,8 +7,9 @@
 import ./dag { Dag, Handoff }
 import ./nodes
 import ./plan { Plan }
-import ./sweep { Round, Rules, Tally }
+import ./sweep { Rules, Tally }
 import ./times { Time }
+import ./turning
 
 pub data Merged { plan: Plan, tally: Tally }
 
@@ -32,36 +33,22 @@ pub fn merge(take steps: Dag, handoff: Handoff, limit: Int) -> Merged {
 
 // Returns each step's bundle.
 fn propose<T: Time>(steps: Dag, handoff: Handoff, limit: Int) -> (List<u32>, Tally) {
-  var bundle_of = List.filled_by(steps.size(), step => u32(step)), graph = copy steps
+  var bundle_of = List.filled_by(steps.size(), step => u32(step))
+  var ahead = nodes.of_graph<T>(steps, handoff, limit), needs = copy steps.needs
   var rules = Rules { handoff, limit, max_price: 0 }, tally = Tally {}
   var is_backward = false, idle_rounds = 0
   while idle_rounds < 2 or is_backward {
-    ahead = nodes.of_graph<T>(graph, handoff, limit)
-    round = sweep.run(ahead, graph.needs, rules, edit tally)
-    next_of = last_to_first(round)
-    for edit bundle in bundle_of { bundle = next_of[bundle] }
-
-    count = round.slots.size - 1
-    max_price = round.next_price
-    is_idle =
-      (graph.size() - count) * worthwhile_share <= graph.size() and max_price == rules.max_price
+    round = sweep.run(ahead.take(), needs, rules, edit tally)
+    (before, after) = (round.bundle_of.size, round.slots.size - 1)
+    is_idle = (before - after) * worthwhile_share <= before and round.next_price == rules.max_price
     idle_rounds = if is_idle { idle_rounds + 1 } else { 0 }
-    rules.max_price = max_price
-    graph = graph.grouped(next_of, count)
-    graph.needs = graph.needs.transposed()
+    rules.max_price = round.next_price
+
+    turned = turning.turn(round, needs, rules)
+    bundle_of.parallel_each((_, edit bundle) => { bundle = turned.next_of[bundle] })
+    (ahead, needs) = (take turned.nodes, take turned.needs)
     is_backward = not is_backward
   }
 
   (bundle_of, tally)
-}
-
-// Returns each node's bundle, with the bundles numbered from the last to end to the first. That's a
-// dependency order for the next round, in which every edge is turned around.
-fn last_to_first<T: Time>(round: Round<T>) -> List<u32> {
-  var order =
-    List.filled_by(round.slots.size - 1, at => (round.slots[at + 1].end.ns(), u32(at + 1)))
-  order.sort_by_int(((end, _)) => end)
-  var number_of = List<u32>.filled(order.size + 1, 0)
-  for at, (_, bundle) in order { number_of[bundle] = u32(order.size - 1 - at) }
-  round.bundle_of.map(bundle => number_of[bundle])
 }

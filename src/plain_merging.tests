@@ -1,5 +1,6 @@
 // Merging, written plainly and on one thread. The real code has to make the very same choices.
 import ./dag { Dag, Handoff }
+import ./rows { Rows }
 import ./sweep { Tally }
 
 // Merging stops after a round in each direction that saves less than one bundle in this many.
@@ -25,12 +26,25 @@ pub fn merge(steps: Dag, handoff: Handoff, limit: Int) -> (List<u32>, Tally) {
     idle_rounds = if is_idle { idle_rounds + 1 } else { 0 }
     rules.max_price = max_price
     graph = graph.grouped(next_of, round.ends.size)
-    graph.needs = graph.needs.transposed()
+    graph.needs = transposed(graph.needs)
     is_backward = not is_backward
   }
 
   (bundle_of, tally)
 }
+
+// Returns rows in which row `k` lists the rows here that hold `k`, in rising order.
+fn transposed(rows: Rows) -> Rows {
+  var lists = List<List<u32>>.filled(rows.count(), [])
+  for row in 0..rows.count() {
+    for key in rows.row(row) { lists[key].push(u32(row)) }
+  }
+
+  Rows.of(lists)
+}
+
+expect transposed(Rows.of([[], [0], [1, 0], []])) == Rows.of([[1, 2], [2], [], []])
+expect transposed(Rows.new()) == Rows.new()
 
 // Skips ahead to a price that lets in another merge, if there's one that's worth making.
 fn next_max_price(rules: Rules, next_price: i128?) -> i128 {

@@ -16,6 +16,11 @@ pub fn Rows.of(lists: [List<u32>]) -> Rows {
   rows
 }
 
+// `bounds` has where each row begins, followed by the end.
+pub fn Rows.of_parts(take bounds: List<u32>, take items: List<u32>) -> Rows {
+  Rows { bounds, items }
+}
+
 // Returns where each row begins, followed by the end, and the items.
 pub fn Rows.into_parts(take self) -> (List<u32>, List<u32>) { (take @bounds, take @items) }
 
@@ -43,6 +48,11 @@ pub spec fn Rows.listed(self, row: Int) -> [u32] {
 pub fn Rows.add(edit self, item: u32) { @items.push(item) }
 
 pub fn Rows.end_row(edit self) { @bounds.push(u32(@items.size)) }
+
+// Replaces each item `n` with `names[n]`.
+pub fn Rows.rename_items(edit self, names: [u32]) {
+  @items.parallel_each((_, edit item) => { item = names[item] })
+}
 
 pub fn Rows.sort_each(edit self) {
   for row in 0..@count() { @items[@bounds[row]..@bounds[row + 1]].sort() }
@@ -82,19 +92,6 @@ pub fn Rows.by_key(keys: [u32], row_count: Size) -> Rows {
   for at, key in reverse keys {
     bounds[key] -= 1
     items[bounds[key]] = u32(at)
-  }
-
-  Rows { bounds, items }
-}
-
-// Returns rows in which row `k` lists the rows here that hold `k`, in rising order.
-pub fn Rows.transposed(self) -> Rows {
-  var bounds = row_ends(@items, @count()), items = List<u32>.filled(@items.size, 0)
-  for row in reverse 0..@count() {
-    for key in @row(row) {
-      bounds[key] -= 1
-      items[bounds[key]] = u32(row)
-    }
   }
 
   Rows { bounds, items }

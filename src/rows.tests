@@ -13,11 +13,6 @@ test "by_key lists each key's positions in order" (keys: List<Key>) {
   }
 }
 
-test "transposed swaps rows and items" {
-  expect Rows.of([[], [0], [1, 0], []]).transposed() == Rows.of([[1, 2], [2], [], []])
-  expect Rows.new().transposed() == Rows.new()
-}
-
 test "picked returns the rows in the order asked for, with their items renamed" {
   expect Rows.of([[1], [], [2, 0]]).picked([2, 1, 0], item => item + 5)
     == Rows.of([[7, 5], [], [6]])

@@ -82,14 +82,24 @@ pub data Rules {
 }
 
 // `next_price` is the next round's `max_price`.
-pub data Round<T: Time> { bundle_of: List<u32>, slots: List<Slot<T>>, next_price: i128 }
+pub data Round<T: Time> {
+  bundle_of: List<u32>,
+  earlier: List<u32>,  // For each node, how far back its bundle's member before it is, or 0.
+  slots: List<Slot<T>>,
+  members: List<Members>,
+  next_price: i128,
+}
+
+// A bundle's last node, and about how many edges lead out of it.
+pub data Members { last: u32, user_count: u32 }
 
 type Sweep<T: Time> {
   handoff: Handoff,
   limit: Int,
   slots: List<Slot<T>>,
-  user_counts: List<u32>,  // For each bundle, about how many edges lead out of it.
+  members: List<Members>,
   bundle_of: List<u32>,
+  earlier: List<u32>,
   newest_root: u32 = no_bundle,  // The bundle that last took in a node which needs nothing.
   along_edges: Int = 0,
   of_siblings: Int = 0,
@@ -115,15 +125,21 @@ pub simd fn run<T: Time>(
   tally.of_siblings += sweep.of_siblings
   tally.may_close_circle += sweep.circles - sweep.non_tries
   tally.may_stretch_path += sweep.misfits - sweep.circles
-  Round { bundle_of: take sweep.bundle_of, slots: take sweep.slots, next_price: prices.next }
+  Round {
+    bundle_of: take sweep.bundle_of,
+    earlier: take sweep.earlier,
+    slots: take sweep.slots,
+    members: take sweep.members,
+    next_price: prices.next,
+  }
 }
 
 inline fn Sweep.new<T: Time>(size: Size, rules: Rules) -> Sweep<T> {
   zero = T.of_ns(0)
   deadline = Deadline { time: zero, owner: nobody, otherwise: zero }
-  var slots = List<Slot<T>>(), user_counts = List<u32>()
+  var slots = List<Slot<T>>(), members = List<Members>()
   slots.reserve(size + 1)
-  user_counts.reserve(size + 1)
+  members.reserve(size + 1)
   slots.push(Slot {
     start: zero,
     end: zero,
@@ -133,9 +149,16 @@ inline fn Sweep.new<T: Time>(size: Size, rules: Rules) -> Sweep<T> {
     promised_end: zero,
   })
 
-  user_counts.push(0)
+  members.push(Members { last: nobody, user_count: 0 })
   bundle_of = List.filled(size, no_bundle)
-  Sweep { handoff: rules.handoff, limit: rules.limit, slots, user_counts, bundle_of }
+  Sweep {
+    handoff: rules.handoff,
+    limit: rules.limit,
+    slots,
+    members,
+    bundle_of,
+    earlier: List.filled(size, 0),
+  }
 }
 
 // Placing a node reads its needs' slots, and then its siblings'. Those may be all over memory, so
@@ -214,7 +237,7 @@ inline fn Sweep.open_bundle<T: Time>(edit self, arrival: Arrival<T>) -> u32 {
     promised_end: end,
   })
 
-  @user_counts.push(arrival.node.user_count)
+  @members.push(Members { last: arrival.number, user_count: arrival.node.user_count })
   u32(@slots.size - 1)
 }
 
@@ -230,10 +253,10 @@ inline fn Sweep.try_edge<T: Time>(
   promised_end = @promised_end(bundle, arrival)
   if verdict.end > min(verdict.latest_end, promised_end + prices.edge_delay) { return false }
 
-  edge_count = Int(@user_counts[bundle]) + need_count
+  edge_count = Int(@members[bundle].user_count) + need_count
   if not prices.offer(edge_price(verdict.end - promised_end, edge_count)) { return false }
   @join(bundle, arrival, verdict, promised_end)
-  @user_counts[bundle] -= 1
+  @members[bundle].user_count -= 1
   @along_edges += 1
   true
 }
@@ -279,5 +302,7 @@ inline fn Sweep.join<T: Time>(
   slot.end = T.of_ns(verdict.end)
   slot.promised_end = T.of_ns(promised_end)
   slot.deadline = slot.deadline.without(arrival.number).and_also(arrival.node.deadline)
-  @user_counts[bundle] += arrival.node.user_count
+  edit members = @members[bundle]
+  members.user_count += arrival.node.user_count
+  @earlier[arrival.number] = arrival.number - replace(edit members.last, arrival.number)
 }

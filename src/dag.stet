@@ -1,5 +1,6 @@
 // A dependency graph. Its nodes are steps, or bundles of them, and its times are in nanoseconds.
 import parallel
+import ./parts
 import ./rows { Rows }
 
 // Times are limited to about 36 years, so that a few of them can be added without overflow.
@@ -173,4 +174,18 @@ pub fn Dag.by_depth(self) -> Rows {
   }
 
   Rows.by_key(depths, deepest + 1)
+}
+
+// Whether every node comes after those that it needs.
+pub fn Dag.is_in_order(self) -> Bool {
+  firsts = parts.cuts(@size())
+  parallel
+    .filled_by(firsts.size - 1, part => {
+      for node in firsts[part]..firsts[part + 1] {
+        if @needs.row(node).any(need => need >= node) { return false }
+      }
+
+      true
+    })
+    .all(is_in_order => is_in_order)
 }

@@ -5,11 +5,12 @@ import io
 import system
 import ./dag { Handoff, max_time }
 import ./merging
+import ./names { Names }
 import ./plan { Plan }
 import ./pool { Threads }
 import ./report
 import ./slack { Slack }
-import ./steps
+import ./steps { Steps }
 import ./trial { Repeats }
 
 const usual_slack = Slack { amount: 10, is_percent: true }
@@ -58,9 +59,15 @@ fn read_graph(graph: Path, bundles: Path) -> Text {
   }
 }
 
-fn write_bundles(to: Path, plan: Plan, names: [Str]) {
+fn read_steps(options: Options) -> Steps {
+  text = read_graph(options.graph.path(), options.bundles.path())
+  seed = u64(Random.below(Int.max_value()))
+  steps.parse(text, seed) catch mistake { fail stop(:bad_graph, mistake.message()) }
+}
+
+fn write_bundles(to: Path, plan: Plan, names: Names) {
   io.save_or_print(to, add => {
-    var line = ""
+    var line = List<u8>()
     for bundle in 0..plan.bundles.size() {
       line.clear()
       plan.write_bundle(bundle, names, edit line)
@@ -77,8 +84,7 @@ fn print(text: Str) {
 }
 
 fn run(options: Options) {
-  text = read_graph(options.graph.path(), options.bundles.path())
-  build = steps.parse(text) catch mistake { fail stop(:bad_graph, mistake.message()) }
+  build = read_steps(options)
   if i128(build.dag.size()) * options.handoff > max_time {
     fail stop(:cannot_start, "the handoffs add up to more than 2^60 nanoseconds")
   }
@@ -92,7 +98,7 @@ fn run(options: Options) {
   if options.no_run { return }
 
   outcome = trial.compare(merged.plan, options.threads else cores.count(), options.runs) catch e {
-    fail stop(:wrong_result, "the runs disagree on the result of {build.names[e.step]}")
+    fail stop(:wrong_result, "the runs disagree on the result of {build.names.text(e.step)}")
   }
 
   print("\n{report.of_trial(outcome)}")

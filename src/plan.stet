@@ -1,6 +1,7 @@
 // The finished bundles. Merging only proposes a grouping: a Plan can't be made from one that breaks
 // a rule, so nothing that's written or run depends on the merging being right.
 import ./dag { Dag, Handoff }
+import ./names { Names }
 import ./rows { Rows }
 
 // Row `b` of `members` lists the steps of bundle `b`, in the order that they run.
@@ -132,10 +133,10 @@ fn sorted_has(sorted: [u32], wanted: u32) -> Bool {
 }
 
 // Appends a bundle's line of the output, such as "7 cost 450 after 2 5 steps mesh skin".
-pub fn Plan.write_bundle(self, bundle: Int, names: [Str], edit out: Text) {
-  out.add("{bundle} cost {@bundles.costs[bundle]} after")
-  for need in @bundles.needs.row(bundle) { out.add(" {need}") }
-  out.add(" steps")
-  for step in @members.row(bundle) { out.add(" {names[step]}") }
+pub fn Plan.write_bundle(self, bundle: Int, names: Names, edit out: List<u8>) {
+  out.extend("{bundle} cost {@bundles.costs[bundle]} after")
+  for need in @bundles.needs.row(bundle) { out.extend(" {need}") }
+  out.extend(" steps")
+  for step in @members.row(bundle) { out.extend(names.spaced(step)) }
   out.push('\n')
 }

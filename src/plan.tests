@@ -6,9 +6,11 @@ fn diamond() -> Dag {
 
 test "a plan is written as a line for each bundle" {
   plan = Plan(diamond(), [0, 0, 1, 2], 10, 40)
-  var out = ""
-  for bundle in 0..3 { plan.write_bundle(bundle, ["a", "b", "c", "d"], edit out) }
-  expect out == "0 cost 3 after steps a b\n1 cost 3 after 0 steps c\n2 cost 4 after 0 1 steps d\n"
+  names = Names("a b c d", [0, 2, 4, 6])
+  var out = List<u8>()
+  for bundle in 0..3 { plan.write_bundle(bundle, names, edit out) }
+  expect out.utf8()
+    == "0 cost 3 after steps a b\n1 cost 3 after 0 steps c\n2 cost 4 after 0 1 steps d\n"
   expect plan.critical_path == 40
 }
 

@@ -54,6 +54,53 @@ pub fn Rows.rename_items(edit self, names: [u32]) {
   @items.parallel_each((_, edit item) => { item = names[item] })
 }
 
+// Keeps only the first of an item's copies in each row.
+pub fn Rows.without_repeats(take self) -> Rows {
+  firsts = parts.cuts(@count(), weight: @items.size)
+  repeats = parallel
+    .filled_by(firsts.size - 1, part => {
+      var found = List<u32>()
+      for row in firsts[part]..firsts[part + 1] {
+        find_repeats(@row(row), @bounds[row], edit found)
+      }
+
+      found
+    })
+    .flatten()
+  if repeats.is_empty() { return self }
+
+  var (bounds, items) = @into_parts()
+  for dropped, at in repeats {
+    end = repeats.get(dropped + 1) else u32(items.size)
+    items.copy_items(at + 1, at - dropped, end - at - 1)
+  }
+
+  items.truncate(items.size - repeats.size)
+  var dropped = 0
+  for edit bound in bounds {
+    while dropped < repeats.size and repeats[dropped] < bound { dropped += 1 }
+    bound = u32(bound - dropped)
+  }
+
+  Rows { bounds, items }
+}
+
+// Adds the position of each item that has come before, counting from `start`.
+inline fn find_repeats(row: [u32], start: u32, edit found: List<u32>) {
+  if row.size <= 64 {
+    for at in 1..row.size {
+      if row[..at].has(row[at]) { found.push(u32(start + at)) }
+    }
+  } else {
+    is_sorted = row.is_sorted()
+    var seen = Set<u32>()
+    for at, item in row {
+      is_repeat = if is_sorted { at > 0 and row[at - 1] == item } else { not seen.add(item) }
+      if is_repeat { found.push(u32(start + at)) }
+    }
+  }
+}
+
 pub fn Rows.sort_each(edit self) {
   for row in 0..@count() { @items[@bounds[row]..@bounds[row + 1]].sort() }
 }

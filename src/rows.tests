@@ -17,3 +17,11 @@ test "picked returns the rows in the order asked for, with their items renamed" 
   expect Rows.of([[1], [], [2, 0]]).picked([2, 1, 0], item => item + 5)
     == Rows.of([[7, 5], [], [6]])
 }
+
+test "without_repeats keeps each item's first copy" (lists: List<List<u8>>, is_sorted: Bool) {
+  // A long row is handled in other ways than a short one.
+  var long = (lists.flatten() + [1, 0]).repeat(40)
+  if is_sorted { long.sort() }
+  all = (lists + [long]).map(list => list.map(item => u32(item)))
+  expect Rows.of(all).without_repeats() == Rows.of(all.map(list => Set.of(list).keys()))
+}

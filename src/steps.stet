@@ -1,13 +1,17 @@
 // Reads a graph file, which has a line for each step: its name, its cost and the steps it needs.
 import graph { Graph }
-import ./dag { Dag, max_time }
+import parallel
+import ./dag { Dag }
+import ./lines { Lines }
+import ./name_table { NameTable }
+import ./names { Names }
 import ./rows { Rows }
 
 // Steps and dependencies are counted in 32 bits, and each takes at least two bytes of the file.
 pub const max_file_bytes = (1 << 32) - 4
 
 // The steps, numbered in dependency order. A file that's already in that order keeps it.
-pub data Steps { names: List<Str>, dag: Dag }
+pub data Steps { names: Names, dag: Dag }
 
 pub type Problem =
   | bad_cost(Text)
@@ -36,79 +40,60 @@ pub fn Mistake.message(self) -> Text {
   "line {@line}: {detail}"
 }
 
-// A step as it's written. `needs` is the rest of its line, since those may be defined later.
-type Entry { line: Int, name: Str, cost: Int, needs: Str }
-
-const blank = ascii_set(" \t\r\x0c")
-
-pub fn parse(text: Str) -> Steps {
+// `seed` only changes how names are hashed, so that no file can be made to collide.
+pub fn parse(text: Str, seed: u64) -> Steps {
   require text.size <= max_file_bytes
 
-  entries = read_entries(text.trim_prefix("\u{feff}"))
-  needs = resolve_needs(entries)
-  order = dependency_order(entries, needs)
-
-  var number_of = List<u32>.filled(order.size, 0)
-  for number, at in order { number_of[at] = u32(number) }
-  as_written = Dag { costs: entries.map(entry => entry.cost), needs }
-  Steps { names: order.map(at => entries[at].name), dag: as_written.grouped(number_of, order.size) }
-}
-
-fn read_entries(text: Str) -> List<Entry> {
-  var entries = List<Entry>(), line = 0, total_cost = 0
-  for whole_line in text.split('\n') {
-    line += 1
-    (name, after_name) = first_word(whole_line.cut('#').0)
-    if name.is_empty() { continue }
-
-    (digits, needs) = first_word(after_name)
-    cost = digits.parse_digits(10) else fail Mistake { line, problem: :bad_cost(name) }
-    if cost > max_time - total_cost { fail Mistake { line, problem: :too_costly } }
-    total_cost += cost
-    entries.push(Entry { line, name, cost, needs })
+  bytes = text.trim_prefix("\u{feff}").bytes
+  Lines { name_starts, costs, needs } = lines.read(bytes) catch e {
+    problem = if e.is_too_costly { :too_costly } else { Problem.bad_cost(word_at(bytes, e.at)) }
+    fail mistake_at(bytes, e.at, problem)
   }
 
-  entries
-}
-
-// Returns the first word, which is empty if there's none, and the text after it.
-fn first_word(text: Str) -> (Str, Str) {
-  rest = text.trim_start()
-  end = rest.find_in(blank) else rest.size
-  (rest[..end], rest[end..])
-}
-
-// Returns the positions of the entries that each entry needs.
-fn resolve_needs(entries: [Entry]) -> Rows {
-  var positions = Map<Str, u32>()
-  positions.reserve(entries.size)
-  for at, entry in entries {
-    first = positions.get_or_insert(entry.name, u32(at))
-    if first != at {
-      fail Mistake { line: entry.line, problem: :repeated(entry.name, entries[first].line) }
-    }
+  as_written = Dag { costs, needs: resolved(bytes, name_starts, needs, seed) }
+  if as_written.is_in_order() {
+    return Steps { names: Names(bytes, name_starts), dag: as_written }
   }
 
-  var needs = Rows.new()
-  for entry in entries {
-    for name in entry.needs.words() {
-      needs.add(positions.get(name) else fail Mistake { line: entry.line, problem: :unknown(name) })
-    }
-
-    needs.end_row()
+  order = dependency_order(as_written) catch circle {
+    starts = circle.nodes.map(step => name_starts[step])
+    fail mistake_at(bytes, starts[0], :circle(starts.map(start => word_at(bytes, start))))
   }
 
-  needs
+  Steps {
+    names: Names(bytes, parallel.map(order, step => name_starts[step])),
+    dag: as_written.reordered(order, rows.positions_in(order)),
+  }
 }
 
-// Returns the entries' positions, with each after all that it needs.
-fn dependency_order(entries: [Entry], needs: Rows) -> List<u32> {
-  links = Graph.filled_by(entries.size, (edit links, at) => {
-    for need in needs.row(at) { links.add(need) }
+// Turns where each need is written into the position of its step, and drops any that's repeated.
+fn resolved(bytes: [u8], name_starts: [u32], take needs: Rows, seed: u64) -> Rows {
+  known = NameTable(bytes, name_starts, seed) catch repeat {
+    first_line = line_at(bytes, repeat.first_at)
+    fail mistake_at(bytes, repeat.at, :repeated(word_at(bytes, repeat.at), first_line))
+  }
+
+  var (bounds, items) = needs.into_parts()
+  known.look_up_all(edit items) catch e {
+    fail mistake_at(bytes, e.at, :unknown(word_at(bytes, e.at)))
+  }
+
+  Rows.of_parts(bounds, items).without_repeats()
+}
+
+// Returns the steps' positions, with each after all that it needs.
+fn dependency_order(steps: Dag) -> List<u32> {
+  links = Graph.filled_by(steps.size(), (edit links, at) => {
+    for need in steps.needs.row(at) { links.add(need) }
   })
 
-  links.reverse_toposort() catch circle {
-    names = circle.nodes.map(at => "{entries[at].name}")
-    fail Mistake { line: entries[circle.nodes[0]].line, problem: :circle(names) }
-  }
+  links.reverse_toposort()
 }
+
+fn mistake_at(bytes: [u8], at: Int, take problem: Problem) -> Mistake {
+  Mistake { line: line_at(bytes, at), problem }
+}
+
+fn line_at(bytes: [u8], at: Int) -> Int { 1 + bytes[..at].count(byte => byte == '\n') }
+
+fn word_at(bytes: [u8], at: Int) -> Text { bytes[at..lines.word_end(bytes, at)].utf8_lossy() }

@@ -1,14 +1,27 @@
 import random
-import ./models { Sketch, dag_of, edges_of }
+import ./models { Sketch, dag_of, edges_of, random_dag }
+import ./plain_steps
 
-fn complaint(text: Str) -> Text {
-  _ = parse(text) catch mistake { return mistake.message() }
+fn Steps.name_list(self) -> List<Text> { List.filled_by(@dag.size(), step => @names.text(step)) }
+
+// Also checks that the plain version reads the same steps, or finds the same mistake.
+fn complaint(text: Str, seed: u64 = 0) -> Text {
+  read = parse(text, seed) catch mistake {
+    _ = plain_steps.parse(text) catch expected {
+      expect mistake == expected
+      return mistake.message()
+    }
+
+    panic("the plain version finds no mistake")
+  }
+
+  expect (read.name_list(), read.dag) == plain_steps.parse(text)
   "no mistake"
 }
 
 test "it reads comments, blank lines, tabs, CR LF, repeated needs and steps in any order" {
-  read = parse("\u{feff}# a build\r\npack 30 mesh\tmesh é # last\r\n\n  mesh 0\r\né\t7 mesh")
-  expect read.names == ["mesh", "é", "pack"]
+  read = parse("\u{feff}# a build\r\npack 30 mesh\tmesh é # last\r\n\n  mesh 0\r\né\t7 mesh", 0)
+  expect read.name_list() == ["mesh", "é", "pack"]
   expect read.dag == Dag { costs: [0, 7, 30], needs: Rows.of([[], [0], [0, 1]]) }
 }
 
@@ -37,16 +50,67 @@ test "a graph reads back the same from shuffled lines" (sketches: List<Sketch>, 
     n => "{n} {written.costs[n]} {written.needs.row(n).map(need => "{need}").join(" ")}",
   )
 
-  expect parse(lines.join("\n")).dag == written
+  expect parse(lines.join("\n"), seed).dag == written
 
   var rng = random.new(seed)
   rng.shuffle(edit lines)
   text = lines.join("\n")
-  read = parse(text)
-  numbers = read.names.map(name => name.to_int() else panic("the names are numbers"))
+  read = parse(text, seed)
+  numbers = read.name_list().map(name => name.to_int() else panic("the names are numbers"))
   expect numbers.sorted() == List.filled_by(written.size(), n => n)
   expect read.dag.costs == numbers.map(n => written.costs[n])
   expect edges_of(read.dag).all(((from, to)) => from < to)
   expect edges_of(read.dag).map(((from, to)) => (numbers[from], numbers[to])).sorted()
     == edges_of(written).sorted()
+}
+
+test "any text is read as the plain version reads it" (text: Text, seed: u64) {
+  _ = complaint(text, seed)
+}
+
+// The names are of many lengths, begin alike, and hold bytes that are easy to take for a space.
+fn name_of(number: Int) -> Text {
+  stems = [
+    "", "!", "é\x0b", "seven__", "\"\x00_long_as_16_", "a_name_that_is_longer_than_thirty_two",
+  ]
+  "{stems[number % 6]}{number / 6}"
+}
+
+// Writes a graph in every way that the format allows. About one line in `rarity` has a mistake.
+fn untidy_file(seed: u32, size: Size, rarity: Int) -> Text {
+  var rng = random.new(seed)
+  graph = random_dag(seed, size)
+  var file = List<Text>()
+  for step in 0..size {
+    var words = [name_of(step), "{graph.costs[step].zero_pad(1 + rng.below(12))}"].list()
+    for need in graph.needs.row(step) { words.grow_by(1 + rng.below(9) / 8, name_of(need)) }
+    if rng.below(rarity) == 0 {
+      match rng.below(5) {
+        0 => words[0] = name_of(rng.below(size))
+        1 => words[1] = "{dag.max_time / (1 + rng.below(2))}"
+        2 => words[1] = ["", "1x", "9223372036854775807", "9223372036854775808"][rng.below(4)]
+        else => words.push(name_of(rng.below(size + 3)))
+      }
+    }
+
+    line = words.join([" ", " ", "\t", " \x0c\r "][rng.below(4)])
+    file.push(
+      ["", "", " ", "\n", "# a 1\n"][rng.below(5)]
+        + line
+        + ["", "", "\r", "#x", " # y"][rng.below(5)]
+    )
+  }
+
+  if rng.below(2) == 0 { rng.shuffle(edit file) }
+  file.join("\n")
+}
+
+test "untidy files are read as the plain version reads them" (seed: u32, size: u8) {
+  _ = complaint(untidy_file(seed, size % 64, 30), seed)
+}
+
+test "so are files that are split among the cores" {
+  set_time_limit(120s)
+  expect complaint(untidy_file(1, 35_000, 1 << 40)) == "no mistake"
+  expect complaint(untidy_file(each(2, 3), 35_000, 5000)) != "no mistake"
 }

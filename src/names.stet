@@ -1,0 +1,46 @@
+// The steps' names, copied out of the graph file so that the rest of it can be dropped.
+import parallel
+import ./lines
+import ./parts
+
+// Each name has a space before it, as it will in the output.
+pub type Names { bytes: List<u8>, bounds: List<u32> }
+
+// Takes the word at each of `starts`.
+pub fn Names.new(file: [u8], starts: [u32]) -> Names {
+  var bounds = List<u32>.filled(starts.size + 1, 0), total = u32(0)
+  parallel.each_index(starts.size, step => {
+    bounds[step] = u32(1 + lines.word_end(file, starts[step]) - starts[step])
+  })
+
+  for edit bound in bounds { (bound, total) = (total, total + bound) }
+
+  var bytes = List<u8>.filled(total, 0)
+  firsts = parts.cuts(starts.size)
+  parallel.parts(edit bytes, firsts.map(first => Int(bounds[first])), (part, edit out) => {
+    var at = 0
+    for step in firsts[part]..firsts[part + 1] {
+      size = Int(bounds[step + 1] - bounds[step]) - 1
+      out[at] = ' '
+      copy_name(file, starts[step], size, edit out, at + 1)
+      at += 1 + size
+    }
+  })
+
+  Names { bytes, bounds }
+}
+
+// Most names are short, and it's quickest to copy a fixed number of bytes, so this may write past
+// the name's end.
+inline fn copy_name(from: [u8], start: Int, size: Int, edit to: [u8], at: Int) {
+  if size <= 16 and start + 16 <= from.size and at + 16 <= to.size {
+    to[at..at + 16].copy_from(from[start..start + 16])
+  } else {
+    to[at..at + size].copy_from(from[start..start + size])
+  }
+}
+
+// A step's name, after a space.
+pub fn Names.spaced(self, step: Int) -> [u8] { @bytes[@bounds[step]..@bounds[step + 1]] }
+
+pub fn Names.text(self, step: Int) -> Text { @spaced(step)[1..].utf8_lossy() }

@@ -130,31 +130,6 @@ proof fn along_chain(graph: Dag, chain: [u32], ends: [Int], handoff: Int) {
   if chain.size > 1 { along_chain(graph, chain[..chain.size - 1], ends, handoff) }
 }
 
-// Returns the graph of groups, where node `n` is in group `group_of[n]`. Each group lists the other
-// groups that it needs once. It's up to the caller to number the groups in dependency order.
-pub fn Dag.grouped(self, group_of: [u32], group_count: Size) -> Dag {
-  members = Rows.by_key(group_of, group_count)
-  var costs = List.filled(group_count, 0), needs = Rows.new()
-  var last_needed_by = List.filled(group_count, u32.max_value())
-  for group in 0..group_count {
-    last_needed_by[group] = u32(group)
-    for node in members.row(group) {
-      costs[group] += @costs[node]
-      for need in @needs.row(node) {
-        other = group_of[need]
-        if last_needed_by[other] != group {
-          last_needed_by[other] = u32(group)
-          needs.add(other)
-        }
-      }
-    }
-
-    needs.end_row()
-  }
-
-  Dag { costs, needs }
-}
-
 // Returns the same graph, in which node `order[n]` has become node `n`. `number_of` is the inverse.
 pub fn Dag.reordered(self, order: [u32], number_of: [u32]) -> Dag {
   Dag {

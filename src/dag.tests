@@ -1,4 +1,4 @@
-import ./models { Sketch, dag_of, edges_of, longest_chain }
+import ./models { Sketch, dag_of, edges_of, grouped, longest_chain }
 
 fn diamond() -> Dag {
   Dag { costs: [1, 20, 300, 4000], needs: Rows.of([[], [0], [0], [1, 2]]) }
@@ -16,9 +16,9 @@ test "the critical path is the longest chain" (sketches: List<Sketch>, extra: u8
 }
 
 test "a group adds up its costs, and needs each other group once" {
-  expect diamond().grouped([0, 1, 1, 2], 3)
+  expect grouped(diamond(), [0, 1, 1, 2], 3)
     == Dag { costs: [1, 320, 4000], needs: Rows.of([[], [0], [1]]) }
-  expect diamond().grouped([0, 0, 0, 0], 1) == Dag { costs: [4321], needs: Rows.of([[]]) }
+  expect grouped(diamond(), [0, 0, 0, 0], 1) == Dag { costs: [4321], needs: Rows.of([[]]) }
 }
 
 test "a node's depth is that of its deepest need, plus one" {

@@ -6,6 +6,7 @@ import system
 import ./dag { Handoff, max_time }
 import ./merging
 import ./names { Names }
+import ./output
 import ./plan { Plan }
 import ./pool { Threads }
 import ./report
@@ -66,14 +67,7 @@ fn read_steps(options: Options) -> Steps {
 }
 
 fn write_bundles(to: Path, plan: Plan, names: Names) {
-  io.save_or_print(to, add => {
-    var line = List<u8>()
-    for bundle in 0..plan.bundles.size() {
-      line.clear()
-      plan.write_bundle(bundle, names, edit line)
-      add(line)
-    }
-  }) catch e {
+  io.save_or_print(to, add => output.write(plan, names, add)) catch e {
     fail stop(:cannot_write, "{e}")
   }
 }

@@ -21,18 +21,21 @@ pub fn merge(take steps: Dag, handoff: Handoff, limit: Int) -> Merged {
   claim identical(result.plan.steps, old steps)
   claim result.plan.handoff == handoff and result.plan.limit == limit
 
-  (bundle_of, tally) = if limit <= u32.max_value() {
+  (bundles, bundle_of, tally) = if limit <= u32.max_value() {
     propose<u32>(steps, handoff, limit)
   } else {
     propose<Int>(steps, handoff, limit)
   }
 
-  plan = Plan(steps, bundle_of, handoff, limit) catch flaw { panic("merging broke a rule: {flaw}") }
+  plan = Plan(steps, bundles, bundle_of, handoff, limit) catch flaw {
+    panic("merging broke a rule: {flaw}")
+  }
+
   Merged { plan, tally }
 }
 
-// Returns each step's bundle.
-fn propose<T: Time>(steps: Dag, handoff: Handoff, limit: Int) -> (List<u32>, Tally) {
+// Returns the bundles, and which one each step is in.
+fn propose<T: Time>(steps: Dag, handoff: Handoff, limit: Int) -> (Dag, List<u32>, Tally) {
   var bundle_of = List.filled_by(steps.size(), step => u32(step))
   var ahead = nodes.of_graph<T>(steps, handoff, limit), needs = copy steps.needs
   var rules = Rules { handoff, limit, max_price: 0 }, tally = Tally {}
@@ -50,5 +53,5 @@ fn propose<T: Time>(steps: Dag, handoff: Handoff, limit: Int) -> (List<u32>, Tal
     is_backward = not is_backward
   }
 
-  (bundle_of, tally)
+  (Dag { costs: ahead.map(node => node.cost.ns()), needs }, bundle_of, tally)
 }

@@ -1,6 +1,7 @@
 // Generated graphs for the tests, and slow, obvious answers to compare the real ones with.
 import random
-import ./dag { Dag }
+import ./dag { Dag, Handoff }
+import ./plan { Plan }
 import ./rows { Rows }
 
 type Picks = List<u8> where it.size <= 3
@@ -40,6 +41,38 @@ pub fn random_dag(seed: u32, size: Size, unit: Int = 1) -> Dag {
   }
 
   Dag { costs: List.filled_by(size, _ => unit * rng.below(top_cost)), needs }
+}
+
+// Returns the graph of groups, where node `n` is in group `group_of[n]`. Each group lists the other
+// groups that it needs once. It's up to the caller to number the groups in dependency order.
+pub fn grouped(graph: Dag, group_of: [u32], group_count: Size) -> Dag {
+  members = Rows.by_key(group_of, group_count)
+  var costs = List.filled(group_count, 0), needs = Rows.new()
+  var last_needed_by = List.filled(group_count, u32.max_value())
+  for group in 0..group_count {
+    last_needed_by[group] = u32(group)
+    for node in members.row(group) {
+      costs[group] += graph.costs[node]
+      for need in graph.needs.row(node) {
+        other = group_of[need]
+        if last_needed_by[other] != group {
+          last_needed_by[other] = u32(group)
+          needs.add(other)
+        }
+      }
+    }
+
+    needs.end_row()
+  }
+
+  Dag { costs, needs }
+}
+
+// Returns the plan that puts each step in `bundle_of[step]`.
+pub fn plan_of(steps: Dag, bundle_of: [u32], handoff: Handoff, limit: Int) -> Plan {
+  bundles = grouped(steps, bundle_of, bundle_of.max().map(last => Int(last) + 1) else 0)
+  needs = Rows.of(List.filled_by(bundles.size(), bundle => bundles.needs.row(bundle).sorted()))
+  Plan(steps, Dag { ..bundles, needs }, bundle_of, handoff, limit)
 }
 
 // Every dependency, as (the node that's needed, the node that needs it).

@@ -40,7 +40,17 @@ inline fn copy_name(from: [u8], start: Int, size: Int, edit to: [u8], at: Int) {
   }
 }
 
-// A step's name, after a space.
-pub fn Names.spaced(self, step: Int) -> [u8] { @bytes[@bounds[step]..@bounds[step + 1]] }
+// Appends each step's name, after a space.
+pub fn Names.add_to(self, edit out: List<u8>, steps: [u32]) {
+  var at = out.size
+  out.grow_by(steps.sum(step => Int(@bounds[step + 1] - @bounds[step])), 0)
+  for step in steps {
+    size = Int(@bounds[step + 1] - @bounds[step])
+    copy_name(@bytes, @bounds[step], size, edit out, at)
+    at += size
+  }
+}
 
-pub fn Names.text(self, step: Int) -> Text { @spaced(step)[1..].utf8_lossy() }
+pub fn Names.text(self, step: Int) -> Text {
+  @bytes[@bounds[step] + 1..@bounds[step + 1]].utf8_lossy()
+}

@@ -1,5 +1,6 @@
 // Merging, written plainly and on one thread. The real code has to make the very same choices.
 import ./dag { Dag, Handoff }
+import ./models { grouped }
 import ./rows { Rows }
 import ./sweep { Tally }
 
@@ -25,7 +26,7 @@ pub fn merge(steps: Dag, handoff: Handoff, limit: Int) -> (List<u32>, Tally) {
     is_idle = saved * worthwhile_share <= graph.size() and max_price == rules.max_price
     idle_rounds = if is_idle { idle_rounds + 1 } else { 0 }
     rules.max_price = max_price
-    graph = graph.grouped(next_of, round.ends.size)
+    graph = grouped(graph, next_of, round.ends.size)
     graph.needs = transposed(graph.needs)
     is_backward = not is_backward
   }

@@ -1,6 +1,7 @@
 // Reading a graph file, written plainly and on one thread. The real code has to agree with it.
 import graph { Graph }
 import ./dag { Dag, max_time }
+import ./models { grouped }
 import ./rows { Rows }
 import ./steps { Mistake }
 
@@ -18,7 +19,7 @@ pub fn parse(text: Str) -> (List<Text>, Dag) {
   var number_of = List<u32>.filled(order.size, 0)
   for number, at in order { number_of[at] = u32(number) }
   as_written = Dag { costs: entries.map(entry => entry.cost), needs }
-  (order.map(at => "{entries[at].name}"), as_written.grouped(number_of, order.size))
+  (order.map(at => "{entries[at].name}"), grouped(as_written, number_of, order.size))
 }
 
 fn read_entries(text: Str) -> List<Entry> {

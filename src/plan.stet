@@ -1,7 +1,7 @@
 // The finished bundles. Merging only proposes a grouping: a Plan can't be made from one that breaks
 // a rule, so nothing that's written or run depends on the merging being right.
+import parallel
 import ./dag { Dag, Handoff }
-import ./names { Names }
 import ./rows { Rows }
 
 // Row `b` of `members` lists the steps of bundle `b`, in the order that they run.
@@ -54,22 +54,26 @@ spec fn has_true_costs(steps: Dag, bundles: Dag, members: Rows) -> Bool {
 pub type Flaw = misplaced_step | lost_dependency | wrong_cost | out_of_order | too_slow
 
 // Returns the plan that puts each step in `bundle_of[step]`, if its critical path is at most
-// `limit`. The bundles have to be numbered from 0, in dependency order.
-pub fn Plan.new(take steps: Dag, take bundle_of: List<u32>, handoff: Handoff, limit: Int) -> Plan {
+// `limit`. The bundles have to be in dependency order, and list their needs in rising order.
+pub fn Plan.new(
+  take steps: Dag,
+  take bundles: Dag,
+  take bundle_of: List<u32>,
+  handoff: Handoff,
+  limit: Int,
+) -> Plan {
   claim if succeeds {
     identical(result.steps, old steps) and result.handoff == handoff and result.limit == limit
   }
 
-  if bundle_of.size != steps.size() { fail Flaw.misplaced_step }
-  count = bundle_of.max().map(last => Int(last) + 1) else 0
-  members = Rows.by_key(bundle_of, count)
-  var bundles = steps.grouped(bundle_of, count)
-  bundles.needs.sort_each()
-
+  if bundle_of.any(bundle => bundle >= bundles.size()) { fail Flaw.misplaced_step }
+  members = Rows.by_key(bundle_of, bundles.size())
   check_partition(steps, bundles, members, bundle_of)
   check_needs(steps, bundles, bundle_of)
   check_costs(steps, bundles, members)
-  check_order(bundles)
+
+  // A circle can't be numbered in dependency order, so this refuses one too.
+  if not bundles.is_in_order() { fail Flaw.out_of_order }
   critical_path = bundles.critical_path(handoff)
   if critical_path > limit { fail Flaw.too_slow }
 
@@ -77,16 +81,19 @@ pub fn Plan.new(take steps: Dag, take bundle_of: List<u32>, handoff: Handoff, li
 }
 
 fn check_partition(steps: Dag, bundles: Dag, members: Rows, bundle_of: [u32]) {
-  claim if succeeds { is_partition(steps, bundles, members, bundle_of) }
+  tested claim if succeeds { is_partition(steps, bundles, members, bundle_of) }
 
   if bundle_of.size != steps.size() { fail Flaw.misplaced_step }
+  var seen = List<u32>.filled(bundles.size(), 0)
   for step, bundle in bundle_of {
-    if bundle >= bundles.size() or not sorted_has(members.row(bundle), u32(step)) {
+    if bundle >= bundles.size() or members.row(bundle).get(seen[bundle]) != u32(step) {
       fail Flaw.misplaced_step
     }
+
+    seen[bundle] += 1
   }
 
-  for bundle in 0..bundles.size() {
+  parallel.each_index(bundles.size(), bundle => {
     row = members.row(bundle)
     for at in 1..row.size {
       if row[at - 1] >= row[at] { fail Flaw.misplaced_step }
@@ -95,48 +102,34 @@ fn check_partition(steps: Dag, bundles: Dag, members: Rows, bundle_of: [u32]) {
     if not row.all(step => step < bundle_of.size and bundle_of[step] == bundle) {
       fail Flaw.misplaced_step
     }
-  }
+  })
 }
 
 fn check_needs(steps: Dag, bundles: Dag, bundle_of: [u32]) {
-  claim if succeeds { keeps_needs(steps, bundles, bundle_of) }
+  tested claim if succeeds { keeps_needs(steps, bundles, bundle_of) }
 
-  for step, bundle in bundle_of {
+  parallel.each_index(bundle_of.size, step => {
+    bundle = bundle_of[step]
     waits_for = bundles.needs.row(bundle)
     is_kept = steps.needs.row(step).all(
       need => need < step and (bundle_of[need] == bundle or sorted_has(waits_for, bundle_of[need]))
     )
 
     if not is_kept { fail Flaw.lost_dependency }
-  }
+  })
 }
 
 fn check_costs(steps: Dag, bundles: Dag, members: Rows) {
-  claim if succeeds { has_true_costs(steps, bundles, members) }
+  tested claim if succeeds { has_true_costs(steps, bundles, members) }
 
-  for bundle, cost in bundles.costs {
-    if cost != members.row(bundle).sum(step => steps.costs[step]) { fail Flaw.wrong_cost }
-  }
-}
-
-// A circle can't be numbered in dependency order, so this refuses one too.
-fn check_order(bundles: Dag) {
-  for bundle in 0..bundles.size() {
-    if bundles.needs.row(bundle).any(need => need >= bundle) { fail Flaw.out_of_order }
-  }
+  parallel.each_index(bundles.size(), bundle => {
+    cost = members.row(bundle).sum(step => steps.costs[step])
+    if cost != bundles.costs[bundle] { fail Flaw.wrong_cost }
+  })
 }
 
 fn sorted_has(sorted: [u32], wanted: u32) -> Bool {
   claim if result { sorted.has(wanted) }
 
   sorted.get(sorted.partition_point(number => number < wanted)) == wanted
-}
-
-// Appends a bundle's line of the output, such as "7 cost 450 after 2 5 steps mesh skin".
-pub fn Plan.write_bundle(self, bundle: Int, names: Names, edit out: List<u8>) {
-  out.extend("{bundle} cost {@bundles.costs[bundle]} after")
-  for need in @bundles.needs.row(bundle) { out.extend(" {need}") }
-  out.extend(" steps")
-  for step in @members.row(bundle) { out.extend(names.spaced(step)) }
-  out.push('\n')
 }

@@ -1,23 +1,29 @@
-import ./models { Sketch, dag_of, edges_of, longest_chain }
+import ./models { Sketch, dag_of, edges_of, longest_chain, plan_of }
 
 fn diamond() -> Dag {
   Dag { costs: [1, 2, 3, 4], needs: Rows.of([[], [0], [0], [2, 1]]) }
 }
 
-test "a plan is written as a line for each bundle" {
-  plan = Plan(diamond(), [0, 0, 1, 2], 10, 40)
-  names = Names("a b c d", [0, 2, 4, 6])
-  var out = List<u8>()
-  for bundle in 0..3 { plan.write_bundle(bundle, names, edit out) }
-  expect out.utf8()
-    == "0 cost 3 after steps a b\n1 cost 3 after 0 steps c\n2 cost 4 after 0 1 steps d\n"
-  expect plan.critical_path == 40
+test "a grouping that breaks a rule is refused" {
+  expect plan_of(diamond(), [0, 0, 1], 10, 99) fails :misplaced_step
+  expect plan_of(diamond(), [0, 1, 1, 0], 10, 99) fails :out_of_order
+  expect plan_of(diamond(), [0, 0, 1, 2], 10, 39) fails :too_slow
 }
 
-test "a grouping that breaks a rule is refused" {
-  expect Plan(diamond(), [0, 0, 1], 10, 99) fails :misplaced_step
-  expect Plan(diamond(), [0, 1, 1, 0], 10, 99) fails :out_of_order
-  expect Plan(diamond(), [0, 0, 1, 2], 10, 39) fails :too_slow
+test "bundles that misstate their costs or their needs are refused" {
+  bundles = Dag { costs: [3, 3, 4], needs: Rows.of([[], [0], [0, 1]]) }
+  expect Plan(diamond(), bundles, [0, 0, 1, 2], 10, 40).critical_path == 40
+  expect Plan(diamond(), bundles, [0, 0, 1, 3], 10, 40) fails :misplaced_step
+  expect Plan(
+    diamond(),
+    Dag { ..bundles, costs: [3, 2, 4] },
+    [0, 0, 1, 2],
+    10,
+    40,
+  ) fails :wrong_cost
+
+  needs = Rows.of([[], [0], [0]])
+  expect Plan(diamond(), Dag { ..bundles, needs }, [0, 0, 1, 2], 10, 40) fails :lost_dependency
 }
 
 test "any grouping is accepted exactly if it's in order and quick enough" (
@@ -33,10 +39,10 @@ test "any grouping is accepted exactly if it's in order and quick enough" (
     .filter(((from, to)) => from != to)
 
   if edges.any(((from, to)) => from > to) {
-    expect Plan(steps, bundle_of, 10, limit) fails :out_of_order
+    expect plan_of(steps, bundle_of, 10, limit) fails :out_of_order
   } else if longest_chain(costs, edges, 10) is some(path) and path <= limit {
-    expect Plan(steps, bundle_of, 10, limit).critical_path == path
+    expect plan_of(steps, bundle_of, 10, limit).critical_path == path
   } else {
-    expect Plan(steps, bundle_of, 10, limit) fails :too_slow
+    expect plan_of(steps, bundle_of, 10, limit) fails :too_slow
   }
 }

@@ -101,10 +101,6 @@ inline fn find_repeats(row: [u32], start: u32, edit found: List<u32>) {
   }
 }
 
-pub fn Rows.sort_each(edit self) {
-  for row in 0..@count() { @items[@bounds[row]..@bounds[row + 1]].sort() }
-}
-
 // Returns the rows that `order` lists, with `rename` applied to each item.
 pub inline fn Rows.picked(self, order: [u32], rename: pure fn(u32) -> u32) -> Rows {
   var bounds = List<u32>.filled(order.size + 1, 0), total = u32(0)

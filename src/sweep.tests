@@ -1,5 +1,5 @@
 import ./dag { Dag }
-import ./models { Sketch, dag_of, edges_of, longest_chain }
+import ./models { Sketch, dag_of, edges_of, grouped, longest_chain }
 
 // Returns each node's bundle, counted from 0, with a handoff of 100.
 fn swept(graph: Dag, limit: Int, max_price: Int = 9999) -> (List<u32>, Tally) {
@@ -71,6 +71,6 @@ test "no round closes a circle or exceeds the limit" (
   graph = dag_of(sketches)
   limit = graph.critical_path(100) + slack
   (bundle_of, _) = swept(graph, limit, price)
-  bundles = graph.grouped(bundle_of, Set.of(bundle_of).size)
+  bundles = grouped(graph, bundle_of, Set.of(bundle_of).size)
   expect longest_chain(bundles.costs, edges_of(bundles), 100) is some(path) and path <= limit
 }

@@ -1,9 +1,10 @@
 import ./dag { Dag }
+import ./models { plan_of }
 import ./rows { Rows }
 
 fn plan_with(cost: Int) -> Plan {
   steps = Dag { costs: [1, cost, 3], needs: Rows.of([[], [0], [0]]) }
-  Plan(steps, [0, 1, 1], 10, 999) catch flaw { panic("{flaw}") }
+  plan_of(steps, [0, 1, 1], 10, 999) catch flaw { panic("{flaw}") }
 }
 
 test "it counts the handoffs of one run of each version" {

@@ -8,14 +8,15 @@
 //
 // Most of the merges that are tried aren't made, for reasons that a processor can't predict. So
 // they're judged and counted without a branch, and only a promising one is priced.
+import hint
 import ./dag { Handoff }
 import ./nodes { Deadline, Node, nobody, pick }
 import ./prices { Prices, edge_price, sibling_price }
 import ./rows { Rows }
 import ./times { Time }
 
-// Bundles are numbered from 1, and this stands for none. Joining its slot may always close a
-// circle.
+// Bundles are numbered from 1, and this stands for none. Anything fits its slot, so that judging a
+// merge with it counts as no refusal.
 const no_bundle = u32(0)
 
 // A bundle's place in the timetable.
@@ -103,9 +104,8 @@ type Sweep<T: Time> {
   newest_root: u32 = no_bundle,  // The bundle that last took in a node which needs nothing.
   along_edges: Int = 0,
   of_siblings: Int = 0,
-  misfits: Int = 0,    // The merges that didn't fit,
-  circles: Int = 0,    // those of them that may close a circle,
-  non_tries: Int = 0,  // and those of both that were with `no_bundle`.
+  misfits: Int = 0,  // The merges that didn't fit.
+  circles: Int = 0,  // Those of them that may close a circle.
 }
 
 // Groups the nodes into bundles. Row `n` of `needs` is for node `n`.
@@ -123,7 +123,7 @@ pub simd fn run<T: Time>(
 
   tally.along_edges += sweep.along_edges
   tally.of_siblings += sweep.of_siblings
-  tally.may_close_circle += sweep.circles - sweep.non_tries
+  tally.may_close_circle += sweep.circles
   tally.may_stretch_path += sweep.misfits - sweep.circles
   Round {
     bundle_of: take sweep.bundle_of,
@@ -135,15 +135,15 @@ pub simd fn run<T: Time>(
 }
 
 inline fn Sweep.new<T: Time>(size: Size, rules: Rules) -> Sweep<T> {
-  zero = T.of_ns(0)
-  deadline = Deadline { time: zero, owner: nobody, otherwise: zero }
+  (zero, limit) = (T.of_ns(0), T.of_ns(rules.limit))
+  deadline = Deadline { time: limit, owner: nobody, otherwise: limit }
   var slots = List<Slot<T>>(), members = List<Members>()
   slots.reserve(size + 1)
   members.reserve(size + 1)
   slots.push(Slot {
     start: zero,
     end: zero,
-    next_start: zero,
+    next_start: limit,
     newest_user: no_bundle,
     deadline,
     promised_end: zero,
@@ -190,13 +190,16 @@ inline fn Sweep.place<T: Time>(edit self, arrival: Arrival<T>, needs: [u32], edi
   @bundle_of[arrival.number] = bundle
   if needs.is_empty() { @newest_root = bundle }
 
-  start = @slots[bundle].start
+  // The bundle may be among those that are needed. It's quicker to undo that than to test each.
+  own = copy @slots[bundle]
   for need in needs {
-    other = @bundle_of[need]
-    edit needed = @slots[pick(other == bundle, no_bundle, other)]
-    needed.next_start = pick(start.ns() < needed.next_start.ns(), start, needed.next_start)
+    edit needed = @slots[@bundle_of[need]]
+    needed.next_start = pick(own.start.ns() < needed.next_start.ns(), own.start, needed.next_start)
     needed.newest_user = bundle
   }
+
+  @slots[bundle].next_start = own.next_start
+  @slots[bundle].newest_user = own.newest_user
 }
 
 // Tries the edge that holds the node up, since merging along another would save it no time, and
@@ -208,22 +211,43 @@ inline fn Sweep.join_any<T: Time>(
   edit prices: Prices,
 ) -> u32 {
   if needs.is_empty() {
-    has_joined = @newest_root != no_bundle and @try_sibling(@newest_root, arrival, edit prices)
-    return if has_joined { @newest_root } else { no_bundle }
+    return if @try_sibling(@newest_root, arrival, edit prices) { @newest_root } else { no_bundle }
   }
 
+  if @try_edge(arrival, needs.size, edit prices) { return arrival.last_needed }
+
+  // In the early rounds every sibling is too dear, so there's nothing to do but count the refusals.
   var tried = arrival.last_needed
-  if @try_edge(arrival, needs.size, edit prices) { return tried }
+  if prices.sibling_delay < 0 {
+    var misfits = 0, circles = 0
+    for need in needs {
+      verdict = judge(@slots[@next_sibling(need, arrival, edit tried)], arrival, arrival.ready)
+      misfits += Int(verdict.end > verdict.latest_end)
+      circles += Int(verdict.may_close_circle)
+    }
+
+    (@misfits, @circles) = (@misfits + misfits, @circles + circles)
+    return no_bundle
+  }
 
   for need in needs {
-    user = @slots[@bundle_of[need]].newest_user
-    sibling = pick((user == tried) | (user == arrival.last_needed), no_bundle, user)
-    tried = pick(user == arrival.last_needed, tried, user)
-    @non_tries += Int(sibling == no_bundle)
+    sibling = @next_sibling(need, arrival, edit tried)
     if @try_sibling(sibling, arrival, edit prices) { return sibling }
   }
 
   no_bundle
+}
+
+// Returns the newest user of a need's bundle, unless it has just been tried.
+inline fn Sweep.next_sibling<T: Time>(
+  self,
+  need: u32,
+  arrival: Arrival<T>,
+  edit tried: u32,
+) -> u32 {
+  user = @slots[@bundle_of[need]].newest_user
+  before = replace(edit tried, pick(user == arrival.last_needed, tried, user))
+  pick(tried == before, no_bundle, tried)
 }
 
 inline fn Sweep.open_bundle<T: Time>(edit self, arrival: Arrival<T>) -> u32 {
@@ -253,6 +277,7 @@ inline fn Sweep.try_edge<T: Time>(
   promised_end = @promised_end(bundle, arrival)
   if verdict.end > min(verdict.latest_end, promised_end + prices.edge_delay) { return false }
 
+  hint.cold_path()
   edge_count = Int(@members[bundle].user_count) + need_count
   if not prices.offer(edge_price(verdict.end - promised_end, edge_count)) { return false }
   @join(bundle, arrival, verdict, promised_end)
@@ -269,8 +294,10 @@ inline fn Sweep.try_sibling<T: Time>(
 ) -> Bool {
   verdict = judge(@slots[bundle], arrival, arrival.ready)
   @count(verdict)
-  if verdict.end > min(verdict.latest_end, arrival.own_end + prices.sibling_delay) { return false }
+  latest_end = min(verdict.latest_end, arrival.own_end + prices.sibling_delay)
+  if verdict.end > pick(bundle == no_bundle, -1, latest_end) { return false }
 
+  hint.cold_path()
   promised_end = @promised_end(bundle, arrival)
   if not prices.offer(sibling_price(verdict.end - promised_end, @handoff)) { return false }
   @join(bundle, arrival, verdict, promised_end)

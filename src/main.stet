@@ -91,7 +91,11 @@ fn run(options: Options) {
   print(report.of_merging(merged, path))
   if options.no_run { return }
 
-  outcome = trial.compare(merged.plan, options.threads else cores.count(), options.runs) catch e {
+  outcome = trial.compare(
+    take merged.plan,
+    options.threads else cores.count(),
+    options.runs,
+  ) catch e {
     fail stop(:wrong_result, "the runs disagree on the result of {build.names.text(e.step)}")
   }
 

@@ -7,9 +7,10 @@
 import ./dag { Dag, Handoff }
 import ./nodes
 import ./plan { Plan }
-import ./sweep { Rules, Tally }
+import ./rows { Rows }
+import ./sweep { Round, Rules, Tally }
 import ./times { Time }
-import ./turning
+import ./turning { Turned }
 
 pub data Merged { plan: Plan, tally: Tally }
 
@@ -36,22 +37,35 @@ pub fn merge(take steps: Dag, handoff: Handoff, limit: Int) -> Merged {
 
 // Returns the bundles, and which one each step is in.
 fn propose<T: Time>(steps: Dag, handoff: Handoff, limit: Int) -> (Dag, List<u32>, Tally) {
-  var bundle_of = List.filled_by(steps.size(), step => u32(step))
-  var ahead = nodes.of_graph<T>(steps, handoff, limit), needs = copy steps.needs
-  var rules = Rules { handoff, limit, max_price: 0 }, tally = Tally {}
-  var is_backward = false, idle_rounds = 0
-  while idle_rounds < 2 or is_backward {
-    round = sweep.run(ahead.take(), needs, rules, edit tally)
-    (before, after) = (round.bundle_of.size, round.slots.size - 1)
-    is_idle = (before - after) * worthwhile_share <= before and round.next_price == rules.max_price
-    idle_rounds = if is_idle { idle_rounds + 1 } else { 0 }
-    rules.max_price = round.next_price
+  var rules = Rules { handoff, limit, max_price: 0 }, tally = Tally {}, idle_rounds = 0
+  first = sweep.run(nodes.of_graph<T>(steps, handoff, limit), steps.needs, rules, edit tally)
+  var graph = end_round(first, steps.needs, edit rules, edit idle_rounds), is_backward = true
 
-    turned = turning.turn(round, needs, rules)
-    bundle_of.parallel_each((_, edit bundle) => { bundle = turned.next_of[bundle] })
-    (ahead, needs) = (take turned.nodes, take turned.needs)
+  // The first round often saves the most, so it's quicker to follow its bundles than the steps.
+  var bundle_of = graph.next_of.take()
+  var latest_of = List.filled_by(graph.nodes.size, bundle => u32(bundle))
+  while idle_rounds < 2 or is_backward {
+    round = sweep.run(graph.nodes.take(), graph.needs, rules, edit tally)
+    graph = end_round(round, take graph.needs, edit rules, edit idle_rounds)
+    rows.rename(edit latest_of, graph.next_of.take())
     is_backward = not is_backward
   }
 
-  (Dag { costs: ahead.map(node => node.cost.ns()), needs }, bundle_of, tally)
+  rows.rename(edit bundle_of, latest_of)
+  costs = graph.nodes.map(node => node.cost.ns())
+  (Dag { costs, needs: take graph.needs }, bundle_of, tally)
+}
+
+// Returns the next round's graph, and sets its price.
+fn end_round<T: Time>(
+  take round: Round<T>,
+  take needs: Rows,
+  edit rules: Rules,
+  edit idle_rounds: Int,
+) -> Turned<T> {
+  (before, after) = (round.bundle_of.size, round.slots.size - 1)
+  is_idle = (before - after) * worthwhile_share <= before and round.next_price == rules.max_price
+  idle_rounds = if is_idle { idle_rounds + 1 } else { 0 }
+  rules.max_price = round.next_price
+  turning.turn(round, needs, rules)
 }

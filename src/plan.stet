@@ -80,6 +80,8 @@ pub fn Plan.new(
   Plan { steps, bundles, members, bundle_of, handoff, limit, critical_path }
 }
 
+pub fn Plan.into_steps(take self) -> Dag { take @steps }
+
 fn check_partition(steps: Dag, bundles: Dag, members: Rows, bundle_of: [u32]) {
   tested claim if succeeds { is_partition(steps, bundles, members, bundle_of) }
 

@@ -49,9 +49,11 @@ pub fn Rows.add(edit self, item: u32) { @items.push(item) }
 
 pub fn Rows.end_row(edit self) { @bounds.push(u32(@items.size)) }
 
-// Replaces each item `n` with `names[n]`.
-pub fn Rows.rename_items(edit self, names: [u32]) {
-  @items.parallel_each((_, edit item) => { item = names[item] })
+pub fn Rows.rename_items(edit self, names: [u32]) { rename(edit @items, names) }
+
+// Replaces each number `n` with `names[n]`.
+pub fn rename(edit numbers: [u32], names: [u32]) {
+  numbers.parallel_each((_, edit number) => { number = names[number] })
 }
 
 // Keeps only the first of an item's copies in each row.
@@ -101,8 +103,8 @@ inline fn find_repeats(row: [u32], start: u32, edit found: List<u32>) {
   }
 }
 
-// Returns the rows that `order` lists, with `rename` applied to each item.
-pub inline fn Rows.picked(self, order: [u32], rename: pure fn(u32) -> u32) -> Rows {
+// Returns the rows that `order` lists, with `renamed` applied to each item.
+pub inline fn Rows.picked(self, order: [u32], renamed: pure fn(u32) -> u32) -> Rows {
   var bounds = List<u32>.filled(order.size + 1, 0), total = u32(0)
   parallel.each_index(order.size, at => { bounds[at] = u32(@row(order[at]).size) })
   for edit bound in bounds { (bound, total) = (total, total + bound) }
@@ -113,7 +115,7 @@ pub inline fn Rows.picked(self, order: [u32], rename: pure fn(u32) -> u32) -> Ro
     var at = 0
     for row in order[firsts[part]..firsts[part + 1]] {
       for item in @row(row) {
-        out[at] = rename(item)
+        out[at] = renamed(item)
         at += 1
       }
     }

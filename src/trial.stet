@@ -22,13 +22,13 @@ pub data Trial {
 pub data Mismatch { step: Int }
 
 // Fails if any run gives a step a different result than one thread does.
-pub fn compare(plan: Plan, threads: Threads, repeats: Repeats) -> Trial {
+pub fn compare(take plan: Plan, threads: Threads, repeats: Repeats) -> Trial {
   start = Clock.monotonic()
   expected = work.run_in_order(plan.steps)
   plain_time = Clock.monotonic() - start
 
-  single_steps = Jobs.of_steps(plan.steps)
   bundles = Jobs.of_bundles(plan)
+  single_steps = Jobs.of_steps(plan.into_steps())
   var unbundled = time_run(single_steps, threads, expected)
   var bundled = time_run(bundles, threads, expected)
 

@@ -63,7 +63,7 @@ fn last_to_first<T: Time>(
 fn renumbered<T: Time>(take bundle_of: List<u32>, order: [Bundle<T>]) -> List<u32> {
   var positions = List<u32>.filled(order.size + 1, 0)
   for at, bundle in order { positions[bundle.number] = u32(at) }
-  bundle_of.parallel_each((_, edit bundle) => { bundle = positions[bundle] })
+  rows.rename(edit bundle_of, positions)
   bundle_of
 }
 

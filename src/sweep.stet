@@ -161,10 +161,13 @@ inline fn Sweep.new<T: Time>(size: Size, rules: Rules) -> Sweep<T> {
   }
 }
 
+// The timetable for this many nodes stays in a core's cache.
+const cached_nodes = 16_384
+
 // Placing a node reads its needs' slots, and then its siblings'. Those may be all over memory, so
 // each is asked for some edges before the next.
 inline fn Sweep.prefetch<T: Time>(self, edges: [u32], at: Int) {
-  if at + 32 >= edges.size { return }
+  if @bundle_of.size <= cached_nodes or at + 32 >= edges.size { return }
   @slots.prefetch(@bundle_of[edges[at + 32]])
   @slots.prefetch(@slots[@bundle_of[edges[at + 16]]].newest_user)
 }

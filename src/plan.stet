@@ -83,32 +83,50 @@ pub fn Plan.new(
 pub fn Plan.into_steps(take self) -> Dag { take @steps }
 
 fn check_partition(steps: Dag, bundles: Dag, members: Rows, bundle_of: [u32]) {
-  tested claim if succeeds { is_partition(steps, bundles, members, bundle_of) }
+  claim if succeeds { is_partition(steps, bundles, members, bundle_of) }
 
   if bundle_of.size != steps.size() { fail Flaw.misplaced_step }
-  var seen = List<u32>.filled(bundles.size(), 0)
-  for step, bundle in bundle_of {
-    if bundle >= bundles.size() or members.row(bundle).get(seen[bundle]) != u32(step) {
-      fail Flaw.misplaced_step
-    }
+  check_all_listed(bundles.size(), members, bundle_of)
+  parallel.each_index(
+    bundles.size(),
+    bundle => check_members(members.row(bundle), bundle, bundle_of),
+  )
+}
 
-    seen[bundle] += 1
+// A bundle's steps rise, so each has to be the next that its bundle lists.
+fn check_all_listed(bundle_count: Size, members: Rows, bundle_of: [u32]) {
+  claim if succeeds {
+    every step, bundle in bundle_of {
+      bundle < bundle_count and any member in members.listed(bundle) { member == step }
+    }
   }
 
-  parallel.each_index(bundles.size(), bundle => {
+  var seen = List<u32>.filled(bundle_count, 0)
+  for step, bundle in bundle_of {
+    if bundle >= bundle_count { fail Flaw.misplaced_step }
     row = members.row(bundle)
-    for at in 1..row.size {
-      if row[at - 1] >= row[at] { fail Flaw.misplaced_step }
-    }
+    at = seen[bundle]
+    if at >= row.size or row[at] != step { fail Flaw.misplaced_step }
+    seen[bundle] = at + 1
+  }
+}
 
-    if not row.all(step => step < bundle_of.size and bundle_of[step] == bundle) {
-      fail Flaw.misplaced_step
-    }
-  })
+fn check_members(row: [u32], bundle: Int, bundle_of: [u32]) {
+  claim if succeeds {
+    rises(row) and every step in row { step < bundle_of.size and bundle_of[step] == bundle }
+  }
+
+  for at in 1..row.size {
+    if row[at - 1] >= row[at] { fail Flaw.misplaced_step }
+  }
+
+  if not row.all(step => step < bundle_of.size and bundle_of[step] == bundle) {
+    fail Flaw.misplaced_step
+  }
 }
 
 fn check_needs(steps: Dag, bundles: Dag, bundle_of: [u32]) {
-  tested claim if succeeds { keeps_needs(steps, bundles, bundle_of) }
+  claim if succeeds { keeps_needs(steps, bundles, bundle_of) }
 
   parallel.each_index(bundle_of.size, step => {
     bundle = bundle_of[step]
@@ -122,7 +140,7 @@ fn check_needs(steps: Dag, bundles: Dag, bundle_of: [u32]) {
 }
 
 fn check_costs(steps: Dag, bundles: Dag, members: Rows) {
-  tested claim if succeeds { has_true_costs(steps, bundles, members) }
+  claim if succeeds { has_true_costs(steps, bundles, members) }
 
   parallel.each_index(bundles.size(), bundle => {
     cost = members.row(bundle).sum(step => steps.costs[step])

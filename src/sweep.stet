@@ -47,7 +47,7 @@ data Verdict { start: Int, end: Int, latest_end: Int, may_close_circle: Bool }
 // bundle are ready.
 inline fn judge<T: Time>(slot: Slot<T>, arrival: Arrival<T>, ready: Int) -> Verdict {
   // The merged bundle has time for all of its work, after its inputs and before its users.
-  tested claim result.start >= max(slot.start.ns(), ready)
+  claim result.start >= max(slot.start.ns(), ready)
     and result.end - result.start == slot.end.ns() - slot.start.ns() + arrival.node.cost.ns()
     and result.latest_end <= min(slot.next_start.ns(), arrival.node.deadline.time.ns())
     and result.latest_end

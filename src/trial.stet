@@ -51,9 +51,9 @@ fn time_run(jobs: Jobs, threads: Threads, expected: [u64]) -> Timing {
 
 fn check_results(results: [u64], places: [u32], expected: [u64]) {
   require places.size == expected.size
-  tested claim succeeds == (every step, place in places { results[place] == expected[step] })
+  claim succeeds == (every step, place in places { results.get(place) == expected[step] })
 
   for step, place in places {
-    if results[place] != expected[step] { fail Mismatch { step } }
+    if results.get(place) != expected[step] { fail Mismatch { step } }
   }
 }

@@ -6,6 +6,13 @@ top=$(dirname "$0")/..
 . "$top/test/try-shape.inc"
 
 try_shape assets 1000000 25000
+
+# The same million steps, from the last line to the first, and with times that need 64 bits.
+awk '{ $2 = $2 "00000"; print }' graph > slow
+awk '{ line[NR] = $0 } END { for (i = NR; i > 0; i--) print line[i] }' slow > backward
+"$PROGRAM" backward bundles --handoff 100000000 --no-run > report
+awk -v handoff=100000000 -v percent=10 -f "$top/test/check-bundles.awk" slow bundles
+
 try_shape layers 30000 5400
 try_shape grid 30000 1500
 try_shape tangle 30000 2800

@@ -28,6 +28,7 @@ pub type JobQueue {
   parked: List<Parked> = [],
   parked_count: u32 = 0,
   depth: u32 = 0,  // The depth of the last job that wasn't ready by its turn.
+  gate: Int = -1,  // No unseen job can be ready until `ended_below` is past this.
 }
 
 pub fn JobQueue.new(jobs: Jobs) -> JobQueue {
@@ -78,14 +79,15 @@ fn JobQueue.release(edit self, jobs: Jobs, first_link: u32) {
 }
 
 inline fn JobQueue.next_unseen(edit self, jobs: Jobs) -> u32? {
-  while @unseen < jobs.count() {
+  while @unseen < jobs.count() and @ended_below > @gate {
     job = u32(@unseen)
     at = @last_unmet(jobs.waits(job)) else {
       @unseen += 1
       return job
     }
 
-    if @is_too_deep(jobs, job) { return none }
+    @set_gate(jobs, job)
+    if @ended_below <= @gate { return none }
     @unseen += 1
     @parked.push(@park(jobs, job, at, u32(@parked.size + 1)))
     @parked_count += 1
@@ -96,9 +98,9 @@ inline fn JobQueue.next_unseen(edit self, jobs: Jobs) -> u32? {
 
 // A job needs one of the depth before its own. If none of those has ended, then no later job can be
 // ready either, and there's no point in parking them all.
-fn JobQueue.is_too_deep(edit self, jobs: Jobs, job: u32) -> Bool {
+fn JobQueue.set_gate(edit self, jobs: Jobs, job: u32) {
   while jobs.depth_starts[@depth + 1] <= job { @depth += 1 }
-  @ended_below <= jobs.start(jobs.depth_starts[@depth - 1])
+  @gate = jobs.start(jobs.depth_starts[@depth - 1])
 }
 
 inline fn JobQueue.last_unmet(self, waits: [u32]) -> Int? {

@@ -1,6 +1,8 @@
 import random
+import ./dag { Dag }
 import ./merging
 import ./models { Sketch, dag_of }
+import ./rows { Rows }
 
 // Takes jobs and ends them in a random order, with about half of the results being 0.
 fn expect_ready_jobs_given_out(jobs: Jobs, seed: u8) {
@@ -35,4 +37,31 @@ test "it gives out a job exactly if one is ready" (sketches: List<Sketch>, seed:
   expect_ready_jobs_given_out(Jobs.of_steps(steps), seed)
   plan = merging.merge(steps, 5, steps.critical_path(5)).plan
   expect_ready_jobs_given_out(Jobs.of_bundles(plan), seed)
+}
+
+// The last job needs the end of a chain that starts late, and then many jobs that have ended.
+// Looking through all of those at each turn would take minutes.
+test "a job with many needs isn't looked through again and again" {
+  (length, root_count) = (50_000, 200_000)
+  var needs = Rows.new()
+  for node in 0..2 * length - 1 {
+    if node >= 2 { needs.add(u32(node - 2)) }
+    needs.end_row()
+  }
+
+  for _ in 0..root_count { needs.end_row() }
+  for node in 2 * length - 2..needs.count() { needs.add(u32(node)) }
+  needs.end_row()
+
+  jobs = Jobs.of_steps(Dag { costs: List.filled(needs.count(), 0), needs })
+  var queue = JobQueue(jobs)
+  late = queue.next(jobs) else panic("the first job needs nothing")
+  while queue.next(jobs) is some(job) { queue.finish(jobs, job, [1]) }
+  queue.finish(jobs, late, [1])
+  while queue.next(jobs) is some(job) {
+    expect not queue.has_ready(jobs, 1)
+    queue.finish(jobs, job, [1])
+  }
+
+  expect queue.taken == jobs.count()
 }

@@ -1,6 +1,5 @@
 // Which merges a round may make. Prices only decide which get the slack first, so they can't break
 // a rule. Their weights come from trying the shapes in examples/make-graph.sh.
-import hint
 import ./dag { Handoff }
 
 // Saving one handoff isn't worth a higher price than this, so large steps stay apart and can be
@@ -41,7 +40,6 @@ pub inline fn Prices.offer(edit self, price: i128) -> Bool {
 }
 
 fn Prices.put_off(edit self, price: i128) {
-  hint.no_inline()
   @next = min(max(price, 2 * @allowed), top_price(@handoff))
   @look_up_to(if price <= 2 * @allowed { @allowed } else { price - 1 })
 }

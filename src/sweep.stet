@@ -8,7 +8,6 @@
 //
 // Most of the merges that are tried aren't made, for reasons that a processor can't predict. So
 // they're judged and counted without a branch, and only a promising one is priced.
-import hint
 import ./dag { Handoff }
 import ./nodes { Deadline, Node, nobody, pick }
 import ./prices { Prices, edge_price, sibling_price }
@@ -280,7 +279,6 @@ inline fn Sweep.try_edge<T: Time>(
   promised_end = @promised_end(bundle, arrival)
   if verdict.end > min(verdict.latest_end, promised_end + prices.edge_delay) { return false }
 
-  hint.cold_path()
   edge_count = Int(@members[bundle].user_count) + need_count
   if not prices.offer(edge_price(verdict.end - promised_end, edge_count)) { return false }
   @join(bundle, arrival, verdict, promised_end)
@@ -300,7 +298,6 @@ inline fn Sweep.try_sibling<T: Time>(
   latest_end = min(verdict.latest_end, arrival.own_end + prices.sibling_delay)
   if verdict.end > pick(bundle == no_bundle, -1, latest_end) { return false }
 
-  hint.cold_path()
   promised_end = @promised_end(bundle, arrival)
   if not prices.offer(sibling_price(verdict.end - promised_end, @handoff)) { return false }
   @join(bundle, arrival, verdict, promised_end)

@@ -7,6 +7,9 @@ SPEC.md is a brief, so these were decided here. Say if you meant otherwise.
   before merging is the same estimate, with each step as a bundle of its own.
 - **What is the slack measured from?** From the path before any merging, and not from the path
   before each merge, so that many small stretches can't add up to more.
+- **May the pool hand out several jobs at once?** No. Each job makes its own trip through one shared
+  queue, since that trip is what the runs measure. Batches, or a queue for each thread, would end
+  the command sooner, but would hide most of the cost that bundling saves.
 
 ## Rules that must always hold
 1. Every step is in exactly one bundle.

@@ -98,10 +98,32 @@ test "it makes the plain version's choices, at every scale of time" (seed: u32, 
   expect_plain_choices(steps, unit * (1 + rng.below(100)), unit * rng.below(8).pow(4))
 }
 
-test "it makes the plain version's choices on either side of a limit of 31 bits" {
+// Times change from 32 to 64 bits at a limit of 2^32. At 2^31, a signed number would go wrong.
+test "it makes the plain version's choices on either side of a limit of 31 or 32 bits" {
   steps = random_dag(each(1, 2, 3), 200, 1 << 17)
   handoff = 1 << 23
-  expect_plain_choices(steps, handoff, (1 << 31) - steps.critical_path(handoff) - each(0, 1))
+  limit = each(1 << 31, 1 << 32) + each(-1, 0, 1)
+  expect_plain_choices(steps, handoff, limit - steps.critical_path(handoff))
+}
+
+test "merging keeps the rules when the steps themselves end on either side of 2^32" {
+  (handoff, slack) = each((1, 0), (1 << 23, 0), (1 << 23, 1 << 27))
+  path = (1 << 32) + each(-2, -1, 0, 1) - slack
+
+  // One more step needs all the others, and takes the rest of the time.
+  var steps = random_dag(each(1, 2), 40, 1 << 18)
+  rest = path - steps.critical_path(handoff) - handoff
+  for step in 0..steps.size() { steps.needs.add(u32(step)) }
+  steps.needs.end_row()
+  steps.costs.push(rest)
+  expect steps.critical_path(handoff) == path
+  expect_rules_kept(steps, handoff, slack)
+}
+
+test "a merge that would end at 2^32 is refused if the limit is just below that" {
+  steps = Dag { costs: [1 << 30, 1 << 30], needs: Rows.of([[], []]) }
+  expect merge(steps, 1 << 31, (1 << 32) - 1).plan.bundles.size() == 2
+  expect merge(steps, 1 << 31, 1 << 32).plan.bundles.size() == 1
 }
 
 test "it makes the plain version's choices in a graph that's split among the cores" {

@@ -42,6 +42,18 @@ data Arrival<T: Time> {
 // The merged bundle would run from `start` to `end`, and fits if it ends by `latest_end`.
 data Verdict { start: Int, end: Int, latest_end: Int, may_close_circle: Bool }
 
+// The merged bundle has time for all of its work, after its inputs and before its users.
+spec fn Verdict.fits<T: Time>(self, bundle: u32, slot: Slot<T>, arrival: Arrival<T>) -> Bool {
+  is_most_urgent = slot.deadline.owner == arrival.number
+  @start >= slot.start.ns()
+    and (@start >= arrival.ready
+      or (bundle == arrival.last_needed and @start >= arrival.others_ready))
+    and @end - @start == slot.end.ns() - slot.start.ns() + arrival.node.cost.ns()
+    and @end <= slot.next_start.ns()
+    and @end <= arrival.node.deadline.time.ns()
+    and @end <= if is_most_urgent { slot.deadline.otherwise.ns() } else { slot.deadline.time.ns() }
+}
+
 // Decides whether a node may join the bundle in `slot`, given when its inputs from outside that
 // bundle are ready.
 inline fn judge<T: Time>(slot: Slot<T>, arrival: Arrival<T>, ready: Int) -> Verdict {
@@ -171,9 +183,32 @@ inline fn Sweep.prefetch<T: Time>(self, edges: [u32], at: Int) {
   @slots.prefetch(@slots[@bundle_of[edges[at + 16]]].newest_user)
 }
 
+// Whether the bundles that a node needs do end by the times that its arrival gives.
+spec fn Sweep.has_inputs<T: Time>(self, arrival: Arrival<T>, needs: [u32]) -> Bool {
+  every need in needs {
+    @bundle_of.get(need) is some(bundle)
+      and bundle < @slots.size
+      and @slots[bundle].end.ns() <= arrival.ready
+      and (bundle == arrival.last_needed or @slots[bundle].end.ns() <= arrival.others_ready)
+  }
+}
+
 inline fn Sweep.arrival<T: Time>(self, number: u32, node: Node<T>, needs: Rows) -> Arrival<T> {
+  claim result.number == number and identical(result.node, node)
+  claim result.own_end == result.ready + @handoff + node.cost.ns()
+  claim @has_inputs(result, needs.listed(number))
+
   var ready = 0, last_needed = no_bundle, others_ready = 0
   for at, need in needs.row(number) {
+    invariant 0 <= others_ready <= ready
+    invariant ready == 0 or (last_needed < @slots.size and @slots[last_needed].end.ns() == ready)
+    invariant every done in needs.listed(number)[..at] {
+      done < @bundle_of.size
+        and @bundle_of[done] < @slots.size
+        and @slots[@bundle_of[done]].end.ns() <= ready
+        and (@bundle_of[done] == last_needed or @slots[@bundle_of[done]].end.ns() <= others_ready)
+    }
+
     @prefetch(needs.items, needs.start(number) + at)
     bundle = @bundle_of[need]
     end = @slots[bundle].end.ns()
@@ -324,6 +359,10 @@ inline fn Sweep.join<T: Time>(
   verdict: Verdict,
   promised_end: Int,
 ) {
+  // Every merge is made here, so none is made unless it fits.
+  proved require bundle < @slots.size
+  proved require bundle == no_bundle or verdict.fits(bundle, @slots[bundle], arrival)
+
   edit slot = @slots[bundle]
   slot.start = T.of_ns(verdict.start)
   slot.end = T.of_ns(verdict.end)

@@ -23,6 +23,12 @@ pub data Mismatch { step: Int }
 
 // Fails if any run gives a step a different result than one thread does.
 pub fn compare(take plan: Plan, threads: Threads, repeats: Repeats) -> Trial {
+  claim if succeeds {
+    pool.run.calls.size == 2 * repeats and every pool.run(jobs, _) returned finished {
+      agrees(finished.results, jobs.steps, work.run_in_order((old plan).steps))
+    }
+  }
+
   start = Clock.monotonic()
   expected = work.run_in_order(plan.steps)
   plain_time = Clock.monotonic() - start
@@ -45,15 +51,28 @@ pub fn compare(take plan: Plan, threads: Threads, repeats: Repeats) -> Trial {
 
 fn time_run(jobs: Jobs, threads: Threads, expected: [u64]) -> Timing {
   finished = pool.run(jobs, threads)
-  check_results(finished.results, jobs.places, expected)
+  check_results(finished.results, jobs.steps, jobs.places, expected)
   Timing { handoffs: finished.handoffs, time: finished.time }
 }
 
-fn check_results(results: [u64], places: [u32], expected: [u64]) {
-  require places.size == expected.size
-  claim succeeds == (every step, place in places { results.get(place) == expected[step] })
+// A run has exactly one result for each step, and it's the expected one. `steps` says which step
+// each result is for.
+spec fn agrees(results: [u64], steps: [u32], expected: [u64]) -> Bool {
+  results.size == steps.size == expected.size
+    and steps.all_distinct(step => step)
+    and every place, step in steps { expected.get(step) == results[place] }
+}
 
-  for step, place in places {
-    if results.get(place) != expected[step] { fail Mismatch { step } }
+// `places` isn't trusted. It only saves a search for a step that ran twice.
+fn check_results(results: [u64], steps: [u32], places: [u32], expected: [u64]) {
+  require results.size == steps.size == expected.size
+  claim if succeeds { agrees(results, steps, expected) }
+  claim succeeds == every place, step in steps {
+    places.get(step) is some(own) and own == place and expected.get(step) == results[place]
+  }
+
+  for place, step in steps {
+    is_own_place = places.get(step) is some(own) and own == place
+    if not is_own_place or expected.get(step) != results[place] { fail Mismatch { step } }
   }
 }

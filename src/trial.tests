@@ -21,3 +21,14 @@ test "a run with a wrong result is caught" {
   expected = work.run_in_order(plan_with(2).steps)
   expect time_run(Jobs.of_bundles(plan_with(5)), 2, expected) fails Mismatch { step: 1 }
 }
+
+test "a run is refused unless each step has a place of its own" {
+  expect check_results([8, 7], [1, 0], [1, 0], [7, 8]) succeeds
+
+  // Step 0 ran twice, and step 1, which would have had the same result, never did.
+  expect check_results([7, 7], [0, 0], [0, each(0, 1)], [7, 7]) fails Mismatch { step: 0 }
+
+  // The results have changed places, and `places` hides that.
+  expect check_results([8, 7], [0, 1], [1, 0], [7, 8]) fails Mismatch { step: 0 }
+  expect check_results([7, 8], [0, 1], [0, 2], [7, 8]) fails Mismatch { step: 1 }
+}

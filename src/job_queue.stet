@@ -4,84 +4,206 @@
 // Whatever a thread writes while it has the pool's lock, the next one has to fetch from that core.
 // So the queue doesn't count down every job's needs. It goes through the jobs in order, and most
 // are ready by their turn. One that isn't is *parked* on a job that it needs, until that one ends.
+part proofs/job_queue
+
 import ./jobs { Jobs }
+import ./parking { Parking, Spot }
 
-// The links are positions in `parked`, counted from 1.
-const no_link = u32(0)
-
-// The job has at most `unmet` waits left, which are the first in its list.
-data Parked { job: u32, unmet: u32, next: u32 }
+pub type JobQueue { state: State, jobs: Frozen<Jobs> }
+  claim @jobs.is_laid_out()
+  claim @state.accounts_for_all(@jobs, none)
+  claim @state.knows_who_is_ready(@jobs) and @state.is_gate_safe(@jobs)
+  claim @state.parks_only_blocked(none)
+  claim every method { identical(@jobs, old @jobs) }
 
 // A job has ended if its first result is there. That's so if it isn't 0, or else is in `zeros`.
 //
 // The first three fields change with every job. They share a cache line with the pool's lock, and
 // the gap keeps the rest off that line, so that each core can hold a copy of them.
-pub type JobQueue {
-  pub readonly taken: Int = 0,
+type State {
+  taken: Int = 0,
   unseen: Int = 0,       // The first job that hasn't had its turn.
   ended_below: Int = 0,  // No job has ended whose first place is this high.
   gap: [u64; 8] = [0; 8],
-  pub readonly results: List<u64>,
+  results: List<u64>,
   zeros: Set<u32>,
-  ready: Deque<u32>,        // Jobs that have had their turn, and can start.
-  first_parked: List<u32>,  // For a job's first place, a link to those that are parked on it.
-  parked: List<Parked> = [],
-  parked_count: u32 = 0,
+  ready: Deque<u32>,  // Jobs that have had their turn, and can start.
+  parking: Parking,
   depth: u32 = 0,  // The depth of the last job that wasn't ready by its turn.
   gate: Int = -1,  // No unseen job can be ready until `ended_below` is past this.
+  given: ProofOnly<List<u32>> = proof_only([]),
+  ended: ProofOnly<List<u32>> = proof_only([]),
 }
 
-pub fn JobQueue.new(jobs: Jobs) -> JobQueue {
-  JobQueue {
-    results: List.filled(jobs.steps.size, 0),
-    ready: Deque(),
-    first_parked: List.filled(jobs.steps.size, no_link),
-    zeros: Set(),
+// Every job that `next` has returned.
+pub spec fn JobQueue.given(self) -> [u32] { @state.given }
+
+// The first place of every job that has been passed to `finish`.
+pub spec fn JobQueue.ended(self) -> [u32] { @state.ended }
+
+spec fn can_start(jobs: Jobs, job: Int, ended: [u32]) -> Bool {
+  every place in jobs.waits_of(job) { ended.has(place) }
+}
+
+// Whether every job that can start is in `given`.
+spec fn holds_none_back(jobs: Jobs, given: [u32], ended: [u32]) -> Bool {
+  every job: u32 {
+    if job < jobs.count() and can_start(jobs, job, ended) { given.has(job) }
   }
 }
 
+pub fn JobQueue.new(take jobs: Frozen<Jobs>) -> JobQueue {
+  claim result.given() == [] and result.ended() == [] and identical(result.jobs, old jobs)
+
+  jobs.check_layout()
+  state = State {
+    results: List.filled(jobs.steps.size, 0),
+    zeros: Set(),
+    ready: Deque(),
+    parking: Parking(jobs.count(), jobs.steps.size),
+  }
+
+  JobQueue { state, jobs }
+}
+
 // Takes a job that's ready, if there is one.
-pub inline fn JobQueue.next(edit self, jobs: Jobs) -> u32? {
-  job = try (@ready.pop_front() else @next_unseen(jobs))
-  @taken += 1
+pub inline fn JobQueue.next(edit self) -> u32? {
+  // No job is given out twice, or before all that it waits for have ended.
+  claim if result is some(job) {
+    job < @jobs.count()
+      and not (old self).given().has(job)
+      and can_start(@jobs, job, @ended())
+      and @given() == (old self).given() + [job]
+  }
+
+  // No job that could start is held back.
+  claim if result is none {
+    @given() == (old self).given() and holds_none_back(@jobs, @given(), @ended())
+  }
+
+  claim @ended() == (old self).ended() and @state.results == old @state.results
+
+  job = @state.ready.pop_front() else @state.next_unseen(@jobs) else {
+    proof none_is_ready(@state, @jobs)
+    return none
+  }
+
+  prove @state.accounts_for_all(@jobs, job)
+  prove @state.times_held(job) == 0
+  @state.taken += 1
+  @state.given = proof_only(@state.given + [job])
   job
 }
 
 // Whether at least `count` jobs are ready.
-pub fn JobQueue.has_ready(edit self, jobs: Jobs, count: Int) -> Bool {
-  while @ready.size < count { @ready.push_back(@next_unseen(jobs) else return false) }
+pub fn JobQueue.has_ready(edit self, count: Int) -> Bool {
+  claim @given() == (old self).given()
+  claim @ended() == (old self).ended() and @state.results == old @state.results
+
+  while @state.ready.size < count {
+    invariant @state.accounts_for_all(@jobs, none)
+    invariant @state.knows_who_is_ready(@jobs) and @state.is_gate_safe(@jobs)
+    invariant @state.parks_only_blocked(none)
+
+    job = @state.next_unseen(@jobs) else return false
+    @state.ready.push_back(job)
+  }
+
   true
 }
 
-// Takes in the results of the job whose first place is `first`.
-pub inline fn JobQueue.finish(edit self, jobs: Jobs, first: u32, outputs: [u64]) {
-  for at, output in outputs { @results[first + at] = output }
-  @ended_below = max(@ended_below, first + 1)
-  if outputs[0] == 0 { @zeros.add(first) }
-  if @parked_count > 0 { @release(jobs, @first_parked[first]) }
+// Takes in a job's results.
+pub inline fn JobQueue.finish(edit self, job: u32, outputs: [u64]) {
+  require job < @jobs.count() and outputs.size == @jobs.start(job + 1) - @jobs.start(job)
+  claim @given() == (old self).given()
+    and @ended() == (old self).ended() + [u32(@jobs.start_of(job))]
+
+  // They go in its own places, and no other result changes.
+  claim is_stored(old @state.results, @state.results, @jobs.start_of(job), outputs)
+
+  first = @jobs.start(job)
+  @state.record(@jobs, job, first, outputs)
+  if @state.parking.count > 0 { @state.release(@jobs, first) }
 }
 
-pub fn JobQueue.take_results(edit self) -> List<u64> { @results.take() }
-
-fn JobQueue.release(edit self, jobs: Jobs, first_link: u32) {
-  var link = first_link
-  while link != no_link {
-    waiter = @parked[link - 1]
-    if @last_unmet(jobs.waits(waiter.job)[..waiter.unmet]) is some(at) {
-      @parked[link - 1] = @park(jobs, waiter.job, at, link)
-    } else {
-      @ready.push_back(waiter.job)
-      @parked_count -= 1
-    }
-
-    link = waiter.next
+spec fn is_stored(before: [u64], after: [u64], first: Int, outputs: [u64]) -> Bool {
+  after.size == before.size and every place in 0..after.size {
+    after[place] == (outputs.get(place - first) else before[place])
   }
 }
 
-inline fn JobQueue.next_unseen(edit self, jobs: Jobs) -> u32? {
+pub inline fn JobQueue.taken(self) -> Int {
+  claim result == @given().size
+
+  @state.taken
+}
+
+// The results so far, by place.
+pub inline fn JobQueue.results(self) -> [u64] { @state.results }
+
+pub fn JobQueue.into_results(take self) -> List<u64> { take @state.results }
+
+inline fn State.record(edit self, jobs: Jobs, job: u32, first: u32, outputs: [u64]) {
+  proved require jobs.is_laid_out() and job < jobs.count() and first == jobs.start_of(job)
+  proved require first + outputs.size == jobs.start_of(job + 1)
+  proved require @knows_who_is_ready(jobs) and @is_gate_safe(jobs) and @parks_only_blocked(none)
+  claim @ended == old @ended + [first] and is_stored(old @results, @results, first, outputs)
+  claim @knows_who_is_ready(jobs) and @is_gate_safe(jobs) and @parks_only_blocked(first)
+
+  for at, output in outputs {
+    invariant is_stored(old @results, @results, first, outputs[..at])
+    invariant at == 0 or first < @results.size
+
+    @results[first + at] = output
+  }
+
+  @ended_below = max(@ended_below, first + 1)
+  if outputs[0] == 0 { @zeros.add(first) }
+  @ended = proof_only(@ended + [first])
+  prove every other in 0..jobs.count() {
+    other == job or jobs.start_of(other) < first or jobs.start_of(other) >= jobs.start_of(job + 1)
+  }
+}
+
+fn State.release(edit self, jobs: Jobs, place: u32) {
+  proved require jobs.is_laid_out() and @ended.has(place) and @parks_only_blocked(place)
+  proved require @accounts_for_all(jobs, none) and @knows_who_is_ready(jobs)
+  claim @accounts_for_all(jobs, none) and @knows_who_is_ready(jobs) and @parks_only_blocked(none)
+
+  while @parking.top(place) is some(waiter) {
+    invariant @accounts_for_all(jobs, none)
+    invariant @knows_who_is_ready(jobs)
+    invariant @parks_only_blocked(place)
+
+    if @blocked_at(jobs, waiter.job, waiter.unmet) is some(spot) {
+      @parking.move_top(place, spot)
+    } else {
+      @parking.remove_top(place)
+      @ready.push_back(waiter.job)
+    }
+  }
+}
+
+inline fn State.next_unseen(edit self, jobs: Jobs) -> u32? {
+  proved require jobs.is_laid_out() and @accounts_for_all(jobs, none)
+  proved require @knows_who_is_ready(jobs) and @is_gate_safe(jobs) and @parks_only_blocked(none)
+  claim @accounts_for_all(jobs, result)
+  claim @knows_who_is_ready(jobs) and @is_gate_safe(jobs) and @parks_only_blocked(none)
+  claim if result is some(job) {
+    can_start(jobs, job, @ended)
+  } else {
+    @unseen == jobs.count() or @ended_below <= @gate
+  }
+
   while @unseen < jobs.count() and @ended_below > @gate {
+    invariant @accounts_for_all(jobs, none)
+    invariant @knows_who_is_ready(jobs)
+    invariant @is_gate_safe(jobs)
+    invariant @parks_only_blocked(none)
+
     job = u32(@unseen)
-    at = @last_unmet(jobs.waits(job)) else {
+    prove @times_held(job) == 0
+    spot = @blocked_at(jobs, job, jobs.waits(job).size) else {
       @unseen += 1
       return job
     }
@@ -89,8 +211,7 @@ inline fn JobQueue.next_unseen(edit self, jobs: Jobs) -> u32? {
     @set_gate(jobs, job)
     if @ended_below <= @gate { return none }
     @unseen += 1
-    @parked.push(@park(jobs, job, at, u32(@parked.size + 1)))
-    @parked_count += 1
+    @parking.park(job, spot)
   }
 
   none
@@ -98,16 +219,38 @@ inline fn JobQueue.next_unseen(edit self, jobs: Jobs) -> u32? {
 
 // A job needs one of the depth before its own. If none of those has ended, then no later job can be
 // ready either, and there's no point in parking them all.
-fn JobQueue.set_gate(edit self, jobs: Jobs, job: u32) {
-  while jobs.depth_starts[@depth + 1] <= job { @depth += 1 }
+fn State.set_gate(edit self, jobs: Jobs, job: u32) {
+  proved require jobs.have_true_depths() and @is_gate_safe(jobs) and job == @unseen
+  claim @is_gate_safe(jobs)
+
+  while jobs.depth_starts[@depth + 1] <= job {
+    invariant @depth == 0 or (jobs.depth_starts.get(@depth) is some(first) and first <= job)
+
+    @depth += 1
+  }
+
   @gate = jobs.start(jobs.depth_starts[@depth - 1])
 }
 
-inline fn JobQueue.last_unmet(self, waits: [u32]) -> Int? {
-  waits.find_last_where(place => @results[place] == 0 and not @zeros.has(place))
-}
+// Finds the last of a job's first `count` waits that hasn't ended.
+inline fn State.blocked_at(self, jobs: Jobs, job: u32, count: Int) -> Spot? {
+  proved require jobs.wait_for_earlier() and job < jobs.count() and @shows_ends(jobs)
+  proved require are_met_from(jobs.waits_of(job), count, @ended)
+  claim if result is some(spot) {
+    is_last_wait(jobs.waits_of(job), spot, @ended) and not @ended.has(spot.place)
+  } else {
+    can_start(jobs, job, @ended)
+  }
 
-// Parks a job on its wait at position `at`, and returns the entry that `link` has to lead to.
-fn JobQueue.park(edit self, jobs: Jobs, job: u32, at: Int, link: u32) -> Parked {
-  Parked { job, unmet: u32(at), next: replace(edit @first_parked[jobs.waits(job)[at]], link) }
+  waits = jobs.waits(job)
+  prove every place in waits { jobs.starts_one_below(place, jobs.count()) }
+  prove every place in waits { @has_result(place) == @ended.has(place) }
+  for at in reverse 0..count {
+    invariant are_met_from(waits, at, @ended)
+
+    place = waits[at]
+    if @results[place] == 0 and not @zeros.has(place) { return Spot { place, unmet: u32(at) } }
+  }
+
+  none
 }

@@ -6,16 +6,16 @@ import ./rows { Rows }
 
 // Takes jobs and ends them in a random order, with about half of the results being 0.
 fn expect_ready_jobs_given_out(jobs: Jobs, seed: u8) {
-  var rng = random.new(seed), queue = JobQueue(jobs)
+  var rng = random.new(seed), queue = JobQueue(Frozen.of(jobs))
   var waiting = List.filled_by(jobs.count(), job => u32(job))
   var running = List<u32>(), ended = Set<u32>()
   while ended.size < jobs.count() {
     ready = waiting.filter(job => jobs.waits(job).all(place => ended.has(place)))
     wanted = rng.below(4)
-    expect queue.has_ready(jobs, wanted) == (ready.size >= wanted)
+    expect queue.has_ready(wanted) == (ready.size >= wanted)
 
     if running.is_empty() or rng.below(3) > 0 {
-      given = queue.next(jobs)
+      given = queue.next()
       expect (given is none) == ready.is_empty()
       if given is some(job) {
         expect ready.has(job)
@@ -23,13 +23,14 @@ fn expect_ready_jobs_given_out(jobs: Jobs, seed: u8) {
         running.push(job)
       }
     } else {
-      first = jobs.start(running.swap_remove(rng.below(running.size)))
-      queue.finish(jobs, first, [u64(rng.below(2))])
+      job = running.swap_remove(rng.below(running.size))
+      first = jobs.start(job)
+      queue.finish(job, List.filled_by(jobs.start(job + 1) - first, _ => u64(rng.below(2))))
       ended.add(first)
     }
   }
 
-  expect queue.next(jobs) is none
+  expect queue.next() is none
 }
 
 test "it gives out a job exactly if one is ready" (sketches: List<Sketch>, seed: u8) {
@@ -54,14 +55,14 @@ test "a job with many needs isn't looked through again and again" {
   needs.end_row()
 
   jobs = Jobs.of_steps(Dag { costs: List.filled(needs.count(), 0), needs })
-  var queue = JobQueue(jobs)
-  late = queue.next(jobs) else panic("the first job needs nothing")
-  while queue.next(jobs) is some(job) { queue.finish(jobs, job, [1]) }
-  queue.finish(jobs, late, [1])
-  while queue.next(jobs) is some(job) {
-    expect not queue.has_ready(jobs, 1)
-    queue.finish(jobs, job, [1])
+  var queue = JobQueue(Frozen.of(jobs))
+  late = queue.next() else panic("the first job needs nothing")
+  while queue.next() is some(job) { queue.finish(job, [1]) }
+  queue.finish(late, [1])
+  while queue.next() is some(job) {
+    expect not queue.has_ready(1)
+    queue.finish(job, [1])
   }
 
-  expect queue.taken == jobs.count()
+  expect queue.taken() == jobs.count()
 }

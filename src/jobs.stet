@@ -1,5 +1,8 @@
 // Steps or bundles, laid out for running. Each is a job that can run on its own once it has been
 // given the results that it needs from other jobs.
+part job_layout
+
+import parallel
 import ./dag { Dag }
 import ./plan { Plan }
 import ./rows { Rows }
@@ -22,6 +25,8 @@ pub fn Jobs.of_steps(graph: Dag) -> Jobs {
   (depth_starts, steps) = graph.by_depth().into_parts()
   lay_out(graph, steps, depth_starts, none)
 }
+
+pub fn Jobs.empty() -> Jobs { Jobs.of_steps(Dag { costs: [], needs: Rows.new() }) }
 
 pub fn Jobs.of_bundles(plan: Plan) -> Jobs {
   (depth_starts, order) = plan.bundles.by_depth().into_parts()
@@ -47,12 +52,25 @@ pub inline fn Jobs.count(self) -> Int {
 
 // A job's first place. The job after the last begins at the end.
 pub inline fn Jobs.start(self, job: u32) -> u32 {
+  claim result == @start_of(job)
+
   if @bundles is some(bundles) { bundles.starts[job] } else { job }
 }
 
 // The first places of the jobs that have to end before this one starts.
 pub inline fn Jobs.waits(self, job: u32) -> [u32] {
+  claim result == @waits_of(job)
+
   if @bundles is some(bundles) { bundles.waits.row(job) } else { @by_place.needs.row(job) }
+}
+
+// `start` and `waits`, as claims see them.
+pub spec fn Jobs.start_of(self, job: Int) -> Int {
+  if @bundles is some(bundles) { bundles.starts.get(job) else 0 } else { job }
+}
+
+pub spec fn Jobs.waits_of(self, job: Int) -> [u32] {
+  if @bundles is some(bundles) { bundles.waits.listed(job) } else { @by_place.needs.listed(job) }
 }
 
 // The values that a thread's job reads and writes.

@@ -1,5 +1,5 @@
 import ./merging
-import ./models { Sketch, dag_of }
+import ./models { Sketch, dag_of, edges_of }
 
 test "running the jobs in order gives each step's result" (sketches: List<Sketch>, slack: u8) {
   steps = dag_of(sketches)
@@ -12,4 +12,30 @@ test "running the jobs in order gives each step's result" (sketches: List<Sketch
   }
 
   expect jobs.places.map(place => results[place]) == work.run_in_order(steps)
+}
+
+// Returns the pairs of first steps whose jobs wait for each other, with the earlier one first.
+fn Jobs.edges(self) -> List<(Int, Int)> {
+  List
+    .filled_by(@count(), job => u32(job))
+    .flat_map(job => @waits(job).map(place => (Int(@steps[place]), Int(@steps[@start(job)]))))
+    .sorted()
+}
+
+test "the jobs are the steps or the plan's bundles, and wait as those do" (sketches: List<Sketch>) {
+  steps = dag_of(sketches)
+  expect Jobs.of_steps(steps).edges() == edges_of(steps).sorted()
+
+  plan = merging.merge(steps, 20, steps.critical_path(20)).plan
+  jobs = Jobs.of_bundles(plan)
+  members = List.filled_by(plan.bundles.size(), bundle => plan.members.row(bundle).list())
+  laid_out = List.filled_by(
+    jobs.count(),
+    job => jobs.steps[jobs.start(u32(job))..jobs.start(u32(job + 1))].list(),
+  )
+  expect laid_out.sorted() == members.sorted()
+  expect jobs.edges()
+    == edges_of(plan.bundles)
+      .map(((from, to)) => (Int(members[from][0]), Int(members[to][0])))
+      .sorted()
 }

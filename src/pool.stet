@@ -27,7 +27,7 @@ locked port Board = JobBoard { trade, is_called, finish }
 // Each thread derives its own alarm from this, so that one job doesn't wake the whole pool.
 const alarms = tasks.Notify.new()
 
-fn JobBoard.new(jobs: Jobs, threads: Threads) -> JobBoard {
+fn JobBoard.new(jobs: Frozen<Jobs>, threads: Threads) -> JobBoard {
   JobBoard { queue: JobQueue(jobs), activities: List.filled(threads, :busy) }
 }
 
@@ -38,17 +38,17 @@ fn JobBoard.trade(edit self, jobs: Jobs, edit desk: Desk) -> Turn {
     @waking_count -= 1
   }
 
-  if desk.job.take() is some(done) { @queue.finish(jobs, jobs.start(done), desk.values.outputs) }
+  if desk.job.take() is some(done) { @queue.finish(done, desk.values.outputs) }
 
-  if @queue.taken == jobs.count() { return :stop }
-  job = @queue.next(jobs) else {
+  if @queue.taken() == jobs.count() { return :stop }
+  job = @queue.next() else {
     @activities[desk.thread] = :asleep
     @sleepers.push(desk.thread)
     return :sleep
   }
 
   desk.job = job
-  jobs.load(job, @queue.results, edit desk.values)
+  jobs.load(job, @queue.results(), edit desk.values)
   if not @sleepers.is_empty() { @call_sleepers(jobs) }
   :work(job)
 }
@@ -56,7 +56,7 @@ fn JobBoard.trade(edit self, jobs: Jobs, edit desk: Desk) -> Turn {
 // Wakes a thread for each job that's waiting, or all of them once the last job has been taken.
 fn JobBoard.call_sleepers(edit self, jobs: Jobs) {
   while @sleepers.last() is some(thread) {
-    if @queue.taken < jobs.count() and not @queue.has_ready(jobs, @waking_count + 1) { return }
+    if @queue.taken() < jobs.count() and not @queue.has_ready(@waking_count + 1) { return }
     @sleepers.pop()
     @activities[thread] = :waking
     @waking_count += 1
@@ -66,7 +66,11 @@ fn JobBoard.call_sleepers(edit self, jobs: Jobs) {
 
 fn JobBoard.is_called(self, thread: Int) -> Bool { @activities[thread] == :waking }
 
-fn JobBoard.finish(edit self) -> (List<u64>, Int) { (@queue.take_results(), @queue.taken) }
+// A queue can't do without its results, so this leaves one that has no jobs.
+fn JobBoard.finish(edit self) -> (List<u64>, Int) {
+  handoffs = @queue.taken()
+  (replace(edit @queue, JobQueue(Frozen.of(Jobs.empty()))).into_results(), handoffs)
+}
 
 fn work_until_done(jobs: Jobs, thread: Int) {
   var desk = Desk { thread }
@@ -84,7 +88,7 @@ fn work_until_done(jobs: Jobs, thread: Int) {
 // `results` are by place. `time` includes starting the threads.
 pub data Run { results: List<u64>, handoffs: Int, time: Duration }
 
-pub fn run(jobs: Jobs, threads: Threads) -> Run {
+pub fn run(jobs: Frozen<Jobs>, threads: Threads) -> Run {
   with Board = JobBoard(jobs, threads) {
     start = Clock.monotonic()
     cores.each(threads, thread => work_until_done(jobs, thread))

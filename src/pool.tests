@@ -1,11 +1,11 @@
 import ./dag { Dag }
 import ./merging
-import ./models { Sketch, dag_of }
+import ./models { Sketch, dag_of, random_dag }
 import ./rows { Rows }
 import ./work
 
 fn expect_right_results(jobs: Jobs, steps: Dag, job_count: Int, threads: Threads) {
-  finished = run(jobs, threads)
+  finished = run(Frozen.of(jobs), threads)
   expect jobs.places.map(place => finished.results[place]) == work.run_in_order(steps)
   expect finished.handoffs == job_count
 }
@@ -24,4 +24,14 @@ test "whatever order the threads take their turns in, each job runs once, after 
   steps = Dag { costs: List.filled(9, 1), needs }
   jobs = Jobs.of_steps(steps)
   simulate(only: [], () => expect_right_results(jobs, steps, 9, 3))
+}
+
+test "so it does in other graphs, and for bundles" (seed: u32, extra: u8) {
+  steps = random_dag(seed, 14)
+  plan = merging.merge(steps, 5, steps.critical_path(5)).plan
+  threads = 2 + Int(extra) % 3
+  simulate(only: [], () => {
+    expect_right_results(Jobs.of_steps(steps), steps, steps.size(), threads)
+    expect_right_results(Jobs.of_bundles(plan), steps, plan.bundles.size(), threads)
+  })
 }

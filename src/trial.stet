@@ -33,8 +33,8 @@ pub fn compare(take plan: Plan, threads: Threads, repeats: Repeats) -> Trial {
   expected = work.run_in_order(plan.steps)
   plain_time = Clock.monotonic() - start
 
-  bundles = Jobs.of_bundles(plan)
-  single_steps = Jobs.of_steps(plan.into_steps())
+  bundles = Frozen.of(Jobs.of_bundles(plan))
+  single_steps = Frozen.of(Jobs.of_steps(plan.into_steps()))
   var unbundled = time_run(single_steps, threads, expected)
   var bundled = time_run(bundles, threads, expected)
 
@@ -49,7 +49,7 @@ pub fn compare(take plan: Plan, threads: Threads, repeats: Repeats) -> Trial {
   Trial { threads, repeats, unbundled, bundled, plain_time, checksum }
 }
 
-fn time_run(jobs: Jobs, threads: Threads, expected: [u64]) -> Timing {
+fn time_run(jobs: Frozen<Jobs>, threads: Threads, expected: [u64]) -> Timing {
   finished = pool.run(jobs, threads)
   check_results(finished.results, jobs.steps, jobs.places, expected)
   Timing { handoffs: finished.handoffs, time: finished.time }

@@ -19,7 +19,7 @@ test "the checksum depends on the graph, and not on the threads" {
 
 test "a run with a wrong result is caught" {
   expected = work.run_in_order(plan_with(2).steps)
-  expect time_run(Jobs.of_bundles(plan_with(5)), 2, expected) fails Mismatch { step: 1 }
+  expect time_run(Frozen.of(Jobs.of_bundles(plan_with(5))), 2, expected) fails Mismatch { step: 1 }
 }
 
 test "a run is refused unless each step has a place of its own" {

@@ -67,7 +67,7 @@ fn read_steps(options: Options) -> Steps {
 }
 
 fn write_bundles(to: Path, plan: Plan, names: Names) {
-  io.save_or_print(to, add => output.write(plan, names, add)) catch e {
+  io.save_or_print(to, add => { _ = output.write(plan, names, add) }) catch e {
     fail stop(:cannot_write, "{e}")
   }
 }

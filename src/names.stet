@@ -6,6 +6,13 @@ import ./parts
 // Each name has a space before it, as it will in the output.
 pub type Names { bytes: List<u8>, bounds: List<u32> }
 
+// A step's name, with the space before it.
+pub spec fn Names.spaced(self, step: Int) -> [u8] {
+  start = @bounds.get(step) else return []
+  end = @bounds.get(step + 1) else return []
+  if start <= end <= @bytes.size { @bytes[start..end] } else { [] }
+}
+
 // Takes the word at each of `starts`.
 pub fn Names.new(file: [u8], starts: [u32]) -> Names {
   var bounds = List<u32>.filled(starts.size + 1, 0), total = u32(0)
@@ -33,6 +40,10 @@ pub fn Names.new(file: [u8], starts: [u32]) -> Names {
 // Most names are short, and it's quickest to copy a fixed number of bytes, so this may write past
 // the name's end.
 inline fn copy_name(from: [u8], start: Int, size: Int, edit to: [u8], at: Int) {
+  require size >= 0
+  claim 0 <= start and start + size <= from.size and 0 <= at and at + size <= to.size
+  claim to[..at + size] == (old to)[..at] + from[start..start + size]
+
   if size <= 16 and start + 16 <= from.size and at + 16 <= to.size {
     to[at..at + 16].copy_from(from[start..start + 16])
   } else {
@@ -42,13 +53,23 @@ inline fn copy_name(from: [u8], start: Int, size: Int, edit to: [u8], at: Int) {
 
 // Appends each step's name, after a space.
 pub fn Names.add_to(self, edit out: List<u8>, steps: [u32]) {
+  claim out == old out + steps.flat_map(step => @spaced(step))
+
   var at = out.size
   out.grow_by(steps.sum(step => Int(@bounds[step + 1] - @bounds[step])), 0)
-  for step in steps {
+  for done, step in steps {
+    invariant at == old out.size + steps[..done].sum(each => @size_of(each))
+    invariant 0 <= at <= out.size
+      and out[..at] == old out + steps[..done].flat_map(each => @spaced(each))
+
     size = Int(@bounds[step + 1] - @bounds[step])
     copy_name(@bytes, @bounds[step], size, edit out, at)
     at += size
   }
+}
+
+spec fn Names.size_of(self, step: Int) -> Int {
+  (@bounds.get(step + 1) else 0) - (@bounds.get(step) else 0)
 }
 
 pub fn Names.text(self, step: Int) -> Text {

@@ -5,7 +5,7 @@ import ./rows { Rows }
 fn written(plan: Plan, names: [Text]) -> Text {
   starts = parts.starts(names.map(name => name.size + 1))[..names.size].map(start => u32(start))
   var out = List<u8>()
-  write(plan, Names(names.join(" "), starts), piece => out.extend(piece))
+  _ = write(plan, Names(names.join(" "), starts), piece => out.extend(piece))
   out.utf8_lossy()
 }
 

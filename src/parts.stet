@@ -8,6 +8,9 @@ const most_parts = 128
 
 // Returns the bounds of some nearly equal parts of `0..size`, which stands for `weight` more items.
 pub fn cuts(size: Size, weight: Size = 0) -> List<Int> {
+  claim result.size >= 2 and result[0] == 0 and result[result.size - 1] == size
+  claim every part in 0..result.size - 1 { 0 <= result[part] <= result[part + 1] <= size }
+
   count = ((size + weight) / part_size).clamp(1, most_parts)
   List.filled_by(count + 1, part => size * part / count)
 }

@@ -21,17 +21,46 @@ pub inline fn joined<T: Plain>(
   blank: T,
   adjust: pure fn(Int, T) -> T,
 ) -> List<T> {
+  claim result.size == start_of(pieces, pieces.size)
+  claim every piece in 0..pieces.size {
+    start_of(pieces, piece) + pieces[piece].size <= result.size
+      and every at in 0..pieces[piece].size {
+        identical(result[start_of(pieces, piece) + at], adjust(piece, pieces[piece][at]))
+      }
+  }
+
   bounds = starts(pieces.map(piece => piece.size))
+  prove every piece in 0..pieces.size + 1 { bounds[piece] == start_of(pieces, piece) }
   var all = List.filled(bounds[pieces.size], blank)
   parallel.parts(edit all, bounds, (piece, edit out) => {
+    invariant every done in 0..piece { bounds[done + 1] <= bounds[piece] }
+    invariant every done in 0..piece {
+      0 <= bounds[done]
+        and bounds[done] + pieces[done].size <= all.size
+        and every at in 0..pieces[done].size {
+          identical(all[bounds[done] + at], adjust(done, pieces[done][at]))
+        }
+    }
+
     for at, item in pieces[piece] { out[at] = adjust(piece, item) }
   })
 
   all
 }
 
+// Where a piece begins, once they're joined.
+pub spec fn start_of<T: Exact>(pieces: [List<T>], piece: Int) -> Int {
+  decreases max(piece, 0)
+  claim result >= 0
+
+  if 0 < piece <= pieces.size { start_of(pieces, piece - 1) + pieces[piece - 1].size } else { 0 }
+}
+
 // Returns where each of some parts begins, and then the total of their sizes.
 pub fn starts(sizes: [Size]) -> List<Int> {
+  claim result.size == sizes.size + 1 and result[0] == 0
+  claim every part in 0..sizes.size { result[part + 1] == result[part] + sizes[part] }
+
   var bounds: List<Int> = [0]
   for at, size in sizes { bounds.push(bounds[at] + size) }
   bounds

@@ -2,7 +2,7 @@
 import parallel
 import ./parts
 
-pub type Rows { bounds: List<u32>, pub readonly items: List<u32> }
+pub type Rows { pub readonly bounds: List<u32>, pub readonly items: List<u32> }
 
 pub fn Rows.new() -> Rows { Rows { bounds: [0], items: [] } }
 

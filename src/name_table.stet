@@ -1,6 +1,7 @@
 // Finds steps by name. It's a hash table in *shards*, so that several cores can fill it.
 import parallel
 import splitmix
+import ./graph_file { end_of_word, word }
 import ./lines
 import ./parts
 import ./piles { Piles, Ranges }
@@ -8,8 +9,8 @@ import ./piles { Piles, Ranges }
 // A slot is 0 if it's empty. Otherwise the bits of `step_mask` hold a step's number plus 1, and the
 // rest hold bits of its name's hash. Each shard is twice as large as its names, plus one slot.
 pub type NameTable {
-  file: [u8],
-  name_starts: [u32],
+  pub readonly file: [u8],
+  pub readonly name_starts: [u32],
   seed: u64,
   step_mask: u32,
   ranges: Ranges,
@@ -25,6 +26,8 @@ data Entry { hash: u32, step: u32 }
 
 // Fails with the first name in the file that has come before.
 pub fn NameTable.new(file: [u8], name_starts: [u32], seed: u64) -> NameTable {
+  claim if succeeds { result.file == file and result.name_starts == name_starts }
+
   ranges = Ranges(u32.max_value(), name_starts.size)
   firsts = parts.cuts(name_starts.size)
   dealt = parallel.filled_by(firsts.size - 1, part => {
@@ -69,24 +72,66 @@ fn NameTable.fill(self, edit shard: [u32], dealt: [Piles<Entry>], number: Int) -
   none
 }
 
-// Replaces where each name starts with its step's number, or fails with the first that has none.
-pub fn NameTable.look_up_all(self, edit names: [u32]) {
-  names.parallel_chunks(8192, (_, edit chunk) => {
-    for at in 0..chunk.size by batch_size {
-      @look_up_batch(edit chunk[at..min(at + batch_size, chunk.size)])
-    }
-  })
+// Whether the word at `start` is the name of `step`.
+pub spec fn is_name_of(file: [u8], name_starts: [u32], step: u32, start: Int) -> Bool {
+  step < name_starts.size and word(file, name_starts[step]) == word(file, start)
 }
 
+// Replaces where each name starts with its step's number, or fails with the first that has none.
+pub fn NameTable.look_up_all(self, edit names: [u32]) {
+  // However the hashes collide, a name is never taken for another.
+  claim if succeeds {
+    every at in 0..names.size { is_name_of(@file, @name_starts, names[at], (old names)[at]) }
+  }
+
+  // Each pass keeps its failure, since the prover can't follow a pass that fails.
+  var unknowns = List<Unknown?>.filled(names.size.ceil_div(chunk_size), none)
+  parallel.each_index(unknowns.size, n => {
+    invariant every at in n * chunk_size..names.size { names[at] == (old names)[at] }
+    invariant every at in 0..min(n * chunk_size, names.size) {
+      unknowns[at / chunk_size] is not none
+        or is_name_of(@file, @name_starts, names[at], (old names)[at])
+    }
+
+    @look_up_chunk(edit names.chunk_up_to(n, chunk_size)) catch unknown { unknowns[n] = unknown }
+  })
+
+  for unknown in unknowns {
+    if unknown is some(first) { fail first }
+  }
+}
+
+fn NameTable.look_up_chunk(self, edit names: [u32]) {
+  claim if succeeds {
+    every at in 0..names.size { is_name_of(@file, @name_starts, names[at], (old names)[at]) }
+  }
+
+  var done = 0
+  while done < names.size {
+    invariant 0 <= done <= names.size and names[done..] == (old names)[done..]
+    invariant every at in 0..done { is_name_of(@file, @name_starts, names[at], (old names)[at]) }
+
+    end = min(done + batch_size, names.size)
+    @look_up_batch(edit names[done..end])
+    done = end
+  }
+}
+
+const chunk_size = 8192
 const batch_size = 64
 
 // Finding a name reads its slot, where that step's name starts, and then the name. Each stage asks
 // for what the next will read, for a whole batch, so that their waits for memory overlap.
 simd fn NameTable.look_up_batch(self, edit names: [u32]) {
   require names.size <= batch_size
+  claim if succeeds {
+    every at in 0..names.size { is_name_of(@file, @name_starts, names[at], (old names)[at]) }
+  }
 
   var hashes = [u32(0); batch_size], guesses = [u32(0); batch_size], sizes = [0; batch_size]
   for at, start in names {
+    invariant every done in 0..at { sizes[done] == end_of_word(@file, names[done]) - names[done] }
+
     end = lines.word_end(@file, start)
     sizes[at] = end - start
     hashes[at] = hash_of(@file, start, end, @seed)
@@ -104,6 +149,10 @@ simd fn NameTable.look_up_batch(self, edit names: [u32]) {
   }
 
   for at, edit name in names {
+    invariant every done in 0..at {
+      is_name_of(@file, @name_starts, names[done], (old names)[done])
+    }
+
     if @name_starts.get(guesses[at]) is some(start)
         and is_same_word(@file, name, sizes[at], start) {
       name = guesses[at]
@@ -144,12 +193,20 @@ inline fn NameTable.tag(self, hash: u32) -> u32 { hash *% (@step_mask + 1) }
 inline fn NameTable.step_in(self, slot: u32) -> u32 { (slot & @step_mask) - 1 }
 
 fn NameTable.is_named(self, step: u32, start: Int) -> Bool {
+  claim if result { is_name_of(@file, @name_starts, step, start) }
+
   is_same_word(@file, start, lines.word_end(@file, start) - start, @name_starts[step])
 }
 
 // Whether the word of `size` bytes at `start` is also the word at `other`.
 inline fn is_same_word(file: [u8], start: Int, size: Int, other: Int) -> Bool {
+  claim if result and start + size == end_of_word(file, start) {
+    word(file, start) == word(file, other)
+  }
+
   if size <= 16 and max(start, other) + 16 < file.size {
+    proof same_low_bytes(file, start, other, size)
+    proof same_low_bytes(file, start + 8, other + 8, size - 8)
     return (short_word(file, start, size) == short_word(file, other, size))
       and lines.is_word_end(file[other + size])
   }
@@ -159,8 +216,38 @@ inline fn is_same_word(file: [u8], start: Int, size: Int, other: Int) -> Bool {
 
 // Returns up to 16 bytes as two numbers, padded with zeros. There have to be 16 in the file.
 inline fn short_word(file: [u8], start: Int, size: Int) -> (u64, u64) {
+  claim start >= 0 and size >= 0
+  claim result.0 == file.load_le64(start) & mask_of(size)
+  claim result.1 == file.load_le64(start + 8) & mask_of(size - 8)
+
   (low, high) = byte_masks[size]
+  prove low == mask_of(size) and high == mask_of(size - 8) by { cases size }
   (file.load_le64(start) & low, file.load_le64(start + 8) & high)
+}
+
+spec fn mask_of(count: Int) -> u64 { u64.wrap((1 << (8 * count.clamp(0, 8))) - 1) }
+
+proof fn same_low_bytes(file: [u8], a: Int, b: Int, count: Int) {
+  require max(a, b) + 8 <= file.size
+  claim if min(a, b) >= 0
+      and file.load_le64(a) & mask_of(count) == file.load_le64(b) & mask_of(count) {
+    file[a..a + count.clamp(0, 8)] == file[b..b + count.clamp(0, 8)]
+  }
+
+  if min(a, b) < 0 or file.load_le64(a) & mask_of(count) != file.load_le64(b) & mask_of(count) {
+    return
+  }
+
+  loaded_word_has_bytes(file, a)
+  loaded_word_has_bytes(file, b)
+  prove every k in 0..count.clamp(0, 8) { file[a + k] == file[b + k] } by {
+    same_byte(file.load_le64(a), file.load_le64(b), count.clamp(0, 8), k)
+  }
+}
+
+proof fn same_byte(a: u64, b: u64, count: Int, k: Int) {
+  require 0 <= k < count <= 8, a & mask_of(count) == b & mask_of(count)
+  claim byte_of(a, k) == byte_of(b, k) by { cases count }
 }
 
 const byte_masks: List<(u64, u64)> =

@@ -132,6 +132,15 @@ proof fn along_chain(graph: Dag, chain: [u32], ends: [Int], handoff: Int) {
 
 // Returns the same graph, in which node `order[n]` has become node `n`. `number_of` is the inverse.
 pub fn Dag.reordered(self, order: [u32], number_of: [u32]) -> Dag {
+  claim result.costs.size == order.size
+  claim every node in 0..order.size { @costs.get(order[node]) == result.costs[node] }
+  claim every node in 0..order.size {
+    (after, before) = (result.needs.listed(node), @needs.listed(order[node]))
+    after.size == before.size and every at in 0..after.size {
+      if before[at] < number_of.size { number_of[before[at]] == after[at] }
+    }
+  }
+
   Dag {
     costs: parallel.map(order, node => @costs[node]),
     needs: @needs.picked(order, need => number_of[need]),

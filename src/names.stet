@@ -1,5 +1,6 @@
 // The steps' names, copied out of the graph file so that the rest of it can be dropped.
 import parallel
+import ./graph_file { end_of_word, word }
 import ./lines
 import ./parts
 
@@ -15,26 +16,50 @@ pub spec fn Names.spaced(self, step: Int) -> [u8] {
 
 // Takes the word at each of `starts`.
 pub fn Names.new(file: [u8], starts: [u32]) -> Names {
-  var bounds = List<u32>.filled(starts.size + 1, 0), total = u32(0)
+  claim every step in 0..starts.size { result.spaced(step) == spaced_word(file, starts[step]) }
+
+  var bounds = List<u32>.filled(starts.size + 1, 0)
   parallel.each_index(starts.size, step => {
     bounds[step] = u32(1 + lines.word_end(file, starts[step]) - starts[step])
   })
 
-  for edit bound in bounds { (bound, total) = (total, total + bound) }
+  parts.sizes_to_starts(edit bounds)
+  prove every step in 0..starts.size {
+    bounds[step + 1] == bounds[step] + 1 + end_of_word(file, starts[step]) - starts[step]
+  }
 
-  var bytes = List<u8>.filled(total, 0)
+  var bytes = List<u8>.filled(bounds[starts.size], 0)
   firsts = parts.cuts(starts.size)
   parallel.parts(edit bytes, firsts.map(first => Int(bounds[first])), (part, edit out) => {
+    invariant every step in 0..firsts[part] {
+      bytes[bounds[step]..bounds[step + 1]] == spaced_word(file, starts[step])
+    }
+
+    spec base = bounds[firsts[part]]
     var at = 0
     for step in firsts[part]..firsts[part + 1] {
+      invariant at == bounds[step] - base
+      invariant every done in firsts[part]..step {
+        out[bounds[done] - base..bounds[done + 1] - base] == spaced_word(file, starts[done])
+      }
+
       size = Int(bounds[step + 1] - bounds[step]) - 1
+      spec before = out[..at]
       out[at] = ' '
       copy_name(file, starts[step], size, edit out, at + 1)
+      prove out[..at] == before
+      prove out[at..at + 1 + size] == spaced_word(file, starts[step])
       at += 1 + size
     }
   })
 
   Names { bytes, bounds }
+}
+
+pub spec fn spaced_word(file: [u8], start: Int) -> [u8] {
+  opaque
+
+  [' '] + word(file, start)
 }
 
 // Most names are short, and it's quickest to copy a fixed number of bytes, so this may write past

@@ -65,3 +65,27 @@ pub fn starts(sizes: [Size]) -> List<Int> {
   for at, size in sizes { bounds.push(bounds[at] + size) }
   bounds
 }
+
+// Replaces each size with the total of those before it.
+pub inline fn sizes_to_starts(edit sizes: [u32]) {
+  claim if sizes.size > 0 { sizes[0] == 0 }
+  claim every at in 0..sizes.size - 1 { sizes[at + 1] == sizes[at] + (old sizes)[at] }
+  claim never_falls(sizes)
+
+  var total = u32(0)
+  for at, edit size in sizes {
+    invariant total == if at == 0 { 0 } else { sizes[at - 1] + (old sizes)[at - 1] }
+    invariant at == 0 or sizes[0] == 0
+    invariant every done in 0..at - 1 { sizes[done + 1] == sizes[done] + (old sizes)[done] }
+    invariant every done in 0..at { sizes[done] <= total }
+    invariant never_falls(sizes[..at])
+
+    (size, total) = (total, total + size)
+  }
+}
+
+pub spec fn never_falls(numbers: [u32]) -> Bool {
+  every later in 0..numbers.size {
+    every at in 0..later { numbers[at] <= numbers[later] }
+  }
+}

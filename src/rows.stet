@@ -105,27 +105,48 @@ inline fn find_repeats(row: [u32], start: u32, edit found: List<u32>) {
 
 // Returns the rows that `order` lists, with `renamed` applied to each item.
 pub inline fn Rows.picked(self, order: [u32], renamed: pure fn(u32) -> u32) -> Rows {
-  var bounds = List<u32>.filled(order.size + 1, 0), total = u32(0)
-  parallel.each_index(order.size, at => { bounds[at] = u32(@row(order[at]).size) })
-  for edit bound in bounds { (bound, total) = (total, total + bound) }
+  claim every row in 0..order.size { is_renamed(result.listed(row), @listed(order[row]), renamed) }
 
-  var items = List<u32>.filled(total, 0)
+  var bounds = List<u32>.filled(order.size + 1, 0)
+  parallel.each_index(order.size, at => { bounds[at] = u32(@row(order[at]).size) })
+  parts.sizes_to_starts(edit bounds)
+  prove every row in 0..order.size { bounds[row + 1] == bounds[row] + @listed(order[row]).size }
+
+  var items = List<u32>.filled(bounds[order.size], 0)
   firsts = parts.cuts(order.size)
   parallel.parts(edit items, firsts.map(first => Int(bounds[first])), (part, edit out) => {
+    invariant every row in 0..firsts[part] {
+      is_renamed(items[bounds[row]..bounds[row + 1]], @listed(order[row]), renamed)
+    }
+
+    spec base = bounds[firsts[part]]
     var at = 0
-    for row in order[firsts[part]..firsts[part + 1]] {
-      for item in @row(row) {
-        out[at] = renamed(item)
-        at += 1
+    for row in firsts[part]..firsts[part + 1] {
+      invariant at == bounds[row] - base
+      invariant every done in firsts[part]..row {
+        is_renamed(out[bounds[done] - base..bounds[done + 1] - base], @listed(order[done]), renamed)
       }
+
+      from = @row(order[row])
+      edit to = out[at..at + from.size]
+      for n, item in from { to[n] = renamed(item) }
+      prove is_renamed(to, from, renamed)
+      at += from.size
     }
   })
 
   Rows { bounds, items }
 }
 
+pub spec fn is_renamed(after: [u32], before: [u32], renamed: fn(u32) -> u32) -> Bool {
+  after.size == before.size and every at in 0..after.size { after[at] == renamed(before[at]) }
+}
+
 // Returns where each number is in `order`, which lists them all once.
 pub fn positions_in(order: [u32]) -> List<u32> {
+  claim result.size == order.size
+  claim every number in order { number < order.size and order.get(result[number]) == number }
+
   var positions = List<u32>.filled(order.size, 0)
   for at, number in order { positions[number] = u32(at) }
   positions

@@ -58,49 +58,116 @@ pub fn rename(edit numbers: [u32], names: [u32]) {
 
 // Keeps only the first of an item's copies in each row.
 pub fn Rows.without_repeats(take self) -> Rows {
+  claim every row in 0..(old self).count() {
+    has_same_items(result.listed(row), (old self).listed(row))
+  }
+
   firsts = parts.cuts(@count(), weight: @items.size)
-  repeats = parallel
-    .filled_by(firsts.size - 1, part => {
-      var found = List<u32>()
-      for row in firsts[part]..firsts[part + 1] {
-        find_repeats(@row(row), @bounds[row], edit found)
-      }
+  found = parallel.filled_by(firsts.size - 1, part => @repeats_in(firsts[part], firsts[part + 1]))
+  if found.all(repeats => repeats.is_empty()) { return self }
 
-      found
-    })
-    .flatten()
-  if repeats.is_empty() { return self }
+  var kept = Rows.new()
+  kept.bounds.reserve(@bounds.size)
+  kept.items.reserve(@items.size - found.sum(repeats => repeats.size))
+  for part, repeats in found {
+    invariant kept.begins(self, firsts[part])
 
-  var (bounds, items) = @into_parts()
-  for dropped, at in repeats {
-    end = repeats.get(dropped + 1) else u32(items.size)
-    items.copy_items(at + 1, at - dropped, end - at - 1)
+    var next = 0
+    for row in firsts[part]..firsts[part + 1] {
+      invariant kept.begins(self, row)
+
+      spec before = kept
+      @add_unrepeated(row, repeats, edit next, edit kept.items)
+      kept.end_row()
+      prove every done in 0..row { kept.listed(done) == before.listed(done) }
+      prove kept.listed(row) == kept.items[before.items.size..]
+    }
   }
 
-  items.truncate(items.size - repeats.size)
-  var dropped = 0
-  for edit bound in bounds {
-    while dropped < repeats.size and repeats[dropped] < bound { dropped += 1 }
-    bound = u32(bound - dropped)
-  }
-
-  Rows { bounds, items }
+  kept
 }
 
-// Adds the position of each item that has come before, counting from `start`.
-inline fn find_repeats(row: [u32], start: u32, edit found: List<u32>) {
-  if row.size <= 64 {
-    for at in 1..row.size {
-      if row[..at].has(row[at]) { found.push(u32(start + at)) }
-    }
-  } else {
-    is_sorted = row.is_sorted()
-    var seen = Set<u32>()
-    for at, item in row {
-      is_repeat = if is_sorted { at > 0 and row[at - 1] == item } else { not seen.add(item) }
-      if is_repeat { found.push(u32(start + at)) }
+pub spec fn has_same_items(a: [u32], b: [u32]) -> Bool {
+  opaque
+
+  (every item in a { b.has(item) }) and every item in b { a.has(item) }
+}
+
+// Whether these rows have the items of the first `count` of `all`.
+spec fn Rows.begins(self, all: Rows, count: Int) -> Bool {
+  0 <= count
+    and @bounds.size == count + 1
+    and @bounds[count] == @items.size
+    and (every bound in @bounds { bound <= @items.size })
+    and every row in 0..count { has_same_items(@listed(row), all.listed(row)) }
+}
+
+// Item `at` of a row has come before in that row.
+data Repeat { row: u32, at: u32 }
+
+spec fn Rows.are_repeats(self, repeats: [Repeat]) -> Bool {
+  every repeat in repeats { has_come_before(@listed(repeat.row), repeat.at) }
+}
+
+spec fn has_come_before(items: [u32], at: Int) -> Bool {
+  0 <= at < items.size and items[..at].has(items[at])
+}
+
+// Adds a row's items to `out`, but for the `repeats`, which have been used up to `next`.
+inline fn Rows.add_unrepeated(
+  self,
+  row: Int,
+  repeats: [Repeat],
+  edit next: Int,
+  edit out: List<u32>,
+) {
+  proved require @are_repeats(repeats)
+  claim (old out).is_prefix_of(out) and has_same_items(out[old out.size..], @listed(row))
+
+  items = @row(row)
+  if next == repeats.size or repeats[next].row != row { return out.extend(items) }
+  for at, item in items {
+    invariant (old out).is_prefix_of(out) and has_same_items(out[old out.size..], items[..at])
+
+    if repeats.get(next) == Repeat { row: u32(row), at: u32(at) } {
+      next += 1
+    } else {
+      out.push(item)
     }
   }
+}
+
+// Returns the repeats in the rows from `first` up to `end`, in order.
+fn Rows.repeats_in(self, first: Int, end: Int) -> List<Repeat> {
+  claim @are_repeats(result)
+
+  var found = List<Repeat>()
+  for row in first..end {
+    invariant @are_repeats(found)
+
+    items = @row(row)
+    if items.size <= 64 {
+      for at in 1..items.size {
+        invariant @are_repeats(found)
+
+        if items[..at].has(items[at]) { found.push(Repeat { row: u32(row), at: u32(at) }) }
+      }
+    } else {
+      is_sorted = items.is_sorted()
+      var seen = Set<u32>()
+      for at, item in items {
+        invariant @are_repeats(found)
+        invariant every other: u32 {
+          if seen.has(other) { items[..at].has(other) }
+        }
+
+        is_repeat = if is_sorted { at > 0 and items[at - 1] == item } else { not seen.add(item) }
+        if is_repeat { found.push(Repeat { row: u32(row), at: u32(at) }) }
+      }
+    }
+  }
+
+  found
 }
 
 // Returns the rows that `order` lists, with `renamed` applied to each item.

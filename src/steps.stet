@@ -1,17 +1,53 @@
 // Reads a graph file, which has a line for each step: its name, its cost and the steps it needs.
+part proofs/steps
+
 import graph { Graph }
 import parallel
 import ./dag { Dag }
+import ./graph_file { entries_from, word }
 import ./lines { Lines }
-import ./name_table { NameTable }
-import ./names { Names }
-import ./rows { Rows }
+import ./name_table { NameTable, is_name_of }
+import ./names { Names, spaced_word }
+import ./rows { Rows, has_same_items }
 
 // Steps and dependencies are counted in 32 bits, and each takes at least two bytes of the file.
 pub const max_file_bytes = (1 << 32) - 4
 
 // The steps, numbered in dependency order. A file that's already in that order keeps it.
 pub data Steps { names: Names, dag: Dag }
+
+// Whether these are the file's steps, with none lost and none made up.
+pub spec fn Steps.are_those_of(self, file: [u8]) -> Bool {
+  entries = entries_from(file, 0)
+  @dag.size() == entries.size
+    and (every line in 0..entries.size {
+      any step in 0..entries.size { @is_as_written(step, file, entries[line]) }
+    })
+    and every step in 0..entries.size {
+      any line in 0..entries.size { @is_as_written(step, file, entries[line]) }
+    }
+}
+
+// Whether a step has an entry's name and cost, and needs just the steps that it names.
+spec fn Steps.is_as_written(self, step: Int, file: [u8], entry: [Int]) -> Bool {
+  opaque
+
+  needs = @dag.needs.listed(step)
+  entry.size >= 2
+    and 0 <= step < @dag.size()
+    and @is_named(step, file, entry[0])
+    and word(file, entry[1]).parse_digits(10) == @dag.costs[step]
+    and (every name in entry[2..] {
+      any need in needs { @is_named(need, file, name) }
+    })
+    and every need in needs {
+      any name in entry[2..] { @is_named(need, file, name) }
+    }
+}
+
+spec fn Steps.is_named(self, step: Int, file: [u8], name: Int) -> Bool {
+  @names.spaced(step) == spaced_word(file, name)
+}
 
 pub type Problem =
   | bad_cost(Text)
@@ -43,16 +79,22 @@ pub fn Mistake.message(self) -> Text {
 // `seed` only changes how names are hashed, so that no file can be made to collide.
 pub fn parse(text: Str, seed: u64) -> Steps {
   require text.size <= max_file_bytes
+  claim if succeeds { result.are_those_of(text.trim_prefix("\u{feff}").bytes) }
 
   bytes = text.trim_prefix("\u{feff}").bytes
-  Lines { name_starts, costs, needs } = lines.read(bytes) catch e {
+  written = lines.read(bytes) catch e {
     problem = if e.is_too_costly { :too_costly } else { Problem.bad_cost(word_at(bytes, e.at)) }
     fail mistake_at(bytes, e.at, problem)
   }
 
+  spec all = written
+  Lines { name_starts, costs, needs } = take written
   as_written = Dag { costs, needs: resolved(bytes, name_starts, needs, seed) }
+  prove is_resolved(bytes, all, as_written)
   if as_written.is_in_order() {
-    return Steps { names: Names(bytes, name_starts), dag: as_written }
+    steps = Steps { names: Names(bytes, name_starts), dag: as_written }
+    proof keeps_all_in_order(bytes, all, steps)
+    return steps
   }
 
   order = dependency_order(as_written) catch circle {
@@ -60,14 +102,21 @@ pub fn parse(text: Str, seed: u64) -> Steps {
     fail mistake_at(bytes, starts[0], :circle(starts.map(start => word_at(bytes, start))))
   }
 
-  Steps {
-    names: Names(bytes, parallel.map(order, step => name_starts[step])),
-    dag: as_written.reordered(order, rows.positions_in(order)),
-  }
+  names = Names(bytes, parallel.map(order, step => name_starts[step]))
+  number_of = rows.positions_in(order)
+  steps = Steps { names, dag: as_written.reordered(order, number_of) }
+  proof keeps_all_reordered(bytes, all, as_written, steps, order, number_of)
+  steps
 }
 
 // Turns where each need is written into the position of its step, and drops any that's repeated.
 fn resolved(bytes: [u8], name_starts: [u32], take needs: Rows, seed: u64) -> Rows {
+  claim if succeeds {
+    every step in 0..(old needs).count() {
+      are_named(bytes, name_starts, result.listed(step), (old needs).listed(step))
+    }
+  }
+
   known = NameTable(bytes, name_starts, seed) catch repeat {
     first_line = line_at(bytes, repeat.first_at)
     fail mistake_at(bytes, repeat.at, :repeated(word_at(bytes, repeat.at), first_line))
@@ -78,11 +127,28 @@ fn resolved(bytes: [u8], name_starts: [u32], take needs: Rows, seed: u64) -> Row
     fail mistake_at(bytes, e.at, :unknown(word_at(bytes, e.at)))
   }
 
-  Rows.of_parts(bounds, items).without_repeats()
+  found = Rows.of_parts(bounds, items)
+  spec repeated = found
+  once_each = found.without_repeats()
+  prove every step in 0..(old needs).count() {
+    are_named(bytes, name_starts, once_each.listed(step), (old needs).listed(step))
+  } by {
+    keeps_names(
+      bytes,
+      name_starts,
+      (old needs).listed(step),
+      repeated.listed(step),
+      once_each.listed(step),
+    )
+  }
+
+  once_each
 }
 
 // Returns the steps' positions, with each after all that it needs.
 fn dependency_order(steps: Dag) -> List<u32> {
+  claim if succeeds { result.size == steps.size() and lists_all(result) }
+
   links = Graph.filled_by(steps.size(), (edit links, at) => {
     for need in steps.needs.row(at) { links.add(need) }
   })

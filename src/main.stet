@@ -14,6 +14,10 @@ import ./slack { Slack }
 import ./steps { Steps }
 import ./trial { Repeats }
 
+// Nothing else changes a file, so `run`'s claims cover all that's saved.
+claim never uses files except [files.read, write_bundles]
+claim never uses write_bundles except [run]
+
 const usual_slack = Slack { amount: 10, is_percent: true }
 
 // Merges a graph of tiny steps into bundles, and runs both versions to measure the handoffs saved.
@@ -78,6 +82,28 @@ fn print(text: Str) {
 }
 
 fn run(options: Options) {
+  // What's written is a plan for the steps in the graph file, and never replaces that file.
+  claim before write_bundles(to, plan, names) {
+    to == options.bundles.path()
+      and (any io.is_same_file(a, b) returned same {
+        a == options.graph.path() and b == to and not same
+      })
+      and any io.read_text(from, _) returned text {
+        from == options.graph.path()
+          and Steps { names, dag: plan.steps }.are_those_of(text.trim_prefix("\u{feff}").bytes)
+      }
+  }
+
+  // Its limit is those steps' own critical path, plus the slack that was asked for.
+  claim before write_bundles(_, plan, _) {
+    plan.handoff == options.handoff
+      and options.slack.limit(plan.steps.critical_path(options.handoff)) == plan.limit
+  }
+
+  claim if succeeds {
+    write_bundles returned _ and (options.no_run or trial.compare returned _)
+  }
+
   build = read_steps(options)
   if i128(build.dag.size()) * options.handoff > max_time {
     fail stop(:cannot_start, "the handoffs add up to more than 2^60 nanoseconds")

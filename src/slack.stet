@@ -29,6 +29,9 @@ pub fn Slack.limit(self, path: Int) -> Int? {
     }
   }
 
+  claim (result is none)
+    == if @is_percent { path * @amount >= 100 * (max_time + 1) } else { @amount > max_time }
+
   // The steps on their own always meet the limit.
   claim if result is some(limit) { limit >= path }
 

@@ -1,6 +1,7 @@
 // What a round of merging has to know about the nodes that are still ahead of it.
 import parallel
 import ./dag { Dag, Handoff }
+import ./rows { Rows }
 import ./times { Time }
 
 pub const nobody = u32.max_value()
@@ -10,6 +11,28 @@ pub data Node<T: Time> { cost: T, deadline: Deadline<T>, user_count: u32 }
 // When something has to end, for the sake of the nodes that need it. The most urgent of those is
 // `owner`, and `otherwise` is early enough for all the rest, in case the owner joins the bundle.
 pub data Deadline<T: Time> { time: T, owner: u32, otherwise: T }
+
+// Whether a deadline lets `user` start by `start`, even once another user has joined the bundle.
+pub spec fn Deadline.protects<T: Time>(self, user: Int, start: Int) -> Bool {
+  @time.ns() <= start and (@owner == user or @otherwise.ns() <= start)
+}
+
+pub spec fn Node.latest_start<T: Time>(self, handoff: Int) -> Int {
+  @deadline.time.ns() - @cost.ns() - handoff
+}
+
+// What a round relies on: the nodes are in order, and if each meets its deadline, so can its users.
+pub spec fn can_meet<T: Time>(nodes: [Node<T>], needs: Rows, handoff: Int, limit: Int) -> Bool {
+  every user in 0..nodes.size {
+    start = nodes[user].latest_start(handoff)
+    nodes[user].cost.ns() >= 0
+      and start >= 0
+      and nodes[user].deadline.time.ns() <= limit
+      and every need in needs.listed(user) {
+        need < user and nodes[need].deadline.protects(user, start)
+      }
+  }
+}
 
 pub inline fn Deadline.time_without<T: Time>(self, node: u32) -> Int {
   pick(@owner == node, @otherwise.ns(), @time.ns())

@@ -8,6 +8,8 @@
 //
 // Most of the merges that are tried aren't made, for reasons that a processor can't predict. So
 // they're judged and counted without a branch, and only a promising one is priced.
+part proofs/sweep
+
 import ./dag { Handoff }
 import ./nodes { Deadline, Node, nobody, pick }
 import ./prices { Prices, edge_price, sibling_price }
@@ -43,15 +45,21 @@ data Arrival<T: Time> {
 data Verdict { start: Int, end: Int, latest_end: Int, may_close_circle: Bool }
 
 // The merged bundle has time for all of its work, after its inputs and before its users.
-spec fn Verdict.fits<T: Time>(self, bundle: u32, slot: Slot<T>, arrival: Arrival<T>) -> Bool {
+spec fn fits<T: Time>(
+  start: Int,
+  end: Int,
+  bundle: u32,
+  slot: Slot<T>,
+  arrival: Arrival<T>,
+) -> Bool {
   is_most_urgent = slot.deadline.owner == arrival.number
-  @start >= slot.start.ns()
-    and (@start >= arrival.ready
-      or (bundle == arrival.last_needed and @start >= arrival.others_ready))
-    and @end - @start == slot.end.ns() - slot.start.ns() + arrival.node.cost.ns()
-    and @end <= slot.next_start.ns()
-    and @end <= arrival.node.deadline.time.ns()
-    and @end <= if is_most_urgent { slot.deadline.otherwise.ns() } else { slot.deadline.time.ns() }
+  start >= slot.start.ns()
+    and (start >= arrival.ready
+      or (bundle == arrival.last_needed and start >= arrival.others_ready))
+    and end - start == slot.end.ns() - slot.start.ns() + arrival.node.cost.ns()
+    and end <= slot.next_start.ns()
+    and end <= arrival.node.deadline.time.ns()
+    and end <= if is_most_urgent { slot.deadline.otherwise.ns() } else { slot.deadline.time.ns() }
 }
 
 // Decides whether a node may join the bundle in `slot`, given when its inputs from outside that
@@ -119,6 +127,48 @@ type Sweep<T: Time> {
   circles: Int = 0,  // Those of them that may close a circle.
 }
 
+// Every bundle takes some time, and ends by the limit.
+spec fn are_on_time<T: Time>(slots: [Slot<T>], limit: Int) -> Bool {
+  every bundle in 1..slots.size {
+    0 <= slots[bundle].start.ns() < slots[bundle].end.ns() <= limit
+  }
+}
+
+// Each of the first `count` nodes is in a bundle, which starts after the others that it needs end.
+spec fn runs_forward<T: Time>(slots: [Slot<T>], bundle_of: [u32], needs: Rows, count: Int) -> Bool {
+  count <= bundle_of.size
+    and (every node in 0..count { 0 < bundle_of[node] < slots.size })
+    and every node in 0..count {
+      every need in needs.listed(node) {
+        need < node
+          and (bundle_of[need] == bundle_of[node]
+            or slots[bundle_of[need]].end.ns() <= slots[bundle_of[node]].start.ns())
+      }
+    }
+}
+
+// Each bundle's slot is just long enough for a handoff and those of the first `count` nodes in it.
+spec fn have_true_lengths<T: Time>(
+  slots: [Slot<T>],
+  bundle_of: [u32],
+  ahead: [Node<T>],
+  handoff: Int,
+  count: Int,
+) -> Bool {
+  every bundle in 1..slots.size {
+    slots[bundle].end.ns() - slots[bundle].start.ns()
+      == handoff + cost_in(bundle, bundle_of, ahead, count)
+  }
+}
+
+spec fn cost_in<T: Time>(bundle: Int, bundle_of: [u32], ahead: [Node<T>], count: Int) -> Int {
+  decreases max(count, 0)
+
+  if not (0 < count <= min(bundle_of.size, ahead.size)) { return 0 }
+  cost = if bundle_of[count - 1] == bundle { ahead[count - 1].cost.ns() } else { 0 }
+  cost_in(bundle, bundle_of, ahead, count - 1) + cost
+}
+
 // Groups the nodes into bundles. Row `n` of `needs` is for node `n`.
 pub simd fn run<T: Time>(
   ahead: [Node<T>],
@@ -126,10 +176,31 @@ pub simd fn run<T: Time>(
   rules: Rules,
   edit tally: Tally,
 ) -> Round<T> {
+  // The timetable is a true one, so the bundles have no circle, and no chain over the limit.
+  claim if nodes.can_meet(ahead, needs, rules.handoff, rules.limit) {
+    are_on_time(result.slots, rules.limit)
+      and runs_forward(result.slots, result.bundle_of, needs, ahead.size)
+      and have_true_lengths(result.slots, result.bundle_of, ahead, rules.handoff, ahead.size)
+  }
+
   var sweep = Sweep<T>.new(ahead.size, rules)
   var prices = Prices(rules.max_price, rules.handoff, rules.limit)
   for at, node in ahead {
-    sweep.place(sweep.arrival(u32(at), node, needs), needs.row(at), edit prices)
+    invariant sweep.handoff == rules.handoff and sweep.limit == rules.limit
+    invariant if nodes.can_meet(ahead, needs, rules.handoff, rules.limit) {
+      sweep.is_sound(ahead, needs, at)
+    }
+
+    arrival = sweep.arrival(u32(at), node, needs)
+    spec before = sweep
+    bundle = sweep.choose_bundle(arrival, needs.row(at), edit prices)
+    spec chosen = sweep
+    sweep.place(arrival.number, bundle, needs.row(at))
+    prove if nodes.can_meet(ahead, needs, rules.handoff, rules.limit) {
+      sweep.is_sound(ahead, needs, at + 1)
+    } by {
+      stays_sound(before, chosen, sweep, ahead, needs, arrival, bundle)
+    }
   }
 
   tally.along_edges += sweep.along_edges
@@ -197,10 +268,12 @@ inline fn Sweep.arrival<T: Time>(self, number: u32, node: Node<T>, needs: Rows) 
   claim result.number == number and identical(result.node, node)
   claim result.own_end == result.ready + @handoff + node.cost.ns()
   claim @has_inputs(result, needs.listed(number))
+  claim @is_held_up_by(needs.listed(number), result.last_needed, result.ready)
 
   var ready = 0, last_needed = no_bundle, others_ready = 0
   for at, need in needs.row(number) {
     invariant 0 <= others_ready <= ready
+    invariant @is_held_up_by(needs.listed(number), last_needed, ready)
     invariant ready == 0 or (last_needed < @slots.size and @slots[last_needed].end.ns() == ready)
     invariant every done in needs.listed(number)[..at] {
       done < @bundle_of.size
@@ -221,15 +294,47 @@ inline fn Sweep.arrival<T: Time>(self, number: u32, node: Node<T>, needs: Rows) 
   Arrival { number, node, own_end, ready, last_needed, others_ready }
 }
 
-inline fn Sweep.place<T: Time>(edit self, arrival: Arrival<T>, needs: [u32], edit prices: Prices) {
-  var bundle = @join_any(arrival, needs, edit prices)
-  if bundle == no_bundle { bundle = @open_bundle(arrival) }
-  @bundle_of[arrival.number] = bundle
+// Returns the bundle that has made room for the node, which may be a new one.
+inline fn Sweep.choose_bundle<T: Time>(
+  edit self,
+  arrival: Arrival<T>,
+  needs: [u32],
+  edit prices: Prices,
+) -> u32 {
+  claim @bundle_of == old @bundle_of and @handoff == old @handoff and @limit == old @limit
+  claim if (old self).can_choose(arrival, needs) {
+    has_joined(old @slots, @slots, result, arrival)
+      or has_opened(old @slots, @slots, result, arrival)
+  }
+
+  bundle = @join_any(arrival, needs, edit prices)
+  if bundle == no_bundle { @open_bundle(arrival) } else { bundle }
+}
+
+// Puts the node in its bundle, and tells the bundles that it needs.
+inline fn Sweep.place<T: Time>(edit self, node: u32, bundle: u32, needs: [u32]) {
+  claim @handoff == old @handoff and @limit == old @limit
+  claim node < old @bundle_of.size and @bundle_of == (old @bundle_of).with_item_at(node, bundle)
+  claim have_same_times(old @slots, @slots)
+  claim every other in 0..@slots.size {
+    @slots[other].next_start.ns() <= (old @slots)[other].next_start.ns()
+  }
+
+  claim every need in needs { @bundle_of.get(need) == bundle or @is_told(need, bundle) }
+
+  @bundle_of[node] = bundle
   if needs.is_empty() { @newest_root = bundle }
 
   // The bundle may be among those that are needed. It's quicker to undo that than to test each.
   own = copy @slots[bundle]
-  for need in needs {
+  for at, need in needs {
+    invariant have_same_times(old @slots, @slots)
+    invariant every other in 0..@slots.size {
+      @slots[other].next_start.ns() <= (old @slots)[other].next_start.ns()
+    }
+
+    invariant every done in needs[..at] { @is_told(done, bundle) }
+
     edit needed = @slots[@bundle_of[need]]
     needed.next_start = pick(own.start.ns() < needed.next_start.ns(), own.start, needed.next_start)
     needed.newest_user = bundle
@@ -247,6 +352,14 @@ inline fn Sweep.join_any<T: Time>(
   needs: [u32],
   edit prices: Prices,
 ) -> u32 {
+  claim if (old self).can_choose(arrival, needs) {
+    if result == no_bundle {
+      identical(@slots, old @slots)
+    } else {
+      has_joined(old @slots, @slots, result, arrival)
+    }
+  }
+
   if needs.is_empty() {
     return if @try_sibling(@newest_root, arrival, edit prices) { @newest_root } else { no_bundle }
   }
@@ -268,6 +381,8 @@ inline fn Sweep.join_any<T: Time>(
   }
 
   for need in needs {
+    invariant identical(@slots, old @slots)
+
     sibling = @next_sibling(need, arrival, edit tried)
     if @try_sibling(sibling, arrival, edit prices) { return sibling }
   }
@@ -308,6 +423,11 @@ inline fn Sweep.try_edge<T: Time>(
   need_count: Int,
   edit prices: Prices,
 ) -> Bool {
+  claim if not result { identical(@slots, old @slots) }
+  claim if result and arrival.last_needed != no_bundle {
+    has_joined(old @slots, @slots, arrival.last_needed, arrival)
+  }
+
   bundle = arrival.last_needed
   verdict = judge(@slots[bundle], arrival, arrival.others_ready)
   @count(verdict)
@@ -328,6 +448,11 @@ inline fn Sweep.try_sibling<T: Time>(
   arrival: Arrival<T>,
   edit prices: Prices,
 ) -> Bool {
+  claim if not result { identical(@slots, old @slots) }
+  claim if result and (old self).has_blank_slot() and arrival.node.cost.ns() >= 0 {
+    bundle != no_bundle and has_joined(old @slots, @slots, bundle, arrival)
+  }
+
   verdict = judge(@slots[bundle], arrival, arrival.ready)
   @count(verdict)
   latest_end = min(verdict.latest_end, arrival.own_end + prices.sibling_delay)
@@ -361,7 +486,9 @@ inline fn Sweep.join<T: Time>(
 ) {
   // Every merge is made here, so none is made unless it fits.
   proved require bundle < @slots.size
-  proved require bundle == no_bundle or verdict.fits(bundle, @slots[bundle], arrival)
+  proved require bundle == no_bundle
+    or fits(verdict.start, verdict.end, bundle, @slots[bundle], arrival)
+  claim bundle == no_bundle or has_joined(old @slots, @slots, bundle, arrival)
 
   edit slot = @slots[bundle]
   slot.start = T.of_ns(verdict.start)

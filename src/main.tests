@@ -1,5 +1,7 @@
 // These tests run the real main on a simulated machine.
+import random
 import server/scenarios { CommandResult, check_all_or_nothing, read_file, run_command, write_file }
+import ./models { edges_of, longest_chain, random_dag }
 
 const diamond = "load 100\nmesh 200 load\nskin 300 load\npack 400 mesh skin\n"
 
@@ -84,4 +86,68 @@ test "it refuses a bad graph or option, and leaves the files alone" with scenari
 
 test "whatever fails, the bundles are the old ones or the new ones" with scenarios {
   with_tool(() => check_all_or_nothing("graph out --no-run"))
+}
+
+test "every kind of mistake in a graph leaves the files alone" with scenarios {
+  with_tool(() => {
+    for line in ["ship", "ship 1152921504606846976", "load 1", "ship 1 boat", "a 1 b\nb 1 a"] {
+      write_file("graph", diamond + line)
+      for to in ["out", "new"] {
+        result = run_command("graph {to}")
+        expect result.exit_code == 1 and result.stdout == ""
+        expect result.stderr.starts_with("bundle: line 5: ")
+      }
+
+      expect read_file("graph") == diamond + line
+      expect read_file("out") == "old" and read_file("new") is none
+    }
+  })
+}
+
+fn numbers_between(line: Str, from: Str, to: Str) -> List<Int> {
+  rest = line.cut_text(from).1 else panic("there's no {from}")
+  rest.cut_text(to).0.words().map(word => word.to_int() else panic("{word} isn't a number"))
+}
+
+test "the file that's written keeps the rules for the file that was read" (
+  seed: u32,
+  size: u8,
+  percent: u8,
+) with scenarios {
+  steps = random_dag(seed, size % 40)
+  var rng = random.new(seed)
+  var graph = List.filled_by(
+    steps.size(),
+    n => "{n} {steps.costs[n]} {steps.needs.row(n).map(need => "{need}").join(" ")}",
+  )
+  rng.shuffle(edit graph)
+
+  with_tool(() => {
+    write_file("graph", graph.join("\n"))
+    expect run_command("graph out --handoff 20 --slack {percent}% --threads 2 --runs 1").exit_code
+      == 0
+    out = read_file("out") else panic("there are no bundles")
+    lines = out.lines()
+    members = lines.map(line => numbers_between(line, "steps", "\n"))
+    order = members.flatten()
+    expect order.sorted() == List.filled_by(steps.size(), step => step)
+
+    costs = members.map(list => list.sum(step => steps.costs[step]))
+    var waits = List<(Int, Int)>(), homes = List.filled(order.size, (0, 0))
+    for bundle, line in lines {
+      expect line.starts_with("{bundle} cost {costs[bundle]} after")
+      for need in numbers_between(line, "after", "steps") { waits.push((need, bundle)) }
+      for at, step in members[bundle] { homes[step] = (bundle, at) }
+    }
+
+    expect waits.all(((need, bundle)) => need < bundle)
+    for (need, step) in edges_of(steps) {
+      (from, to) = (homes[need], homes[step])
+      expect from < to and (from.0 == to.0 or waits.has((from.0, to.0)))
+    }
+
+    before = longest_chain(steps.costs, edges_of(steps), 20) else panic("a circle")
+    expect longest_chain(costs, waits, 20) is some(after)
+      and 100 * after <= (100 + Int(percent)) * before
+  })
 }

@@ -114,3 +114,31 @@ test "so are files that are split among the cores" {
   expect complaint(untidy_file(1, 35_000, 1 << 40)) == "no mistake"
   expect complaint(untidy_file(each(2, 3), 35_000, 5000)) != "no mistake"
 }
+
+// No claim says that the names are all different, and the others take that for granted.
+test "a repeated name is found, whatever its length and whatever follows it" (size: u8, seed: u64) {
+  name = "n".repeat(1 + size % 40)
+  for tail in [" 2", "\t2 x # Sixteen bytes can be read at once here."] {
+    expect complaint("{name} 1\nx 1\n{name}{tail}", seed) == "line 3: {name} is already on line 1"
+  }
+}
+
+test "one mistake at the end of a file that's split among the cores is found" {
+  set_time_limit(120s)
+  good = List.filled_by(33_000, n => if n == 0 { "s0 1" } else { "s{n} 1 s{n / 2}" }).join("\n")
+  for (last, problem) in [
+    ("s0 1", Problem.repeated("s0", 1)),
+    ("s32999 1", :repeated("s32999", 33_000)),
+    ("end 1 s33000", :unknown("s33000")),
+    ("end 1 end", :circle(["end"])),
+    ("end", :bad_cost("end")),
+    ("end {dag.max_time - 32_999}", :too_costly),
+  ] {
+    _ = parse("{good}\n{last}", 0) catch mistake {
+      expect mistake == Mistake { line: 33_001, problem }
+      continue
+    }
+
+    panic("it accepted {last}")
+  }
+}

@@ -49,10 +49,6 @@ fn Jobs.check_places(self) {
 
   if @bundles is none { return }
   for job in 0..@count() {
-    invariant every later in 0..job + 1 {
-      every earlier in 0..later { @start_of(earlier) < @start_of(later) }
-    }
-
     if @start(u32(job)) >= @start(u32(job + 1)) { panic("a job has no place of its own") }
   }
 }
@@ -90,8 +86,6 @@ fn Jobs.check_depths(self) {
     }
 
     while job > @depth_starts[depth] {
-      invariant @all_wait_past(job, gate)
-
       job -= 1
       gate = min(gate, @waits(u32(job)).max() else panic("a job with no waits isn't at depth 0"))
     }

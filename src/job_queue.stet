@@ -83,13 +83,8 @@ pub inline fn JobQueue.next(edit self) -> u32? {
 
   claim @ended() == (old self).ended() and @state.results == old @state.results
 
-  job = @state.ready.pop_front() else @state.next_unseen(@jobs) else {
-    proof none_is_ready(@state, @jobs)
-    return none
-  }
+  job = @state.ready.pop_front() else @state.next_unseen(@jobs) else return none
 
-  prove @state.accounts_for_all(@jobs, job)
-  prove @state.times_held(job) == 0
   @state.taken += 1
   @state.given = proof_only(@state.given + [job])
   job
@@ -101,10 +96,6 @@ pub fn JobQueue.has_ready(edit self, count: Int) -> Bool {
   claim @ended() == (old self).ended() and @state.results == old @state.results
 
   while @state.ready.size < count {
-    invariant @state.accounts_for_all(@jobs, none)
-    invariant @state.knows_who_is_ready(@jobs) and @state.is_gate_safe(@jobs)
-    invariant @state.parks_only_blocked(none)
-
     job = @state.next_unseen(@jobs) else return false
     @state.ready.push_back(job)
   }
@@ -151,7 +142,6 @@ inline fn State.record(edit self, jobs: Jobs, job: u32, first: u32, outputs: [u6
   claim @knows_who_is_ready(jobs) and @is_gate_safe(jobs) and @parks_only_blocked(first)
 
   for at, output in outputs {
-    invariant is_stored(old @results, @results, first, outputs[..at])
     invariant at == 0 or first < @results.size
 
     @results[first + at] = output
@@ -160,9 +150,6 @@ inline fn State.record(edit self, jobs: Jobs, job: u32, first: u32, outputs: [u6
   @ended_below = max(@ended_below, first + 1)
   if outputs[0] == 0 { @zeros.add(first) }
   @ended = proof_only(@ended + [first])
-  prove every other in 0..jobs.count() {
-    other == job or jobs.start_of(other) < first or jobs.start_of(other) >= jobs.start_of(job + 1)
-  }
 }
 
 fn State.release(edit self, jobs: Jobs, place: u32) {
@@ -197,12 +184,8 @@ inline fn State.next_unseen(edit self, jobs: Jobs) -> u32? {
 
   while @unseen < jobs.count() and @ended_below > @gate {
     invariant @accounts_for_all(jobs, none)
-    invariant @knows_who_is_ready(jobs)
-    invariant @is_gate_safe(jobs)
-    invariant @parks_only_blocked(none)
 
     job = u32(@unseen)
-    prove @times_held(job) == 0
     spot = @blocked_at(jobs, job, jobs.waits(job).size) else {
       @unseen += 1
       return job
@@ -223,11 +206,7 @@ fn State.set_gate(edit self, jobs: Jobs, job: u32) {
   proved require jobs.have_true_depths() and @is_gate_safe(jobs) and job == @unseen
   claim @is_gate_safe(jobs)
 
-  while jobs.depth_starts[@depth + 1] <= job {
-    invariant @depth == 0 or (jobs.depth_starts.get(@depth) is some(first) and first <= job)
-
-    @depth += 1
-  }
+  while jobs.depth_starts[@depth + 1] <= job { @depth += 1 }
 
   @gate = jobs.start(jobs.depth_starts[@depth - 1])
 }
@@ -243,11 +222,7 @@ inline fn State.blocked_at(self, jobs: Jobs, job: u32, count: Int) -> Spot? {
   }
 
   waits = jobs.waits(job)
-  prove every place in waits { jobs.starts_one_below(place, jobs.count()) }
-  prove every place in waits { @has_result(place) == @ended.has(place) }
   for at in reverse 0..count {
-    invariant are_met_from(waits, at, @ended)
-
     place = waits[at]
     if @results[place] == 0 and not @zeros.has(place) { return Spot { place, unmet: u32(at) } }
   }

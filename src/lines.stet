@@ -58,12 +58,7 @@ pub inline fn word_end(bytes: [u8], start: Int) -> Int {
     at += 1
   }
 
-  while at < bytes.size and not is_word_end(bytes[at]) {
-    invariant end_of_word(bytes, at) == end_of_word(bytes, start)
-
-    at += 1
-  }
-
+  while at < bytes.size and not is_word_end(bytes[at]) { at += 1 }
   at
 }
 
@@ -93,8 +88,6 @@ fn cut_at_lines(bytes: [u8], piece_size: Size) -> List<Int> {
 
   var cuts: List<Int> = [0], at = 0
   while at < bytes.size {
-    invariant cuts.size > 0 and cuts[cuts.size - 1] == at and 0 <= at <= bytes.size
-
     at = min(line_end(bytes, min(at + piece_size, bytes.size)) + 1, bytes.size)
     cuts.push(at)
   }
@@ -150,11 +143,7 @@ fn join_rows(take starts: List<List<u32>>, take items: List<List<u32>>) -> Rows 
   firsts = parts.starts(items.map(piece => piece.size))
   prove every n in 0..items.size + 1 { firsts[n] == start_of(items, n) }
   starts.push([0])
-  prove every n in 0..starts.size { start_of(starts, n) == start_of(old starts, n) }
-  spec padded = starts
   bounds = parts.joined(starts, 0, (piece, start) => u32(firsts[piece] + start))
-  prove padded[items.size].size == 1 and padded[items.size][0] == 0
-  prove are_joined_bounds(bounds, old starts, old items)
   joined = Rows.of_parts(bounds, parts.joined(items, 0, (_, item) => item))
   proof joins_rows(joined, old starts, old items)
   joined
@@ -173,12 +162,7 @@ inline fn skip_blanks(bytes: [u8], start: Int) -> Int {
   claim end_of_line(bytes, result) == end_of_line(bytes, start)
 
   var at = start
-  while at < bytes.size and blank.has(bytes[at]) {
-    invariant words_from(bytes, at) == words_from(bytes, start)
-    invariant end_of_line(bytes, at) == end_of_line(bytes, start)
-
-    at += 1
-  }
+  while at < bytes.size and blank.has(bytes[at]) { at += 1 }
 
   at
 }
@@ -195,24 +179,16 @@ simd fn read_piece(bytes: [u8], start: Int, end: Int) -> Piece {
   spec entries = entries_from(bytes, start)
   var piece = Piece {}, at = start
   while at < min(end, bytes.size) {
-    invariant piece.begins(bytes, entries)
     invariant piece.name_starts.size <= entries.size
       and entries[piece.name_starts.size..] == entries_from(bytes, at)
     invariant if start <= end and is_between_lines(bytes, end) { at <= end or end == bytes.size }
 
-    spec line = at
     at = skip_blanks(bytes, at)
     if has_word_at(bytes, at) {
-      prove words_from(bytes, at).size > 0
-      prove entries_from(bytes, line)
-        == [words_from(bytes, at)] + entries_from(bytes, end_of_line(bytes, line) + 1)
       at = piece.add_entry(bytes, at, proof_only(start)) else return Piece { ..piece, bad_cost: at }
-    } else {
-      prove entries_from(bytes, line) == entries_from(bytes, end_of_line(bytes, line) + 1)
     }
 
     if at < bytes.size and bytes[at] == '#' { at = line_end(bytes, at) }
-    prove at == end_of_line(bytes, line)
     at += 1
   }
 
@@ -237,16 +213,11 @@ inline fn Piece.add_entry(edit self, bytes: [u8], name: Int, start: ProofOnly<In
   digits = skip_blanks(bytes, word_end(bytes, name))
   digits_end = word_end(bytes, digits)
   cost = try bytes[digits..digits_end].parse_digits(10)
-  proof passes_word(bytes, name)
-  proof passes_word(bytes, digits)
-  prove words_from(bytes, name) == [name, digits] + words_from(bytes, digits_end)
   @name_starts.push(u32(name))
   @costs.push(cost)
   @total_cost += cost
   @need_starts.push(u32(@needs.size))
   end = add_words(bytes, digits_end, edit @needs)
-  prove is_entry(bytes, words_from(bytes, name), u32(name), cost, @needs[old @needs.size..])
-  proof grows_by_entry(old self, self, bytes, entries_from(bytes, start), u32(name), cost)
   end
 }
 
@@ -261,8 +232,6 @@ inline fn add_words(bytes: [u8], start: Int, edit words: List<u32>) -> Int {
   var at = skip_blanks(bytes, start)
   while has_word_at(bytes, at) {
     invariant at >= 0 and (at >= bytes.size or not blank.has(bytes[at]))
-    invariant end_of_line(bytes, at) == end_of_line(bytes, start)
-    invariant 0 <= words.size - old words.size <= all.size
     invariant all[words.size - old words.size..] == words_from(bytes, at)
     invariant has_grown_by(old words, words, all[..words.size - old words.size])
 

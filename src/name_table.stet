@@ -108,9 +108,6 @@ fn NameTable.look_up_chunk(self, edit names: [u32]) {
 
   var done = 0
   while done < names.size {
-    invariant 0 <= done <= names.size and names[done..] == (old names)[done..]
-    invariant every at in 0..done { is_name_of(@file, @name_starts, names[at], (old names)[at]) }
-
     end = min(done + batch_size, names.size)
     @look_up_batch(edit names[done..end])
     done = end
@@ -130,8 +127,6 @@ simd fn NameTable.look_up_batch(self, edit names: [u32]) {
 
   var hashes = [u32(0); batch_size], guesses = [u32(0); batch_size], sizes = [0; batch_size]
   for at, start in names {
-    invariant every done in 0..at { sizes[done] == end_of_word(@file, names[done]) - names[done] }
-
     end = lines.word_end(@file, start)
     sizes[at] = end - start
     hashes[at] = hash_of(@file, start, end, @seed)
@@ -149,10 +144,6 @@ simd fn NameTable.look_up_batch(self, edit names: [u32]) {
   }
 
   for at, edit name in names {
-    invariant every done in 0..at {
-      is_name_of(@file, @name_starts, names[done], (old names)[done])
-    }
-
     if @name_starts.get(guesses[at]) is some(start)
         and is_same_word(@file, name, sizes[at], start) {
       name = guesses[at]
@@ -221,7 +212,6 @@ inline fn short_word(file: [u8], start: Int, size: Int) -> (u64, u64) {
   claim result.1 == file.load_le64(start + 8) & mask_of(size - 8)
 
   (low, high) = byte_masks[size]
-  prove low == mask_of(size) and high == mask_of(size - 8) by { cases size }
   (file.load_le64(start) & low, file.load_le64(start + 8) & high)
 }
 
@@ -238,8 +228,6 @@ proof fn same_low_bytes(file: [u8], a: Int, b: Int, count: Int) {
     return
   }
 
-  loaded_word_has_bytes(file, a)
-  loaded_word_has_bytes(file, b)
   prove every k in 0..count.clamp(0, 8) { file[a + k] == file[b + k] } by {
     same_byte(file.load_le64(a), file.load_le64(b), count.clamp(0, 8), k)
   }
@@ -247,7 +235,7 @@ proof fn same_low_bytes(file: [u8], a: Int, b: Int, count: Int) {
 
 proof fn same_byte(a: u64, b: u64, count: Int, k: Int) {
   require 0 <= k < count <= 8, a & mask_of(count) == b & mask_of(count)
-  claim byte_of(a, k) == byte_of(b, k) by { cases count }
+  claim byte_of(a, k) == byte_of(b, k)
 }
 
 const byte_masks: List<(u64, u64)> =

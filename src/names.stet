@@ -24,9 +24,6 @@ pub fn Names.new(file: [u8], starts: [u32]) -> Names {
   })
 
   parts.sizes_to_starts(edit bounds)
-  prove every step in 0..starts.size {
-    bounds[step + 1] == bounds[step] + 1 + end_of_word(file, starts[step]) - starts[step]
-  }
 
   var bytes = List<u8>.filled(bounds[starts.size], 0)
   firsts = parts.cuts(starts.size)
@@ -44,11 +41,8 @@ pub fn Names.new(file: [u8], starts: [u32]) -> Names {
       }
 
       size = Int(bounds[step + 1] - bounds[step]) - 1
-      spec before = out[..at]
       out[at] = ' '
       copy_name(file, starts[step], size, edit out, at + 1)
-      prove out[..at] == before
-      prove out[at..at + 1 + size] == spaced_word(file, starts[step])
       at += 1 + size
     }
   })

@@ -81,11 +81,7 @@ fn piece_of(plan: Plan, names: Names, first: Int, end: Int) -> List<u8> {
   claim result == lines_of(plan, names, first, end)
 
   var piece = List<u8>()
-  for bundle in first..end {
-    invariant piece == lines_of(plan, names, first, bundle)
-
-    add_line(plan, bundle, names, edit piece)
-  }
+  for bundle in first..end { add_line(plan, bundle, names, edit piece) }
 
   piece
 }
@@ -106,9 +102,7 @@ fn add_line(plan: Plan, bundle: Int, names: Names, edit out: List<u8>) {
 inline fn add_numbers(numbers: [u32], edit out: List<u8>) {
   claim out == old out + spaced(numbers)
 
-  for at, number in numbers {
-    invariant out == old out + spaced(numbers[..at])
-
+  for number in numbers {
     out.push(' ')
     out.extend_number(number, 10)
   }

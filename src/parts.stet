@@ -75,10 +75,6 @@ pub inline fn sizes_to_starts(edit sizes: [u32]) {
   var total = u32(0)
   for at, edit size in sizes {
     invariant total == if at == 0 { 0 } else { sizes[at - 1] + (old sizes)[at - 1] }
-    invariant at == 0 or sizes[0] == 0
-    invariant every done in 0..at - 1 { sizes[done + 1] == sizes[done] + (old sizes)[done] }
-    invariant every done in 0..at { sizes[done] <= total }
-    invariant never_falls(sizes[..at])
 
     (size, total) = (total, total + size)
   }

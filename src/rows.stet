@@ -76,11 +76,8 @@ pub fn Rows.without_repeats(take self) -> Rows {
     for row in firsts[part]..firsts[part + 1] {
       invariant kept.begins(self, row)
 
-      spec before = kept
       @add_unrepeated(row, repeats, edit next, edit kept.items)
       kept.end_row()
-      prove every done in 0..row { kept.listed(done) == before.listed(done) }
-      prove kept.listed(row) == kept.items[before.items.size..]
     }
   }
 
@@ -127,8 +124,6 @@ inline fn Rows.add_unrepeated(
   items = @row(row)
   if next == repeats.size or repeats[next].row != row { return out.extend(items) }
   for at, item in items {
-    invariant (old out).is_prefix_of(out) and has_same_items(out[old out.size..], items[..at])
-
     if repeats.get(next) == Repeat { row: u32(row), at: u32(at) } {
       next += 1
     } else {
@@ -143,20 +138,15 @@ fn Rows.repeats_in(self, first: Int, end: Int) -> List<Repeat> {
 
   var found = List<Repeat>()
   for row in first..end {
-    invariant @are_repeats(found)
-
     items = @row(row)
     if items.size <= 64 {
       for at in 1..items.size {
-        invariant @are_repeats(found)
-
         if items[..at].has(items[at]) { found.push(Repeat { row: u32(row), at: u32(at) }) }
       }
     } else {
       is_sorted = items.is_sorted()
       var seen = Set<u32>()
       for at, item in items {
-        invariant @are_repeats(found)
         invariant every other: u32 {
           if seen.has(other) { items[..at].has(other) }
         }

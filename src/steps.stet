@@ -90,7 +90,6 @@ pub fn parse(text: Str, seed: u64) -> Steps {
   spec all = written
   Lines { name_starts, costs, needs } = take written
   as_written = Dag { costs, needs: resolved(bytes, name_starts, needs, seed) }
-  prove is_resolved(bytes, all, as_written)
   if as_written.is_in_order() {
     steps = Steps { names: Names(bytes, name_starts), dag: as_written }
     proof keeps_all_in_order(bytes, all, steps)
@@ -127,22 +126,7 @@ fn resolved(bytes: [u8], name_starts: [u32], take needs: Rows, seed: u64) -> Row
     fail mistake_at(bytes, e.at, :unknown(word_at(bytes, e.at)))
   }
 
-  found = Rows.of_parts(bounds, items)
-  spec repeated = found
-  once_each = found.without_repeats()
-  prove every step in 0..(old needs).count() {
-    are_named(bytes, name_starts, once_each.listed(step), (old needs).listed(step))
-  } by {
-    keeps_names(
-      bytes,
-      name_starts,
-      (old needs).listed(step),
-      repeated.listed(step),
-      once_each.listed(step),
-    )
-  }
-
-  once_each
+  Rows.of_parts(bounds, items).without_repeats()
 }
 
 // Returns the steps' positions, with each after all that it needs.

@@ -186,7 +186,7 @@ pub simd fn run<T: Time>(
   var sweep = Sweep<T>.new(ahead.size, rules)
   var prices = Prices(rules.max_price, rules.handoff, rules.limit)
   for at, node in ahead {
-    invariant sweep.handoff == rules.handoff and sweep.limit == rules.limit
+    // The timetable is true of the nodes behind, and leaves time for all of those ahead.
     invariant if nodes.can_meet(ahead, needs, rules.handoff, rules.limit) {
       sweep.is_sound(ahead, needs, at)
     }
@@ -272,16 +272,6 @@ inline fn Sweep.arrival<T: Time>(self, number: u32, node: Node<T>, needs: Rows) 
 
   var ready = 0, last_needed = no_bundle, others_ready = 0
   for at, need in needs.row(number) {
-    invariant 0 <= others_ready <= ready
-    invariant @is_held_up_by(needs.listed(number), last_needed, ready)
-    invariant ready == 0 or (last_needed < @slots.size and @slots[last_needed].end.ns() == ready)
-    invariant every done in needs.listed(number)[..at] {
-      done < @bundle_of.size
-        and @bundle_of[done] < @slots.size
-        and @slots[@bundle_of[done]].end.ns() <= ready
-        and (@bundle_of[done] == last_needed or @slots[@bundle_of[done]].end.ns() <= others_ready)
-    }
-
     @prefetch(needs.items, needs.start(number) + at)
     bundle = @bundle_of[need]
     end = @slots[bundle].end.ns()
@@ -327,14 +317,7 @@ inline fn Sweep.place<T: Time>(edit self, node: u32, bundle: u32, needs: [u32]) 
 
   // The bundle may be among those that are needed. It's quicker to undo that than to test each.
   own = copy @slots[bundle]
-  for at, need in needs {
-    invariant have_same_times(old @slots, @slots)
-    invariant every other in 0..@slots.size {
-      @slots[other].next_start.ns() <= (old @slots)[other].next_start.ns()
-    }
-
-    invariant every done in needs[..at] { @is_told(done, bundle) }
-
+  for need in needs {
     edit needed = @slots[@bundle_of[need]]
     needed.next_start = pick(own.start.ns() < needed.next_start.ns(), own.start, needed.next_start)
     needed.newest_user = bundle
@@ -484,7 +467,8 @@ inline fn Sweep.join<T: Time>(
   verdict: Verdict,
   promised_end: Int,
 ) {
-  // Every merge is made here, so none is made unless it fits.
+  // Every merge is made here, so none is made unless it fits. That no node ends up in `no_bundle`
+  // is part of the claim on `run`.
   proved require bundle < @slots.size
   proved require bundle == no_bundle
     or fits(verdict.start, verdict.end, bundle, @slots[bundle], arrival)

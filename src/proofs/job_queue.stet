@@ -55,21 +55,6 @@ spec fn State.is_gate_safe(self, jobs: Jobs) -> Bool {
     and (@depth == 0 or (jobs.depth_starts.get(@depth) is some(first) and first <= @unseen))
 }
 
-proof fn none_is_ready(state: State, jobs: Jobs) {
-  require state.accounts_for_all(jobs, none), state.knows_who_is_ready(jobs)
-  require state.is_gate_safe(jobs), state.parks_only_blocked(none)
-  require state.ready.items() == [], state.unseen == jobs.count() or state.ended_below <= state.gate
-  claim holds_none_back(jobs, state.given, state.ended)
-
-  prove every job: u32 {
-    if job < jobs.count() and can_start(jobs, job, state.ended) { state.given.has(job) }
-  } by {
-    prove job < state.unseen
-    prove state.parking.spots[job] is none
-    prove state.times_held(job) == 1
-  }
-}
-
 // The queue can't get stuck: if it has nothing to give and no job is running, then all have run.
 pub proof fn never_stalls(queue: JobQueue, job: u32) {
   require holds_none_back(queue.jobs, queue.given(), queue.ended())
@@ -87,9 +72,5 @@ pub proof fn never_stalls(queue: JobQueue, job: u32) {
 
   prove every earlier in 0..Int(job) {
     any place in queue.ended() { place == queue.jobs.start_of(earlier) }
-  } by {
-    prove queue.given().has(u32(earlier))
   }
-
-  prove can_start(queue.jobs, job, queue.ended())
 }

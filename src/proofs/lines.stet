@@ -8,22 +8,9 @@ proof fn skips_no_gap(bytes: [u8], at: Int, low: u64) {
     == (bytes.load_le64(at) -% 0x2424_2424_2424_2424) & ~bytes.load_le64(at) & 0x8080_8080_8080_8080
   claim end_of_word(bytes, at + low.trailing_zeros() / 8) == end_of_word(bytes, at)
 
-  loaded_word_has_bytes(bytes, at)
   prove every k in 0..8 {
     if k < low.trailing_zeros() / 8 { bytes[at + k] > '#' }
-  } by {
-    marks_low_bytes(bytes.load_le64(at), low, k)
   }
-
-  prove every inside in at..at + low.trailing_zeros() / 8 { not is_gap(bytes[inside]) } by {
-    prove bytes[at + (inside - at)] > '#'
-  }
-}
-
-proof fn marks_low_bytes(eight: u64, low: u64, k: Int) {
-  require low == (eight -% 0x2424_2424_2424_2424) & ~eight & 0x8080_8080_8080_8080
-  require 0 <= k < 8, k < low.trailing_zeros() / 8
-  claim byte_of(eight, k) > '#' by bits
 }
 
 proof fn passes_word(bytes: [u8], at: Int) {
@@ -78,37 +65,6 @@ spec fn Piece.is_read_from(self, file: [u8], start: Int, end: Int) -> Bool {
 
   @begins(file, entries_from(file, start))
     and entries_from(file, start)[@name_starts.size..] == entries_from(file, end)
-}
-
-proof fn grows_by_entry(
-  before: Piece,
-  after: Piece,
-  file: [u8],
-  entries: [List<Int>],
-  name: u32,
-  cost: Int,
-) {
-  require before.begins(file, entries), before.name_starts.size < entries.size
-  require after.name_starts == before.name_starts + [name], after.costs == before.costs + [cost]
-  require has_grown_by(before.need_starts, after.need_starts, [before.needs.size])
-  require before.needs.is_prefix_of(after.needs)
-  require is_entry(
-    file,
-    entries[before.name_starts.size],
-    name,
-    cost,
-    after.needs[before.needs.size..],
-  )
-  claim after.begins(file, entries)
-
-  prove after.need_starts[before.need_starts.size + 0] == before.needs.size
-  prove are_row_starts(after.need_starts, after.needs.size)
-  prove every step in 0..before.name_starts.size {
-    row_of(after.need_starts, after.needs, step) == row_of(before.need_starts, before.needs, step)
-  }
-
-  prove row_of(after.need_starts, after.needs, before.name_starts.size)
-    == after.needs[before.needs.size..]
 }
 
 spec fn are_pieces_of(pieces: [Piece], file: [u8], cuts: [Int]) -> Bool {
@@ -169,12 +125,7 @@ proof fn first_bound(bounds: [u32], starts: [List<u32>], items: [List<u32>], n: 
   claim start_of(starts, n) < bounds.size and bounds[start_of(starts, n)] == start_of(items, n)
 
   if n < starts.size {
-    prove are_row_starts(starts[n], items[n].size)
-    if starts[n].size == 0 {
-      first_bound(bounds, starts, items, n + 1)
-    } else {
-      prove starts[n][0] == 0
-    }
+    if starts[n].size == 0 { first_bound(bounds, starts, items, n + 1) }
   }
 }
 
@@ -190,12 +141,6 @@ proof fn joins_rows(joined: Rows, starts: [List<u32>], items: [List<u32>]) {
     }
   } by {
     first_bound(joined.bounds, starts, items, n + 1)
-    prove are_row_starts(starts[n], items[n].size)
-    prove joined.items[start_of(items, n)..start_of(items, n + 1)] == items[n]
-    prove every each in 0..starts[n].size + 1 {
-      joined.bounds[start_of(starts, n) + each]
-        == start_of(items, n) + bound(starts[n], items[n].size, each)
-    }
   }
 }
 
@@ -234,22 +179,5 @@ proof fn joins_entries(
   if count == 0 { return }
   n = count - 1
   joins_entries(pieces, file, cuts, names, costs, bounds, needs, lines, n)
-  first = start_of(names, n)
   prove pieces[n].is_read_from(file, cuts[n], cuts[n + 1])
-  prove pieces[n].begins(file, entries_from(file, cuts[n]))
-  prove names[n].size == costs[n].size == bounds[n].size == done - first
-  prove every step in first..done {
-    is_entry(
-      file,
-      entries[step],
-      lines.name_starts[step],
-      lines.costs[step],
-      lines.needs.listed(step),
-    )
-  } by {
-    prove entries[step] == entries_from(file, cuts[n])[step - first]
-    prove lines.name_starts[step] == names[n][step - first]
-    prove lines.costs[step] == costs[n][step - first]
-    prove lines.needs.listed(step) == row_of(bounds[n], needs[n], step - first)
-  }
 }

@@ -13,12 +13,6 @@ spec fn are_named(file: [u8], name_starts: [u32], needs: [u32], names: [u32]) ->
     }
 }
 
-proof fn keeps_names(file: [u8], name_starts: [u32], names: [u32], repeated: [u32], needs: [u32]) {
-  require has_same_items(needs, repeated), repeated.size == names.size
-  require every at in 0..names.size { is_name_of(file, name_starts, repeated[at], names[at]) }
-  claim are_named(file, name_starts, needs, names)
-}
-
 // Whether `dag` has the file's steps, in the file's order.
 spec fn is_resolved(file: [u8], written: Lines, dag: Dag) -> Bool {
   written.are_those_of(file) and dag.costs == written.costs and every line in 0..dag.size() {
@@ -51,24 +45,12 @@ proof fn keeps_entry(file: [u8], written: Lines, line: Int, needs: [u32], steps:
 
   (entry, names, now) =
     (entries_from(file, 0)[line], written.needs.listed(line), steps.dag.needs.listed(step))
-  prove lines.is_entry(file, entry, written.name_starts[line], written.costs[line], names)
-  prove entry.size == 2 + names.size and every at in 0..names.size { entry[2..][at] == names[at] }
   prove every at in 0..needs.size {
     every name in names {
       if is_name_of(file, written.name_starts, needs[at], name) {
         steps.is_named(now[at], file, name)
       }
     }
-  }
-
-  prove every name in names {
-    any need in now { steps.is_named(need, file, name) }
-  }
-
-  prove every at in 0..needs.size {
-    any name in names { steps.is_named(now[at], file, name) }
-  } by {
-    prove any name in names { is_name_of(file, written.name_starts, needs[at], name) }
   }
 }
 
@@ -114,17 +96,11 @@ proof fn keeps_all_reordered(
 
   prove every line in 0..order.size {
     number_of[line] < order.size and order[number_of[line]] == line
-  } by {
-    prove lists(order, line)
   }
 
   prove every step in 0..order.size {
     steps.is_as_written(step, file, entries_from(file, 0)[order[step]])
   } by {
     keeps_entry(file, written, order[step], before.needs.listed(order[step]), steps, step)
-  }
-
-  prove every line in 0..order.size {
-    steps.is_as_written(number_of[line], file, entries_from(file, 0)[line])
   }
 }

@@ -116,24 +116,6 @@ spec fn have_same_times<T: Time>(before: [Slot<T>], after: [Slot<T>]) -> Bool {
   }
 }
 
-proof fn keeps_cost<T: Time>(
-  bundle: Int,
-  before: [u32],
-  after: [u32],
-  ahead: [Node<T>],
-  count: Int,
-) {
-  require 0 <= count <= before.size == after.size,
-    every node in 0..count { before[node] == after[node] }
-  decreases count
-  claim cost_in(bundle, after, ahead, count) == cost_in(bundle, before, ahead, count)
-  claim if every node in 0..count { before[node] != bundle } {
-    cost_in(bundle, before, ahead, count) == 0
-  }
-
-  if count > 0 { keeps_cost(bundle, before, after, ahead, count - 1) }
-}
-
 // `chosen` is the sweep once `bundle` has made room for the node, and `after` once it's placed.
 proof fn stays_sound<T: Time>(
   before: Sweep<T>,
@@ -177,11 +159,6 @@ proof fn stays_sound<T: Time>(
     and before.protects_users_ahead(ahead, needs, at)
   prove have_true_lengths(before.slots, before.bundle_of, ahead, before.handoff, at)
   prove if needs.listed(at).size > 0 { needs.listed(at)[0] < at and arrival.ready > 0 }
-  prove before.can_choose(arrival, needs.listed(at))
-  prove 0 <= arrival.ready <= ahead[at].latest_start(before.handoff)
-  prove 0 < bundle < after.slots.size
-    and after.slots.size == max(before.slots.size, bundle + 1)
-    and bundle <= before.slots.size
   prove every other in 0..before.slots.size {
     other == bundle or identical(chosen.slots[other], before.slots[other])
   }
@@ -202,12 +179,4 @@ proof fn stays_sound<T: Time>(
   prove after.has_blank_slot()
   prove are_on_time(after.slots, after.limit)
   prove runs_forward(after.slots, after.bundle_of, needs, at + 1)
-  prove after.knows_users_behind(needs, at + 1)
-  prove after.protects_users_ahead(ahead, needs, at + 1) by { cases bundle < before.slots.size }
-  prove every other in 1..after.slots.size {
-    after.slots[other].end.ns() - after.slots[other].start.ns()
-      == after.handoff + cost_in(other, after.bundle_of, ahead, at + 1)
-  } by {
-    keeps_cost(other, before.bundle_of, after.bundle_of, ahead, at)
-  }
 }

@@ -71,6 +71,11 @@ fn read_steps(options: Options) -> Steps {
 }
 
 fn write_bundles(to: Path, plan: Plan, names: Names) {
+  claim before io.save_or_print(out, _) { out is some(path) and path == to }
+  claim before output.write(written, named, _) {
+    identical(written, plan) and identical(named, names)
+  }
+
   io.save_or_print(to, add => { _ = output.write(plan, names, add) }) catch e {
     fail stop(:cannot_write, "{e}")
   }
@@ -98,6 +103,11 @@ fn run(options: Options) {
   claim before write_bundles(_, plan, _) {
     plan.handoff == options.handoff
       and options.slack.limit(plan.steps.critical_path(options.handoff)) == plan.limit
+  }
+
+  // The plan that's run is the one that was written.
+  claim before trial.compare(plan, _, _) {
+    any write_bundles(_, written, _) returned _ { identical(written, plan) }
   }
 
   claim if succeeds {

@@ -92,6 +92,9 @@ pub inline fn JobQueue.next(edit self) -> u32? {
 
 // Whether at least `count` jobs are ready.
 pub fn JobQueue.has_ready(edit self, count: Int) -> Bool {
+  // If it says no, it has counted every job that could start.
+  claim result == (@state.ready.size >= count)
+  claim result or holds_none_back(@jobs, @given() + @state.ready.items(), @ended())
   claim @given() == (old self).given()
   claim @ended() == (old self).ended() and @state.results == old @state.results
 

@@ -57,6 +57,33 @@ test "merges that would exceed the slack aren't made" with scenarios {
   })
 }
 
+// In these two, there's slack for a single bundle, but nothing could then run beside `bake`.
+test "a long step isn't put in the way of steps that don't need it" with scenarios {
+  with_tool(() => {
+    write_file("graph", "scan 1\nbake 200000000 scan\nicon 5 scan\n")
+    expect run_command("graph out --no-run").exit_code == 0
+    expect read_file("out") == """
+      0 cost 1 after steps scan
+      1 cost 200000000 after 0 steps bake
+      2 cost 5 after 0 steps icon
+
+      """
+  })
+}
+
+test "a long step isn't made to wait for steps that it doesn't need" with scenarios {
+  with_tool(() => {
+    write_file("graph", "bake 200000000\nicon 5\nship 1 bake icon\n")
+    expect run_command("graph out --no-run").exit_code == 0
+    expect read_file("out") == """
+      0 cost 200000000 after steps bake
+      1 cost 5 after steps icon
+      2 cost 1 after 0 1 steps ship
+
+      """
+  })
+}
+
 test "an empty graph has no bundles" with scenarios {
   with_tool(() => {
     write_file("empty", "# nothing to do\n")

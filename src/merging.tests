@@ -83,6 +83,39 @@ test "large steps that could run side by side stay apart" {
   expect plan.bundle_of[1] != plan.bundle_of[2]
 }
 
+// For each node, how many long steps the longest chain up to its end has, and from its start on.
+fn long_steps_around(graph: Dag, long_cost: Int) -> (List<Int>, List<Int>) {
+  own = graph.costs.map(cost => cost / long_cost)
+  var behind = copy own, ahead = copy own
+  edges = edges_of(graph)
+  for (need, user) in edges { behind[user] = max(behind[user], behind[need] + own[user]) }
+  for (need, user) in reverse edges { ahead[need] = max(ahead[need], ahead[user] + own[need]) }
+  (behind, ahead)
+}
+
+// All the short steps together, with their handoffs, take far less time than one long one.
+test "whatever the slack, merging puts no long step in the way of others" (seed: u32, size: u8) {
+  long_cost = 1 << 24
+  var rng = random.new(seed), steps = random_dag(seed, size % 64)
+  rarity = 2 + rng.below(20)
+  for edit cost in steps.costs {
+    if rng.below(rarity) == 0 { cost += long_cost }
+  }
+
+  handoff = 1 + rng.below(100)
+  plan = merge(steps, handoff, steps.critical_path(handoff) + (1 << rng.below(34))).plan
+  (behind, ahead) = long_steps_around(steps, long_cost)
+  (bundled_behind, bundled_ahead) = long_steps_around(plan.bundles, long_cost)
+
+  // What passes between two bundles is ready as early as it was, and isn't wanted any sooner.
+  for (need, user) in edges_of(steps) {
+    (from, to) = (plan.bundle_of[need], plan.bundle_of[user])
+    if from == to { continue }
+    expect bundled_behind[from] == behind[need]
+    expect bundled_ahead[to] == ahead[user]
+  }
+}
+
 test "the slack in a fan goes to its many siblings, and not to the step at either end" {
   leaves = List.filled_by(2000, leaf => u32(leaf + 1))
   needs = Rows.of([[]] + List<List<u32>>.filled(2000, [0]) + [leaves])

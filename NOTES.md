@@ -24,8 +24,10 @@ SPEC.md is a brief, so these were decided here. Say if you meant otherwise.
   and a merge that's refused in several rounds is counted in each.
 - Steps are siblings if they need the same bundle, are needed by the same one, or have no needs or no
   users at all.
-- Only small merges are made. One that would hold a step up by more than 200 handoffs, or 100 for
-  siblings, is left out even if there's slack for it.
+- Only small merges are made, so that a long step can still run beside other work. One that would
+  hold a result up by more than 200 handoffs, or 100 for siblings, is left out even if there's slack
+  for it. So is one that would need an input that much sooner. What passes only between the two parts
+  doesn't count, so a plain chain is merged however long its steps are.
 - The same graph and options always give the same bundles and the same checksum.
 - A step's made-up work is one turn of a short loop for each nanosecond of its cost, so a run takes
   about as long as the costs say.

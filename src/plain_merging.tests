@@ -265,9 +265,11 @@ fn Sweep.try_join(edit self, bundle: u32, arrival: Arrival) -> Bool {
 
 fn Sweep.join_if_cheap(edit self, bundle: u32, merged: Slot, arrival: Arrival) -> Bool {
   slot = @slots[bundle]
+  is_along_edge = bundle == arrival.last_needed
+  if @is_too_hasty(slot, merged, arrival, is_along_edge) { return false }
+
   promised_end = @promised_end(slot, arrival)
   delay = merged.end - promised_end
-  is_along_edge = bundle == arrival.last_needed
   price = if is_along_edge {
     edge_price(delay, slot.user_count + arrival.need_count)
   } else {
@@ -284,6 +286,27 @@ fn Sweep.join_if_cheap(edit self, bundle: u32, merged: Slot, arrival: Arrival) -
   if is_along_edge { @tally.along_edges += 1 } else { @tally.of_siblings += 1 }
   true
 }
+
+// Whether either part would have to start much sooner. That doesn't matter for a node that needs
+// nothing but the bundle.
+fn Sweep.is_too_hasty(
+  self,
+  slot: Slot,
+  merged: Slot,
+  arrival: Arrival,
+  is_along_edge: Bool,
+) -> Bool {
+  var own_start = slot.latest_start()
+  if not is_along_edge or arrival.others_ready > 0 {
+    own_start = max(own_start, arrival.deadline.time - arrival.cost - @rules.handoff)
+  }
+
+  haste = own_start - merged.latest_start()
+  price = if is_along_edge { i128(haste) } else { sibling_price(haste, @rules.handoff) }
+  price > i128(@rules.handoff) * top_price_in_handoffs
+}
+
+fn Slot.latest_start(self) -> Int { @deadline.time - (@end - @start) }
 
 // Prices only decide which merges get the slack first, so they can't break a rule. Their weights
 // come from trying the shapes in examples/make-graph.sh.

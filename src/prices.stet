@@ -39,6 +39,9 @@ pub inline fn Prices.offer(edit self, price: i128) -> Bool {
   false
 }
 
+// Whether a price is too dear for every round.
+pub inline fn Prices.is_never_allowed(self, price: i128) -> Bool { price > top_price(@handoff) }
+
 fn Prices.put_off(edit self, price: i128) {
   @next = min(max(price, 2 * @allowed), top_price(@handoff))
   @look_up_to(if price <= 2 * @allowed { @allowed } else { price - 1 })

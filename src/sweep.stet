@@ -417,6 +417,8 @@ inline fn Sweep.try_edge<T: Time>(
   promised_end = @promised_end(bundle, arrival)
   if verdict.end > min(verdict.latest_end, promised_end + prices.edge_delay) { return false }
 
+  if prices.is_never_allowed(@haste(bundle, arrival)) { return false }
+
   edge_count = Int(@members[bundle].user_count) + need_count
   if not prices.offer(edge_price(verdict.end - promised_end, edge_count)) { return false }
   @join(bundle, arrival, verdict, promised_end)
@@ -441,6 +443,8 @@ inline fn Sweep.try_sibling<T: Time>(
   latest_end = min(verdict.latest_end, arrival.own_end + prices.sibling_delay)
   if verdict.end > pick(bundle == no_bundle, -1, latest_end) { return false }
 
+  if prices.is_never_allowed(sibling_price(@haste(bundle, arrival), @handoff)) { return false }
+
   promised_end = @promised_end(bundle, arrival)
   if not prices.offer(sibling_price(verdict.end - promised_end, @handoff)) { return false }
   @join(bundle, arrival, verdict, promised_end)
@@ -458,6 +462,20 @@ inline fn Sweep.promised_end<T: Time>(self, bundle: u32, arrival: Arrival<T>) ->
   slot = @slots[bundle]
   is_only_user = (slot.deadline.owner == arrival.number) & (slot.deadline.otherwise.ns() == @limit)
   pick(is_only_user, arrival.own_end, min(slot.promised_end.ns(), arrival.own_end))
+}
+
+// How much sooner the bundle or the node would have to start. A delay doesn't show this, and it's
+// what a round in the other direction would see as the delay. If the node needs nothing but the
+// bundle, then it doesn't matter when it has to start.
+inline fn Sweep.haste<T: Time>(self, bundle: u32, arrival: Arrival<T>) -> Int {
+  slot = @slots[bundle]
+  (length, cost) = (slot.end.ns() - slot.start.ns(), arrival.node.cost.ns())
+  node_deadline = arrival.node.deadline.time.ns()
+  latest_start = min(slot.deadline.time_without(arrival.number), node_deadline) - length - cost
+  of_bundle = slot.deadline.time.ns() - length - latest_start
+  of_node = node_deadline - cost - @handoff - latest_start
+  is_only_need = bundle == arrival.last_needed and arrival.others_ready == 0
+  if is_only_need { of_bundle } else { max(of_bundle, of_node) }
 }
 
 inline fn Sweep.join<T: Time>(

@@ -71,12 +71,21 @@ fn read_steps(options: Options) -> Steps {
 }
 
 fn write_bundles(to: Path, plan: Plan, names: Names) {
+  // It changes no file except by saving this one, once, and it fails unless that has worked.
+  claim never uses files except [io.save_or_print]
   claim before io.save_or_print(out, _) { out is some(path) and path == to }
+  claim io.save_or_print.calls.size <= 1
+  claim if succeeds { io.save_or_print returned _ }
   claim before output.write(written, named, _) {
     identical(written, plan) and identical(named, names)
   }
 
-  io.save_or_print(to, add => { _ = output.write(plan, names, add) }) catch e {
+  io.save_or_print(to, add => {
+    // The file isn't replaced unless the plan has been written into it.
+    claim if succeeds { output.write returned _ and output.write.calls.size == 1 }
+
+    _ = output.write(plan, names, add)
+  }) catch e {
     fail stop(:cannot_write, "{e}")
   }
 }
@@ -110,6 +119,7 @@ fn run(options: Options) {
     any write_bundles(_, written, _) returned _ { identical(written, plan) }
   }
 
+  claim if options.no_run { trial.compare never called }
   claim if succeeds {
     write_bundles returned _ and (options.no_run or trial.compare returned _)
   }

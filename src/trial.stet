@@ -29,6 +29,17 @@ pub fn compare(take plan: Plan, threads: Threads, repeats: Repeats) -> Trial {
     }
   }
 
+  // One of those runs is of the plan's bundles, and one is of its steps.
+  claim if succeeds {
+    any Jobs.of_bundles(laid_out) returned jobs { identical(laid_out, old plan) and has_run(jobs) }
+  }
+
+  claim if succeeds {
+    any Jobs.of_steps(laid_out) returned jobs {
+      identical(laid_out, (old plan).steps) and has_run(jobs)
+    }
+  }
+
   start = Clock.monotonic()
   expected = work.run_in_order(plan.steps)
   plain_time = Clock.monotonic() - start
@@ -47,6 +58,10 @@ pub fn compare(take plan: Plan, threads: Threads, repeats: Repeats) -> Trial {
   var checksum = u64(0)
   for result in expected { checksum = splitmix.mix(checksum ^ result) }
   Trial { threads, repeats, unbundled, bundled, plain_time, checksum }
+}
+
+spec fn has_run(jobs: Jobs) -> Bool {
+  any pool.run(given, _) returned _ { identical<Jobs>(given, jobs) }
 }
 
 fn time_run(jobs: Frozen<Jobs>, threads: Threads, expected: [u64]) -> Timing {

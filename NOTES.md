@@ -10,6 +10,14 @@ SPEC.md is a brief, so these were decided here. Say if you meant otherwise.
 - **May the pool hand out several jobs at once?** No. Each job makes its own trip through one shared
   queue, since that trip is what the runs measure. Batches, or a queue for each thread, would end
   the command sooner, but would hide most of the cost that bundling saves.
+- **May a merge exceed the slack if later ones would win it back?** No. So two chains that need each
+  other at every step aren't merged at all with `--slack 0`, though one bundle could be five times
+  as quick. Judging several merges together would find that, but merging would take longer.
+- **Does a CR by itself end a line?** No, only LF does, and CR is a space. So a file with old Mac
+  line endings is one line. If that begins with a comment, it's an empty graph, and the bundles file
+  is emptied with no error. Such a file could be refused, or CR could end a line.
+- **Should the bundles be usable in a pipe?** The report always goes to standard output, so with
+  /dev/stdout as the bundles file, it follows the last bundle. It could go to standard error then.
 
 ## Rules that must always hold
 1. Every step is in exactly one bundle.
@@ -26,9 +34,10 @@ SPEC.md is a brief, so these were decided here. Say if you meant otherwise.
   users at all.
 - Only small merges are made, so that a long step can still run beside other work. One that would
   hold a result up by more than 200 handoffs, or 100 for siblings, is left out even if there's slack
-  for it. So is one that would need an input that much sooner. What passes only between the two parts
-  doesn't count, so a plain chain is merged however long its steps are.
-- The same graph and options always give the same bundles and the same checksum.
+  for it. So is one that would need an input that much sooner. What passes only between the two
+  parts doesn't count, so a plain chain is merged however long its steps are.
+- The same graph file and options always give the same bundles and the same checksum. Putting its
+  lines or needs in another order may change both.
 - A step's made-up work is one turn of a short loop for each nanosecond of its cost, so a run takes
   about as long as the costs say.
 - A handoff is one job taken from the pool's queue, whichever thread takes it. The times include

@@ -92,6 +92,50 @@ test "an empty graph has no bundles" with scenarios {
   })
 }
 
+test "a CR alone ends a line, and a comment" with scenarios {
+  with_tool(() => {
+    write_file("graph", "# my graph\ra 1\rb 2 a\r")
+    stdout = """
+                            steps  bundles
+      jobs                      2        1
+      dependencies              1        0
+      critical path (ns)    2,003    1,003
+      longest allowed (ns)           2,203
+
+      merged along an edge             1
+      merged with a sibling            0
+      refused: could close a circle    0
+      refused: could exceed the slack  0
+      """
+    expect run_command("graph out --no-run") == CommandResult { stdout: stdout + "\n" }
+    expect read_file("out") == "0 cost 3 after steps a b\n"
+  })
+}
+
+test "no step is lost where line endings are mixed" with scenarios {
+  with_tool(() => {
+    write_file("graph", "a 1\nb 2 a # note\rc 3 b\r\n")
+    expect run_command("graph out --no-run").exit_code == 0
+    expect read_file("out") == "0 cost 6 after steps a b c\n"
+  })
+}
+
+test "each kind of ending counts once in a message's line number" with scenarios {
+  with_tool(() => {
+    write_file("graph", "a 1\r\n\rb 2 a\nc 3 nope\r")
+    expect run_command("graph out --no-run") == refusal(1, "line 4: there is no step named nope")
+    expect read_file("out") == "old"
+  })
+}
+
+test "a CR isn't a space between words" with scenarios {
+  with_tool(() => {
+    write_file("graph", "a 1\nb 2\ra\n")
+    expect run_command("graph out --no-run")
+      == refusal(1, "line 3: expected the cost of a, as a whole number of nanoseconds")
+  })
+}
+
 test "it refuses a bad graph or option, and leaves the files alone" with scenarios {
   with_tool(() => {
     write_file("bad", "a 1 b\n")

@@ -15,7 +15,7 @@ pub spec fn entries_from(file: [u8], at: Int) -> [List<Int>] {
 pub spec fn words_from(file: [u8], at: Int) -> [Int] {
   decreases max(file.size - at, 0)
 
-  if not (0 <= at < file.size) or file[at] == '\n' or file[at] == '#' { return [] }
+  if not (0 <= at < file.size) or is_line_break(file[at]) or file[at] == '#' { return [] }
   if is_gap(file[at]) { return words_from(file, at + 1) }
   [at] + words_from(file, end_of_word(file, at))
 }
@@ -24,7 +24,10 @@ pub spec fn word(file: [u8], at: Int) -> [u8] {
   if 0 <= at <= file.size { file[at..end_of_word(file, at)] } else { [] }
 }
 
-pub spec fn is_gap(byte: u8) -> Bool { byte is ' ' | '\t' | '\r' | '\x0c' | '\n' | '#' }
+pub spec fn is_gap(byte: u8) -> Bool { byte is ' ' | '\t' | '\x0c' | '#' or is_line_break(byte) }
+
+// CR LF needs no case of its own, since the empty line between the two has no entry.
+pub spec fn is_line_break(byte: u8) -> Bool { byte is '\n' | '\r' }
 
 pub spec fn end_of_word(file: [u8], at: Int) -> Int {
   decreases max(file.size - at, 0)
@@ -40,10 +43,10 @@ pub spec fn end_of_word(file: [u8], at: Int) -> Int {
 pub spec fn end_of_line(file: [u8], at: Int) -> Int {
   decreases max(file.size - at, 0)
   claim at <= result <= max(at, file.size)
-  claim if 0 <= at and result < file.size { file[result] == '\n' }
+  claim if 0 <= at and result < file.size { is_line_break(file[result]) }
   claim if 0 <= at {
-    every inside in at..result { file[inside] != '\n' }
+    every inside in at..result { not is_line_break(file[inside]) }
   }
 
-  if 0 <= at < file.size and file[at] != '\n' { end_of_line(file, at + 1) } else { at }
+  if 0 <= at < file.size and not is_line_break(file[at]) { end_of_line(file, at + 1) } else { at }
 }

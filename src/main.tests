@@ -1,7 +1,7 @@
 // These tests run the real main on a simulated machine.
 import random
 import server/scenarios { CommandResult, check_all_or_nothing, read_file, run_command, write_file }
-import ./models { edges_of, longest_chain, random_dag }
+import ./models { edges_of, graph_lines, longest_chain, random_dag }
 
 const diamond = "load 100\nmesh 200 load\nskin 300 load\npack 400 mesh skin\n"
 
@@ -175,6 +175,43 @@ test "every kind of mistake in a graph leaves the files alone" with scenarios {
   })
 }
 
+// What a user sees of a run on this graph: all that's printed, and the bundles file.
+fn outcome_of(graph: Str) -> (CommandResult, Text?) {
+  write_file("graph", graph)
+  write_file("out", "old")
+  (run_command("graph out --threads 1 --runs 1"), read_file("out"))
+}
+
+// Some lines are blank or have comments, and about half of the graphs have a mistake.
+fn random_lines(seed: u32, size: Size) -> List<Text> {
+  var rng = random.new(seed)
+  var lines =
+    graph_lines(random_dag(seed, size)).map(line => line + ["", " ", "# x 1"][rng.below(3)])
+  for _ in 0..rng.below(5) { lines.push(["", " ", "# y 1"][rng.below(3)]) }
+  if rng.below(2) == 0 { lines.push(["z", "0 1", "z 1 nope", "z 1 z"][rng.below(4)]) }
+  rng.shuffle(edit lines)
+  lines
+}
+
+test "the bundles, checksum and messages are the same with any line endings" (seed: u32, size: u8)
+    with scenarios {
+  lines = random_lines(seed, size % 20)
+  var rng = random.new(seed), mixed = ""
+  for line in lines {
+    mixed.add(line)
+
+    // An LF straight after a CR would be part of the same ending.
+    mixed.add(["\r", "\r\n", "\n"][rng.below(if mixed.ends_with("\r") { 2 } else { 3 })])
+  }
+
+  with_tool(() => {
+    expected = outcome_of(lines.join("\n"))
+    for graph in [lines.join("\r\n"), lines.join("\r"), mixed] {
+      expect outcome_of(graph) == expected
+    }
+  })
+}
+
 fn numbers_between(line: Str, from: Str, to: Str) -> List<Int> {
   rest = line.cut_text(from).1 else panic("there's no {from}")
   rest.cut_text(to).0.words().map(word => word.to_int() else panic("{word} isn't a number"))
@@ -187,10 +224,7 @@ test "the file that's written keeps the rules for the file that was read" (
 ) with scenarios {
   steps = random_dag(seed, size % 40)
   var rng = random.new(seed)
-  var graph = List.filled_by(
-    steps.size(),
-    n => "{n} {steps.costs[n]} {steps.needs.row(n).map(need => "{need}").join(" ")}",
-  )
+  var graph = graph_lines(steps)
   rng.shuffle(edit graph)
 
   with_tool(() => {

@@ -43,6 +43,14 @@ pub fn random_dag(seed: u32, size: Size, unit: Int = 1) -> Dag {
   Dag { costs: List.filled_by(size, _ => unit * rng.below(top_cost)), needs }
 }
 
+// The lines of a graph file, in which each step is named by its number.
+pub fn graph_lines(steps: Dag) -> List<Text> {
+  List.filled_by(
+    steps.size(),
+    n => "{n} {steps.costs[n]} {steps.needs.row(n).map(need => "{need}").join(" ")}",
+  )
+}
+
 // Returns the graph of groups, where node `n` is in group `group_of[n]`. Each group lists the other
 // groups that it needs once. It's up to the caller to number the groups in dependency order.
 pub fn grouped(graph: Dag, group_of: [u32], group_count: Size) -> Dag {

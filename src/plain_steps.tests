@@ -8,11 +8,12 @@ import ./steps { Mistake }
 // A step as it's written. `needs` is the rest of its line, since those may be defined later.
 type Entry { line: Int, name: Str, cost: Int, needs: Str }
 
-const blank = ascii_set(" \t\r\x0c")
+const blank = ascii_set(" \t\x0c")
 
 // Returns the steps' names and their graph.
 pub fn parse(text: Str) -> (List<Text>, Dag) {
-  entries = read_entries(text.trim_prefix("\u{feff}"))
+  with_only_lf = text.replace("\r\n", "\n").replace("\r", "\n")
+  entries = read_entries(with_only_lf.trim_prefix("\u{feff}"))
   needs = resolve_needs(entries)
   order = dependency_order(entries, needs)
 

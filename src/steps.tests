@@ -1,5 +1,5 @@
 import random
-import ./models { Sketch, dag_of, edges_of, random_dag }
+import ./models { Sketch, dag_of, edges_of, graph_lines, random_dag }
 import ./plain_steps
 
 fn Steps.name_list(self) -> List<Text> { List.filled_by(@dag.size(), step => @names.text(step)) }
@@ -45,11 +45,7 @@ test "a long circle is shortened" {
 
 test "a graph reads back the same from shuffled lines" (sketches: List<Sketch>, seed: u8) {
   written = dag_of(sketches)
-  var lines = List.filled_by(
-    written.size(),
-    n => "{n} {written.costs[n]} {written.needs.row(n).map(need => "{need}").join(" ")}",
-  )
-
+  var lines = graph_lines(written)
   expect parse(lines.join("\n"), seed).dag == written
 
   var rng = random.new(seed)
@@ -76,6 +72,8 @@ fn name_of(number: Int) -> Text {
   "{stems[number % 6]}{number / 6}"
 }
 
+const endings = ["\n", "\r\n", "\r"]
+
 // Writes a graph in every way that the format allows. About one line in `rarity` has a mistake.
 fn untidy_file(seed: u32, size: Size, rarity: Int) -> Text {
   var rng = random.new(seed)
@@ -93,16 +91,16 @@ fn untidy_file(seed: u32, size: Size, rarity: Int) -> Text {
       }
     }
 
-    line = words.join([" ", " ", "\t", " \x0c\r "][rng.below(4)])
+    line = words.join([" ", " ", "\t", " \x0c "][rng.below(4)])
     file.push(
-      ["", "", " ", "\n", "# a 1\n"][rng.below(5)]
+      ["", "", " ", endings[rng.below(3)], "# a 1" + endings[rng.below(3)]][rng.below(5)]
         + line
         + ["", "", "\r", "#x", " # y"][rng.below(5)]
     )
   }
 
   if rng.below(2) == 0 { rng.shuffle(edit file) }
-  file.join("\n")
+  file.map(line => line + endings[rng.below(3)]).join("").trim_suffix("\n")
 }
 
 test "untidy files are read as the plain version reads them" (seed: u32, size: u8) {
@@ -125,7 +123,8 @@ test "a repeated name is found, whatever its length and whatever follows it" (si
 
 test "one mistake at the end of a file that's split among the cores is found" {
   set_time_limit(120s)
-  good = List.filled_by(33_000, n => if n == 0 { "s0 1" } else { "s{n} 1 s{n / 2}" }).join("\n")
+  ending = endings[each(0..3)]
+  good = List.filled_by(33_000, n => if n == 0 { "s0 1" } else { "s{n} 1 s{n / 2}" }).join(ending)
   for (last, problem) in [
     ("s0 1", Problem.repeated("s0", 1)),
     ("s32999 1", :repeated("s32999", 33_000)),
@@ -134,7 +133,7 @@ test "one mistake at the end of a file that's split among the cores is found" {
     ("end", :bad_cost("end")),
     ("end {dag.max_time - 32_999}", :too_costly),
   ] {
-    _ = parse("{good}\n{last}", 0) catch mistake {
+    _ = parse("{good}{ending}{last}", 0) catch mistake {
       expect mistake == Mistake { line: 33_001, problem }
       continue
     }

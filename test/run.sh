@@ -7,6 +7,13 @@ top=$(dirname "$0")/..
 
 try_shape assets 1000000 25000
 
+# The same million steps, with a comment on each line, and each of the other line endings.
+for ending in '\r' '\r\n'; do
+  awk -v ORS="$ending" '{ print $0, "# a note" }' graph > other
+  "$PROGRAM" other same --no-run > report
+  cmp bundles same
+done
+
 # The same million steps, from the last line to the first, and with times that need 64 bits.
 awk '{ $2 = $2 "00000"; print }' graph > slow
 awk '{ line[NR] = $0 } END { for (i = NR; i > 0; i--) print line[i] }' slow > backward

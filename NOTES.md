@@ -13,9 +13,6 @@ SPEC.md is a brief, so these were decided here. Say if you meant otherwise.
 - **May a merge exceed the slack if later ones would win it back?** No. So two chains that need each
   other at every step aren't merged at all with `--slack 0`, though one bundle could be five times
   as quick. Judging several merges together would find that, but merging would take longer.
-- **Does a CR by itself end a line?** No, only LF does, and CR is a space. So a file with old Mac
-  line endings is one line. If that begins with a comment, it's an empty graph, and the bundles file
-  is emptied with no error. Such a file could be refused, or CR could end a line.
 - **Should the bundles be usable in a pipe?** The report always goes to standard output, so with
   /dev/stdout as the bundles file, it follows the last bundle. It could go to standard error then.
 
@@ -26,6 +23,8 @@ SPEC.md is a brief, so these were decided here. Say if you meant otherwise.
 4. Merging never stretches the estimated critical path beyond the slack that I allowed.
 5. Both runs give every step the same result.
 6. A graph with a mistake in it is refused, and my files are left as they were.
+7. A graph gives the same bundles, checksum and messages whichever of the three line endings it's
+   saved with.
 
 ## Other rules
 - The check on a merge is cautious. It may refuse one that a search of the whole graph would allow,
@@ -42,6 +41,7 @@ SPEC.md is a brief, so these were decided here. Say if you meant otherwise.
   about as long as the costs say.
 - A handoff is one job taken from the pool's queue, whichever thread takes it. The times include
   starting the threads, but not merging or laying out the jobs.
+- LF, CR LF and a CR alone each end a comment too, and count as one ending in a message's line number.
 - A name is any UTF-8 without spaces or `#`. A need that's listed twice counts once. An empty graph
   has no bundles.
 - The graph file has to be under 4 GiB. The total cost, the total of the handoffs and the slack can

@@ -3,7 +3,9 @@ part proofs/lines
 
 import parallel
 import ./dag { max_time }
-import ./graph_file { end_of_line, end_of_word, entries_from, is_gap, word, words_from }
+import ./graph_file {
+  end_of_line, end_of_word, entries_from, is_gap, is_line_break, word, words_from,
+}
 import ./parts { start_of }
 import ./rows { Rows }
 
@@ -31,7 +33,10 @@ pub spec fn is_entry(file: [u8], entry: [Int], name: u32, cost: Int, needs: [u32
 // The step whose name is `at` has no proper cost, or one that makes the total too large.
 pub data BadCost { at: Int, is_too_costly: Bool }
 
-const blank = ascii_set(" \t\r\x0c")
+const blank = ascii_set(" \t\x0c")
+
+// CR LF is read as two of these, with an empty line between them. Only `line_at` has to tell.
+const line_breaks = ascii_set("\n\r")
 
 const piece_bytes = 256 * 1024
 
@@ -152,7 +157,17 @@ fn join_rows(take starts: List<List<u32>>, take items: List<List<u32>>) -> Rows 
 fn line_end(bytes: [u8], at: Int) -> Int {
   claim result == end_of_line(bytes, at)
 
-  at + bytes[at..].find_or_end('\n')
+  at + (bytes[at..].find_in(line_breaks) else bytes.size - at)
+}
+
+// The number of the line that has the word at `at`.
+pub fn line_at(bytes: [u8], at: Int) -> Int {
+  var line = 1
+  for n, byte in bytes[..at] {
+    if byte == '\n' or (byte == '\r' and bytes[n + 1] != '\n') { line += 1 }
+  }
+
+  line
 }
 
 // Returns where the line's next word starts, or else where its words end.
@@ -168,7 +183,7 @@ inline fn skip_blanks(bytes: [u8], start: Int) -> Int {
 }
 
 inline fn has_word_at(bytes: [u8], at: Int) -> Bool {
-  at < bytes.size and bytes[at] != '\n' and bytes[at] != '#'
+  at < bytes.size and not line_breaks.has(bytes[at]) and bytes[at] != '#'
 }
 
 simd fn read_piece(bytes: [u8], start: Int, end: Int) -> Piece {

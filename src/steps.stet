@@ -5,7 +5,7 @@ import graph { Graph }
 import parallel
 import ./dag { Dag }
 import ./graph_file { entries_from, word }
-import ./lines { Lines }
+import ./lines { Lines, line_at }
 import ./name_table { NameTable, is_name_of }
 import ./names { Names, spaced_word }
 import ./rows { Rows, has_same_items }
@@ -143,7 +143,5 @@ fn dependency_order(steps: Dag) -> List<u32> {
 fn mistake_at(bytes: [u8], at: Int, take problem: Problem) -> Mistake {
   Mistake { line: line_at(bytes, at), problem }
 }
-
-fn line_at(bytes: [u8], at: Int) -> Int { 1 + bytes[..at].count(byte => byte == '\n') }
 
 fn word_at(bytes: [u8], at: Int) -> Text { bytes[at..lines.word_end(bytes, at)].utf8_lossy() }

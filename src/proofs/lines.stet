@@ -20,7 +20,7 @@ proof fn passes_word(bytes: [u8], at: Int) {
 }
 
 spec fn is_between_lines(file: [u8], at: Int) -> Bool {
-  0 <= at <= file.size and (at == 0 or at == file.size or file[at - 1] == '\n')
+  0 <= at <= file.size and (at == 0 or at == file.size or is_line_break(file[at - 1]))
 }
 
 spec fn has_grown_by(before: [u32], after: [u32], added: [Int]) -> Bool {

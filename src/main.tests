@@ -136,6 +136,50 @@ test "a CR isn't a space between words" with scenarios {
   })
 }
 
+test "bundles that are sent to standard output have it to themselves" with scenarios {
+  with_tool(() => {
+    write_file("graph", "a 1\nb 2 a # note\rc 3 b\r\n")
+    result = run_command("graph /dev/stdout --no-run")
+    expect result.stdout == "0 cost 6 after steps a b c\n"
+    expect result.exit_code == 0 and result.stderr.contains("jobs")
+  })
+}
+
+test "the report then goes to standard error, with the part about the runs" with scenarios {
+  graph = "load 100\nmesh 200 load\nskin 3000 load\npack 400 mesh\nship 50 pack skin\n"
+  bundles = """
+    0 cost 100 after steps load
+    1 cost 3000 after 0 steps skin
+    2 cost 600 after 0 steps mesh pack
+    3 cost 50 after 1 2 steps ship
+
+    """
+  with_tool(() => {
+    for (ending, arguments, reported) in [
+      ("\n", "/dev/stdout --handoff 100 --slack 0 --no-run", "dependencies"),
+      ("\r", "/dev/fd/1 --handoff 100 --slack 0 --threads 2", "checksum"),
+    ] {
+      write_file("graph", graph.replace("\n", ending))
+      result = run_command("graph {arguments}")
+      expect result.stdout == bundles
+      expect result.exit_code == 0 and result.stderr.contains(reported)
+    }
+  })
+}
+
+test "an empty graph or a bad one sends nothing down the pipe" with scenarios {
+  with_tool(() => {
+    write_file("graph", "# nothing yet\r\r")
+    result = run_command("graph /dev/stdout")
+    expect result.stdout == ""
+    expect result.exit_code == 0 and result.stderr.contains("jobs")
+
+    write_file("graph", "a 1\nb 2\ra\n")
+    expect run_command("graph /dev/stdout --no-run")
+      == refusal(1, "line 3: expected the cost of a, as a whole number of nanoseconds")
+  })
+}
+
 test "it refuses a bad graph or option, and leaves the files alone" with scenarios {
   with_tool(() => {
     write_file("bad", "a 1 b\n")

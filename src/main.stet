@@ -18,6 +18,9 @@ import ./trial { Repeats }
 claim never uses files except [files.read, write_bundles]
 claim never uses write_bundles except [run]
 
+// They also cover all that goes to standard output, apart from --help.
+claim never uses Stdout except [run, cli.read, cli.report]
+
 const usual_slack = Slack { amount: 10, is_percent: true }
 
 // Merges a graph of tiny steps into bundles, and runs both versions to measure the handoffs saved.
@@ -73,6 +76,7 @@ fn read_steps(options: Options) -> Steps {
 fn write_bundles(to: Path, plan: Plan, names: Names) {
   // It changes no file except by saving this one, once, and it fails unless that has worked.
   claim never uses files except [io.save_or_print]
+  claim never uses Stdout except [io.save_or_print]
   claim before io.save_or_print(out, _) { out is some(path) and path == to }
   claim io.save_or_print.calls.size <= 1
   claim if succeeds { io.save_or_print returned _ }
@@ -118,6 +122,10 @@ fn run(options: Options) {
   claim before trial.compare(plan, _, _) {
     any write_bundles(_, written, _) returned _ { identical(written, plan) }
   }
+
+  // If the bundles go to standard output, nothing else does.
+  claim never uses Stdout except [write_bundles, io.write_stdout]
+  claim if options.bundles.text() is "/dev/stdout" | "/dev/fd/1" { io.write_stdout never called }
 
   claim if options.no_run { trial.compare never called }
   claim if succeeds {

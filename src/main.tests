@@ -167,6 +167,24 @@ test "the report then goes to standard error, with the part about the runs" with
   })
 }
 
+test "a pipe gets just what the file would, and the report is in the same words" (
+  seed: u32,
+  size: u8,
+  no_run: Bool,
+) with scenarios {
+  options = if no_run { "--no-run" } else { "--threads 1 --runs 1" }
+  with_tool(() => {
+    write_file("graph", graph_lines(random_dag(seed, size % 20)).join("\n"))
+    saved = run_command("graph out {options}")
+    expect saved.exit_code == 0 and saved.stderr == ""
+    bundles = read_file("out") else panic("there are no bundles")
+    for pipe in ["/dev/stdout", "/dev/fd/1"] {
+      expect run_command("graph {pipe} {options}")
+        == CommandResult { stdout: bundles, stderr: saved.stdout }
+    }
+  })
+}
+
 test "an empty graph or a bad one sends nothing down the pipe" with scenarios {
   with_tool(() => {
     write_file("graph", "# nothing yet\r\r")

@@ -7,6 +7,10 @@ top=$(dirname "$0")/..
 
 try_shape assets 1000000 25000
 
+# A real pipe gets the same bundles, and nothing else.
+"$PROGRAM" graph /dev/stdout --runs 1 2> report | cmp bundles -
+grep -q '^Every step had the same result in every run' report
+
 # The same million steps, with a comment on each line, and each of the other line endings.
 for ending in '\r' '\r\n'; do
   awk -v ORS="$ending" '{ print $0, "# a note" }' graph > other
@@ -35,3 +39,9 @@ grep -q '^Every step had the same result in every run' report
 printf 'a 5\nb 7 a\n' > graph
 "$PROGRAM" graph bundles > report
 grep -qx '0 cost 12 after steps a b' bundles
+
+# A report that can't be written gives exit code 3, whichever stream it was for.
+if [ -w /dev/full ]; then
+  [ "$("$PROGRAM" graph bundles > /dev/full 2> report || echo $?)" = 3 ]
+  [ "$("$PROGRAM" graph /dev/stdout > bundles 2> /dev/full || echo $?)" = 3 ]
+fi

@@ -13,8 +13,9 @@ SPEC.md is a brief, so these were decided here. Say if you meant otherwise.
 - **May a merge exceed the slack if later ones would win it back?** No. So two chains that need each
   other at every step aren't merged at all with `--slack 0`, though one bundle could be five times
   as quick. Judging several merges together would find that, but merging would take longer.
-- **Should the bundles be usable in a pipe?** The report always goes to standard output, so with
-  /dev/stdout as the bundles file, it follows the last bundle. It could go to standard error then.
+- **Should other names for standard output move the report too?** Only `/dev/stdout` and `/dev/fd/1`
+  do, spelled just so, since it's to stay where it is for any other bundles file. So with
+  /proc/self/fd/1, or a link to /dev/stdout, the report still follows the bundles.
 
 ## Rules that must always hold
 1. Every step is in exactly one bundle.
@@ -25,6 +26,8 @@ SPEC.md is a brief, so these were decided here. Say if you meant otherwise.
 6. A graph with a mistake in it is refused, and my files are left as they were.
 7. A graph gives the same bundles, checksum and messages whichever of the three line endings it's
    saved with.
+8. When I send the bundles to standard output, as `/dev/stdout` or `/dev/fd/1`, nothing else goes
+   there.
 
 ## Other rules
 - The check on a merge is cautious. It may refuse one that a search of the whole graph would allow,
@@ -47,3 +50,4 @@ SPEC.md is a brief, so these were decided here. Say if you meant otherwise.
 - The graph file has to be under 4 GiB. The total cost, the total of the handoffs and the slack can
   each be at most 2^60 nanoseconds, and a handoff is at least 1.
 - The bundles file is replaced all at once, before the runs, and can't be the graph file.
+- A report that can't be written gives exit code 3, on standard error as on standard output.

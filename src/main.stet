@@ -94,9 +94,14 @@ fn write_bundles(to: Path, plan: Plan, names: Names) {
   }
 }
 
-// This isn't buffered, since the runs take as long as the costs say, which may be a while.
-fn print(text: Str) {
-  io.write_stdout(text) catch e { fail stop(:cannot_write, "{e}") }
+// The report goes to standard error if the bundles have standard output. It isn't buffered, since
+// the runs take as long as the costs say, which may be a while.
+fn print_report(text: Str, bundles: cli.File) {
+  if bundles.text() is not "/dev/stdout" | "/dev/fd/1" {
+    io.write_stdout(text) catch e { fail stop(:cannot_write, "{e}") }
+  } else if Stderr.write(text) is :failed(reason) {
+    fail stop(:cannot_write, "{io.Error { path: "standard error", reason }}")
+  }
 }
 
 fn run(options: Options) {
@@ -142,7 +147,7 @@ fn run(options: Options) {
     else fail stop(:cannot_start, "the slack is more than 2^60 nanoseconds")
   merged = merging.merge(take build.dag, options.handoff, limit)
   write_bundles(options.bundles.path(), merged.plan, build.names)
-  print(report.of_merging(merged, path))
+  print_report(report.of_merging(merged, path), options.bundles)
   if options.no_run { return }
 
   outcome = trial.compare(
@@ -153,7 +158,7 @@ fn run(options: Options) {
     fail stop(:wrong_result, "the runs disagree on the result of {build.names.text(e.step)}")
   }
 
-  print("\n{report.of_trial(outcome)}")
+  print_report("\n{report.of_trial(outcome)}", options.bundles)
 }
 
 fn main() -> u8 {

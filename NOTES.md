@@ -28,6 +28,7 @@ SPEC.md is a brief, so these were decided here. Say if you meant otherwise.
    saved with.
 8. When I send the bundles to standard output, as `/dev/stdout` or `/dev/fd/1`, nothing else goes
    there.
+9. Each version's reported time is the best of its own runs.
 
 ## Other rules
 - The check on a merge is cautious. It may refuse one that a search of the whole graph would allow,

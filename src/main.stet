@@ -128,6 +128,11 @@ fn run(options: Options) {
     any write_bundles(_, written, _) returned _ { identical(written, plan) }
   }
 
+  // The times that are reported are the ones that the comparison found.
+  claim before report.of_trial(reported) {
+    any trial.compare(_, _, _) returned outcome { outcome == reported }
+  }
+
   // If the bundles go to standard output, nothing else does.
   claim never uses Stdout except [write_bundles, io.write_stdout]
   claim if options.bundles.text() is "/dev/stdout" | "/dev/fd/1" { io.write_stdout never called }

@@ -89,6 +89,10 @@ fn work_until_done(jobs: Jobs, thread: Int) {
 pub data Run { results: List<u64>, handoffs: Int, time: Duration }
 
 pub fn run(jobs: Frozen<Jobs>, threads: Threads) -> Run {
+  // The clock is read before any thread's work, and again after it all.
+  claim before work_until_done(_, _) { Clock.monotonic.calls.size == 1 }
+  claim after work_until_done(_, _) returned _ { Clock.monotonic called }
+
   with Board = JobBoard(jobs, threads) {
     start = Clock.monotonic()
     cores.each(threads, thread => work_until_done(jobs, thread))

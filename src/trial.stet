@@ -29,14 +29,16 @@ pub fn compare(take plan: Plan, threads: Threads, repeats: Repeats) -> Trial {
     }
   }
 
-  // One of those runs is of the plan's bundles, and one is of its steps.
+  // Both the plan's bundles and its steps are run, and each one's time is the best of its own runs.
   claim if succeeds {
-    any Jobs.of_bundles(laid_out) returned jobs { identical(laid_out, old plan) and has_run(jobs) }
+    any Jobs.of_bundles(laid_out) returned jobs {
+      identical(laid_out, old plan) and is_best_of(repeats, jobs, result.bundled.time)
+    }
   }
 
   claim if succeeds {
     any Jobs.of_steps(laid_out) returned jobs {
-      identical(laid_out, (old plan).steps) and has_run(jobs)
+      identical(laid_out, (old plan).steps) and is_best_of(repeats, jobs, result.unbundled.time)
     }
   }
 
@@ -50,7 +52,10 @@ pub fn compare(take plan: Plan, threads: Threads, repeats: Repeats) -> Trial {
   var bundled = time_run(bundles, threads, expected)
 
   // The two take turns, so that a busy spell on the machine doesn't count against just one.
-  for _ in 1..repeats {
+  for turn in 1..repeats {
+    invariant is_best_of(turn, single_steps, unbundled.time)
+    invariant is_best_of(turn, bundles, bundled.time)
+
     unbundled.time = min(unbundled.time, time_run(single_steps, threads, expected).time)
     bundled.time = min(bundled.time, time_run(bundles, threads, expected).time)
   }
@@ -60,8 +65,15 @@ pub fn compare(take plan: Plan, threads: Threads, repeats: Repeats) -> Trial {
   Trial { threads, repeats, unbundled, bundled, plain_time, checksum }
 }
 
-spec fn has_run(jobs: Jobs) -> Bool {
-  any pool.run(given, _) returned _ { identical<Jobs>(given, jobs) }
+// Whether these jobs have been run `count` times, and the shortest of those runs took `time`.
+spec fn is_best_of(count: Int, jobs: Jobs, time: Duration) -> Bool {
+  pool.run(Frozen.of(jobs)).calls.size == count
+    and (any pool.run(given, _) returned finished {
+      identical<Jobs>(given, jobs) and finished.time == time
+    })
+    and every pool.run(given, _) returned finished {
+      if identical<Jobs>(given, jobs) { time <= finished.time }
+    }
 }
 
 fn time_run(jobs: Frozen<Jobs>, threads: Threads, expected: [u64]) -> Timing {

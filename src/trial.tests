@@ -1,5 +1,6 @@
 import ./dag { Dag }
 import ./models { plan_of }
+import ./report
 import ./rows { Rows }
 
 fn plan_with(cost: Int) -> Plan {
@@ -10,6 +11,28 @@ fn plan_with(cost: Int) -> Plan {
 test "it counts the handoffs of one run of each version" {
   trial = compare(plan_with(2), 2, 3)
   expect trial.unbundled.handoffs == 3 and trial.bundled.handoffs == 2
+}
+
+// Sets the clock so that the next things to be timed take this many milliseconds, with a second
+// between them.
+fn will_take(times: [u8]) {
+  var now = Clock.monotonic()
+  for time in times {
+    Clock.monotonic.answer_next(now)
+    Clock.monotonic.answer_next(now + 1ms * time)
+    now += 1s
+  }
+}
+
+// The steps' time, and then the bundles', for each turn.
+type Turns = List<(u8, u8)> where 1 <= it.size <= 5
+
+test "each version's time in the report is the shortest of its own" (plain: u8, turns: Turns) {
+  will_take([plain] + turns.flat_map(((steps, bundles)) => [steps, bundles]))
+  text = report.of_trial(compare(plan_with(2), 2, turns.size))
+  (steps, bundles) = (turns.map(turn => turn.0).sorted()[0], turns.map(turn => turn.1).sorted()[0])
+  expect text.lines()[2].words().list() == ["time", "(ms)", "{steps}.000", "{bundles}.000"]
+  expect text.contains("no pool took {plain}.000 ms")
 }
 
 test "the checksum depends on the graph, and not on the threads" {

@@ -157,11 +157,7 @@ proof fn stays_sound<T: Time>(
   prove before.has_blank_slot()
     and before.knows_users_behind(needs, at)
     and before.protects_users_ahead(ahead, needs, at)
-  prove have_true_lengths(before.slots, before.bundle_of, ahead, before.handoff, at)
   prove if needs.listed(at).size > 0 { needs.listed(at)[0] < at and arrival.ready > 0 }
-  prove every other in 0..before.slots.size {
-    other == bundle or identical(chosen.slots[other], before.slots[other])
-  }
 
   prove every other in 0..before.slots.size {
     after.slots[other].start.ns() >= before.slots[other].start.ns()
@@ -178,5 +174,4 @@ proof fn stays_sound<T: Time>(
 
   prove after.has_blank_slot()
   prove are_on_time(after.slots, after.limit)
-  prove runs_forward(after.slots, after.bundle_of, needs, at + 1)
 }

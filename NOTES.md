@@ -1,18 +1,7 @@
 # Notes
 
 ## Open questions
-SPEC.md is a brief, so these were decided here. Say if you meant otherwise.
-- **How is the critical path estimated?** A bundle takes one handoff plus its steps' costs. It starts
-  when every bundle that it needs has ended, and there are as many threads as it takes. The path
-  before merging is the same estimate, with each step as a bundle of its own.
-- **What is the slack measured from?** From the path before any merging, and not from the path
-  before each merge, so that many small stretches can't add up to more.
-- **May the pool hand out several jobs at once?** No. Each job makes its own trip through one shared
-  queue, since that trip is what the runs measure. Batches, or a queue for each thread, would end
-  the command sooner, but would hide most of the cost that bundling saves.
-- **May a merge exceed the slack if later ones would win it back?** No. So two chains that need each
-  other at every step aren't merged at all with `--slack 0`, though one bundle could be five times
-  as quick. Judging several merges together would find that, but merging would take longer.
+This was decided here. Say if you meant otherwise.
 - **Should other names for standard output move the report too?** Only `/dev/stdout` and `/dev/fd/1`
   do, spelled just so, since it's to stay where it is for any other bundles file. So with
   /proc/self/fd/1, or a link to /dev/stdout, the report still follows the bundles.
@@ -31,6 +20,15 @@ SPEC.md is a brief, so these were decided here. Say if you meant otherwise.
 9. Each version's reported time is the best of its own runs.
 
 ## Other rules
+- In the estimate of the critical path, a bundle takes one handoff plus its steps' costs. It starts
+  when every bundle that it needs has ended, and there are as many threads as it takes. The path
+  before merging is the same estimate, with each step as a bundle of its own.
+- The slack is measured from the path before any merging, so many small stretches can't add up to
+  more.
+- No merge exceeds the slack in the hope that later ones will win it back. So two chains that need
+  each other at every step aren't merged at all with `--slack 0`.
+- Each job makes its own trip through one shared queue, since that trip is what the runs measure.
+  The pool never hands out several at once.
 - The check on a merge is cautious. It may refuse one that a search of the whole graph would allow,
   and a merge that's refused in several rounds is counted in each.
 - Steps are siblings if they need the same bundle, are needed by the same one, or have no needs or no

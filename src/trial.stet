@@ -30,6 +30,7 @@ pub fn compare(take plan: Plan, threads: Threads, repeats: Repeats) -> Trial {
   }
 
   // Both the plan's bundles and its steps are run, and each one's time is the best of its own runs.
+  claim if succeeds { result.repeats == repeats }
   claim if succeeds {
     any Jobs.of_bundles(laid_out) returned jobs {
       identical(laid_out, old plan) and is_best_of(repeats, jobs, result.bundled.time)

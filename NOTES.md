@@ -1,16 +1,14 @@
 # Notes
 
 ## Open questions
-This was decided here. Say if you meant otherwise.
-- **Should other names for standard output move the report too?** Only `/dev/stdout` and `/dev/fd/1`
-  do, spelled just so, since it's to stay where it is for any other bundles file. So with
-  /proc/self/fd/1, or a link to /dev/stdout, the report still follows the bundles.
+None.
 
 ## Rules that must always hold
 1. Every step is in exactly one bundle.
 2. The bundles never depend on each other in a circle.
 3. No dependency is lost: a step never runs before one that it needs.
-4. Merging never stretches the estimated critical path beyond the slack that I allowed.
+4. Merging never stretches the estimated critical path beyond the slack that I allowed. With
+   `--cores`, a slack that I give is never exceeded, and if I give none, the limit is the chosen one.
 5. Both runs give every step the same result.
 6. A graph with a mistake in it is refused, and my files are left as they were.
 7. A graph gives the same bundles, checksum and messages whichever of the three line endings it's
@@ -18,6 +16,9 @@ This was decided here. Say if you meant otherwise.
 8. When I send the bundles to standard output, as `/dev/stdout` or `/dev/fd/1`, nothing else goes
    there.
 9. Each version's reported time is the best of its own runs.
+10. With `--cores`, the bundles written have the build time reported for the winner. That's never
+    longer than the steps' own, or than that of the bundles I'd get without `--cores`.
+11. Giving the chosen slack as `--slack`, without `--cores`, writes the very same bundles.
 
 ## Other rules
 - In the estimate of the critical path, a bundle takes one handoff plus its steps' costs. It starts
@@ -50,3 +51,22 @@ This was decided here. Say if you meant otherwise.
   each be at most 2^60 nanoseconds, and a handoff is at least 1.
 - The bundles file is replaced all at once, before the runs, and can't be the graph file.
 - A report that can't be written gives exit code 3, on standard error as on standard output.
+- Only `/dev/stdout` and `/dev/fd/1`, spelled just so, move the report to standard error. With
+  /proc/self/fd/1, or a link to /dev/stdout, the report still follows the bundles.
+- In the estimate of the build time, a job holds one of the `--cores` for a handoff plus its cost.
+  It's ready once all that it needs have ended. A free core takes the first ready job: steps go by
+  their order in the graph file, and bundles by number. Jobs that end at the same moment all end
+  before any starts. The build time is when the last ends, or 0 with no jobs.
+- `--cores` leaves out any of its eight slacks that's over 2^60 nanoseconds. With `--slack`, it tries
+  those whose longest allowed path is shorter than that slack's, and then that slack. Too large a
+  `--slack` is refused, as it is without `--cores`.
+- Of plans with the same build time, the one with the fewest jobs wins, and then the one tried first.
+- If the unmerged steps win, each is a bundle of its own. They're numbered in the order that they
+  start in the estimate, and those that start together in the graph file's order. Each lists its
+  waits in rising order. The report counts no merges or refusals, and the longest allowed is their
+  own critical path.
+- With `--cores`, the report begins as it would with the winner's slack alone. What was tried comes
+  next, before the runs. Slacks and the number of cores have no commas, so that I can paste them.
+- Neither `--threads`, `--no-run` nor the machine that I plan on affects the choice.
+- With `--cores`, a million steps take about as long as trying the eight slacks by hand, or less, and
+  at most twice the memory of one try.

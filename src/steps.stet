@@ -13,8 +13,14 @@ import ./rows { Rows, has_same_items }
 // Steps and dependencies are counted in 32 bits, and each takes at least two bytes of the file.
 pub const max_file_bytes = (1 << 32) - 4
 
-// The steps, numbered in dependency order. A file that's already in that order keeps it.
-pub data Steps { names: Names, dag: Dag }
+// The steps, numbered in dependency order. A file that's already in that order keeps it. For
+// any other, `renumbered` has the number that each of the file's steps was given.
+pub data Steps { names: Names, dag: Dag, renumbered: List<u32>? = none }
+
+// The steps' numbers, in the order of their lines in the file.
+pub fn Steps.file_order(self) -> List<u32> {
+  @renumbered else List.filled_by(@dag.size(), step => u32(step))
+}
 
 // Whether these are the file's steps, with none lost and none made up.
 pub spec fn Steps.are_those_of(self, file: [u8]) -> Bool {
@@ -103,8 +109,9 @@ pub fn parse(text: Str, seed: u64) -> Steps {
 
   names = Names(bytes, parallel.map(order, step => name_starts[step]))
   number_of = rows.positions_in(order)
-  steps = Steps { names, dag: as_written.reordered(order, number_of) }
-  proof keeps_all_reordered(bytes, all, as_written, steps, order, number_of)
+  spec numbers = number_of
+  steps = Steps { names, dag: as_written.reordered(order, number_of), renumbered: number_of }
+  proof keeps_all_reordered(bytes, all, as_written, steps, order, numbers)
   steps
 }
 

@@ -23,6 +23,7 @@ test "it reads comments, blank lines, tabs, CR LF, repeated needs and steps in a
   read = parse("\u{feff}# a build\r\npack 30 mesh\tmesh é # last\r\n\n  mesh 0\r\né\t7 mesh", 0)
   expect read.name_list() == ["mesh", "é", "pack"]
   expect read.dag == Dag { costs: [0, 7, 30], needs: Rows.of([[], [0], [0, 1]]) }
+  expect read.file_order() == [2, 0, 1]
 }
 
 test complaint {
@@ -54,6 +55,8 @@ test "a graph reads back the same from shuffled lines" (sketches: List<Sketch>, 
   read = parse(text, seed)
   numbers = read.name_list().map(name => name.to_int() else panic("the names are numbers"))
   expect numbers.sorted() == List.filled_by(written.size(), n => n)
+  expect read.file_order().map(step => read.names.text(step))
+    == lines.map(line => copy line.cut(' ').0)
   expect read.dag.costs == numbers.map(n => written.costs[n])
   expect edges_of(read.dag).all(((from, to)) => from < to)
   expect edges_of(read.dag).map(((from, to)) => (numbers[from], numbers[to])).sorted()

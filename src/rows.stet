@@ -220,6 +220,20 @@ pub fn Rows.by_key(keys: [u32], row_count: Size) -> Rows {
   Rows { bounds, items }
 }
 
+// Returns rows in which row `n` lists the rows that hold `n`, in rising order. Every item has to be
+// the number of a row.
+pub fn Rows.inverted(self) -> Rows {
+  var bounds = row_ends(@items, @count()), items = List<u32>.filled(@items.size, 0)
+  for row in reverse 0..@count() {
+    for item in @row(row) {
+      bounds[item] -= 1
+      items[bounds[item]] = u32(row)
+    }
+  }
+
+  Rows { bounds, items }
+}
+
 // The first half of a counting sort. Filling each row from its end turns these into its bounds.
 fn row_ends(keys: [u32], row_count: Size) -> List<u32> {
   var ends = List<u32>.filled(row_count + 1, 0)

@@ -25,3 +25,8 @@ test "without_repeats keeps each item's first copy" (lists: List<List<u8>>, is_s
   all = (lists + [long]).map(list => list.map(item => u32(item)))
   expect Rows.of(all).without_repeats() == Rows.of(all.map(list => Set.of(list).keys()))
 }
+
+test "inverted rows list the rows that hold each number" {
+  expect Rows.of([[2], [], [1, 0], [2, 0]]).inverted() == Rows.of([[2, 3], [2], [0, 3], []])
+  expect Rows.new().inverted() == Rows.new()
+}

@@ -14,6 +14,9 @@ import ./turning { Turned }
 
 pub data Merged { plan: Plan, tally: Tally }
 
+// Bundles that haven't been checked yet, and which one each step is in.
+pub data Proposal { bundles: Dag, bundle_of: List<u32>, tally: Tally }
+
 // Merging stops after a round in each direction that saves less than one bundle in this many.
 const worthwhile_share = 200
 
@@ -22,12 +25,12 @@ pub fn merge(take steps: Dag, handoff: Handoff, limit: Int) -> Merged {
   claim identical(result.plan.steps, old steps)
   claim result.plan.handoff == handoff and result.plan.limit == limit
 
-  (bundles, bundle_of, tally) = if limit <= u32.max_value() {
-    propose<u32>(steps, handoff, limit)
-  } else {
-    propose<Int>(steps, handoff, limit)
-  }
+  proposal = propose(steps, handoff, limit)
+  proposal.checked(steps, handoff, limit)
+}
 
+pub fn Proposal.checked(take self, take steps: Dag, handoff: Handoff, limit: Int) -> Merged {
+  Proposal { bundles, bundle_of, tally } = take self
   plan = Plan(steps, bundles, bundle_of, handoff, limit) catch flaw {
     panic("merging broke a rule: {flaw}")
   }
@@ -35,8 +38,24 @@ pub fn merge(take steps: Dag, handoff: Handoff, limit: Int) -> Merged {
   Merged { plan, tally }
 }
 
-// Returns the bundles, and which one each step is in.
-fn propose<T: Time>(steps: Dag, handoff: Handoff, limit: Int) -> (Dag, List<u32>, Tally) {
+// Makes each step a bundle of its own. `order` lists them all, each after those that it needs.
+pub fn unmerged(steps: Dag, order: [u32]) -> Proposal {
+  bundle_of = rows.positions_in(order)
+  var bundles = steps.reordered(order, bundle_of)
+  bundles.needs.sort_each()
+  Proposal { bundles, bundle_of, tally: Tally {} }
+}
+
+// `merge` without the check. It only borrows the steps, so several limits can be tried on them.
+pub fn propose(steps: Dag, handoff: Handoff, limit: Int) -> Proposal {
+  if limit <= u32.max_value() {
+    run_rounds<u32>(steps, handoff, limit)
+  } else {
+    run_rounds<Int>(steps, handoff, limit)
+  }
+}
+
+fn run_rounds<T: Time>(steps: Dag, handoff: Handoff, limit: Int) -> Proposal {
   var rules = Rules { handoff, limit, max_price: 0 }, tally = Tally {}, idle_rounds = 0
   first = sweep.run(nodes.of_graph<T>(steps, handoff, limit), steps.needs, rules, edit tally)
   var graph = end_round(first, steps.needs, edit rules, edit idle_rounds), is_backward = true
@@ -53,7 +72,7 @@ fn propose<T: Time>(steps: Dag, handoff: Handoff, limit: Int) -> (Dag, List<u32>
 
   rows.rename(edit bundle_of, latest_of)
   costs = graph.nodes.map(node => node.cost.ns())
-  (Dag { costs, needs: take graph.needs }, bundle_of, tally)
+  Proposal { bundles: Dag { costs, needs: take graph.needs }, bundle_of, tally }
 }
 
 // Returns the next round's graph, and sets its price.

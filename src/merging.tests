@@ -163,3 +163,11 @@ test "it makes the plain version's choices in a graph that's split among the cor
   set_time_limit(120s)
   expect_plain_choices(random_dag(each(1, 2), 20_000), 100, 500)
 }
+
+test "unmerged steps are numbered in the order that's given, and list their waits in rising order" {
+  steps = Dag { costs: [1, 2, 3, 4], needs: Rows.of([[], [], [1], [0, 2, 1]]) }
+  merged = unmerged(steps, [1, 2, 0, 3]).checked(steps, 10, 39)
+  expect merged.plan.bundles
+    == Dag { costs: [2, 3, 1, 4], needs: Rows.of([[], [0], [], [0, 1, 2]]) }
+  expect merged.plan.members == Rows.of([[1], [2], [0], [3]]) and merged.tally == Tally {}
+}

@@ -51,6 +51,10 @@ pub fn Rows.end_row(edit self) { @bounds.push(u32(@items.size)) }
 
 pub fn Rows.rename_items(edit self, names: [u32]) { rename(edit @items, names) }
 
+pub fn Rows.sort_each(edit self) {
+  for row in 0..@count() { @items[@bounds[row]..@bounds[row + 1]].sort() }
+}
+
 // Replaces each number `n` with `names[n]`.
 pub fn rename(edit numbers: [u32], names: [u32]) {
   numbers.parallel_each((_, edit number) => { number = names[number] })

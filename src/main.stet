@@ -3,6 +3,7 @@ import cli
 import cores
 import io
 import system
+import ./choice
 import ./dag { Handoff, max_time }
 import ./merging
 import ./names { Names }
@@ -10,6 +11,7 @@ import ./output
 import ./plan { Plan }
 import ./pool { Threads }
 import ./report
+import ./schedule { Cores }
 import ./slack { Slack }
 import ./steps { Steps }
 import ./trial { Repeats }
@@ -25,13 +27,14 @@ const usual_slack = Slack { amount: 10, is_percent: true }
 
 // Merges a graph of tiny steps into bundles, and runs both versions to measure the handoffs saved.
 data Options {
-  graph: cli.File,             // a line for each step: NAME COST [NEEDED_STEP...]
-  bundles: cli.File,           // where to write the bundles
-  handoff: Handoff = 1000,     // the cost of passing a job to a thread, in nanoseconds
-  slack: Slack = usual_slack,  // how much the critical path may grow: N% or nanoseconds
-  threads: Threads?,           // the size of the pool (one for each core by default)
-  runs: Repeats = 3,           // how many times to run each version
-  no_run: Bool,                // only write the bundles
+  graph: cli.File,  // a line for each step: NAME COST [NEEDED_STEP...]
+  bundles: cli.File,  // where to write the bundles
+  handoff: Handoff = 1000,  // the cost of passing a job to a thread, in nanoseconds
+  slack: Slack?,  // how much the critical path may grow: N% or nanoseconds (10% by default)
+  cores: Cores?,  // choose the quickest plan for this many cores, within --slack if it's given
+  threads: Threads?,  // the size of the pool (one for each core by default)
+  runs: Repeats = 3,  // how many times to run each version
+  no_run: Bool,  // only write the bundles
 }
 
 Options is cli.Cli {
@@ -39,6 +42,7 @@ Options is cli.Cli {
   bundles as "BUNDLES",
   handoff as "--handoff NS",
   slack as "--slack SLACK",
+  cores as "--cores N",
   threads as "--threads N",
   runs as "--runs N"
 }
@@ -120,7 +124,8 @@ fn run(options: Options) {
   // Its limit is those steps' own critical path, plus the slack that was asked for.
   claim before write_bundles(_, plan, _) {
     plan.handoff == options.handoff
-      and options.slack.limit(plan.steps.critical_path(options.handoff)) == plan.limit
+      and (options.slack else usual_slack).limit(plan.steps.critical_path(options.handoff))
+        == plan.limit
   }
 
   // The plan that's run is the one that was written.
@@ -148,11 +153,19 @@ fn run(options: Options) {
   }
 
   path = build.dag.critical_path(options.handoff)
-  limit = options.slack.limit(path)
+  limit = (options.slack else usual_slack).limit(path)
     else fail stop(:cannot_start, "the slack is more than 2^60 nanoseconds")
-  merged = merging.merge(take build.dag, options.handoff, limit)
+  (merged, tries) = if options.cores is some(count) {
+    file_order = build.file_order()
+    (best, chosen) =
+      choice.choose(take build.dag, file_order, options.handoff, count, options.slack)
+    (best, "\n{report.of_choice(chosen)}")
+  } else {
+    (merging.merge(take build.dag, options.handoff, limit), "")
+  }
+
   write_bundles(options.bundles.path(), merged.plan, build.names)
-  print_report(report.of_merging(merged, path), options.bundles)
+  print_report(report.of_merging(merged, path) + tries, options.bundles)
   if options.no_run { return }
 
   outcome = trial.compare(

@@ -1,5 +1,6 @@
 // What the command prints.
 import unicode
+import ./choice { Candidate, Choice }
 import ./merging { Merged }
 import ./trial { Trial }
 
@@ -26,6 +27,19 @@ pub fn of_merging(merged: Merged, path_before: Int) -> Text {
   ])
 
   "{sizes}\n{merges}"
+}
+
+pub fn of_choice(choice: Choice) -> Text {
+  var rows: List<List<Text>> = [["cores: {choice.cores}", "jobs", "build time (ns)"]]
+  for tried in choice.tried {
+    rows.push([name_of(tried), tried.jobs.with_commas(), tried.build_time.with_commas()])
+  }
+
+  "{table_of(rows)}Chose {name_of(choice.tried[choice.winner])}.\n"
+}
+
+fn name_of(candidate: Candidate) -> Text {
+  if candidate.slack is some(slack) { "slack {slack}" } else { "steps" }
 }
 
 pub fn of_trial(trial: Trial) -> Text {

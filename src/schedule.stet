@@ -41,6 +41,7 @@ pub fn of(jobs: Dag, handoff: Handoff, cores: Cores) -> Schedule {
   order.reserve(jobs.size())
   loop {
     while running.size < cores and waiting.take_first_ready() is some(job) {
+      users.items.prefetch(users.start(job))  // They're read when it ends.
       order.push(job)
       running.push(Running { end: now + handoff + jobs.costs[job], job }, ends_sooner)
     }

@@ -1,7 +1,10 @@
 // These tests run the real main on a simulated machine.
 import random
 import server/scenarios { CommandResult, check_all_or_nothing, read_file, run_command, write_file }
+import ./dag { Dag }
 import ./models { edges_of, graph_lines, longest_chain, random_dag }
+import ./plain_schedule { by_number, estimate }
+import ./rows { Rows }
 
 const diamond = "load 100\nmesh 200 load\nskin 300 load\npack 400 mesh skin\n"
 
@@ -521,5 +524,65 @@ test "a slack has no commas, so that it can be pasted" with scenarios {
     write_file("graph", eight_steps)
     expect run_command("graph out --cores 1 --slack 1000 --no-run").stdout
       .ends_with("\nChose slack 1000.\n")
+  })
+}
+
+// The report, and the bundles file.
+fn planned(options: Str) -> (Text, Text) {
+  result = run_command("graph out --handoff 20 {options}")
+  expect result.exit_code == 0 and result.stderr == ""
+  (result.stdout, read_file("out") else panic("there are no bundles"))
+}
+
+fn bundles_in(file: Str) -> Dag {
+  lines = file.lines()
+  Dag {
+    costs: lines.map(line => numbers_between(line, "cost", "after")[0]),
+    needs: Rows.of(lines.map(line => numbers_between(line, "after", "steps").map(n => u32(n)))),
+  }
+}
+
+fn reported_time(report: Str, name: Str) -> Int? {
+  row = try report.lines().first_where(line => line.starts_with("{name}  "))
+  (try row.words().last()).replace(",", "").to_int()
+}
+
+test "the file that's chosen has the winner's time, is no slower, and can be had by its slack" (
+  seed: u32,
+  size: u8,
+  percent: u8?,
+) with scenarios {
+  steps = random_dag(seed, size % 30)
+  var rng = random.new(seed), file_order = by_number(steps)
+  rng.shuffle(edit file_order)
+  count = 1 + rng.below(6)
+  most = if percent is some(amount) { "--slack {amount}% " } else { "" }
+  own_time = estimate(steps, file_order, 20, count).1
+
+  with_tool(() => {
+    lines = graph_lines(steps)
+    write_file("graph", file_order.map(step => lines[step]).join("\n"))
+    (report, file) = planned("{most}--cores {count} --no-run")
+    winner = (report.cut_text("Chose ").1 else panic("there's no winner")).trim_suffix(".\n")
+    (chosen, usual) = (bundles_in(file), bundles_in(planned("{most}--no-run").1))
+    time = estimate(chosen, by_number(chosen), 20, count).1
+    expect reported_time(report, winner) == time and reported_time(report, "steps") == own_time
+    expect time <= own_time and time <= estimate(usual, by_number(usual), 20, count).1
+
+    if percent is some(amount) {
+      before = longest_chain(steps.costs, edges_of(steps), 20) else panic("a circle")
+      expect longest_chain(chosen.costs, edges_of(chosen), 20) is some(after)
+        and 100 * after <= (100 + Int(amount)) * before
+    }
+
+    if winner != "steps" {
+      (alone, same) = planned("--{winner} --no-run")
+      expect same == file and report.starts_with("{alone}\ncores: {count}  ")
+    }
+
+    // The runs come after the choice, compare the winner with the steps, and change nothing.
+    (with_runs, same) = planned("{most}--cores {count} --threads 3 --runs 1")
+    expect same == file and with_runs.starts_with("{report}\n3 threads")
+    expect with_runs.contains("saved {steps.size() - chosen.size()} of {steps.size()} handoffs")
   })
 }

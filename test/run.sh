@@ -6,6 +6,7 @@ top=$(dirname "$0")/..
 . "$top/test/try-shape.inc"
 
 try_shape assets 1000000 25000
+try_cores graph 4
 
 # A real pipe gets the same bundles, and nothing else.
 "$PROGRAM" graph /dev/stdout --runs 1 2> report | cmp bundles -
@@ -30,6 +31,18 @@ try_shape tangle 30000 2800
 try_shape tree 30000 1000
 try_shape chain 30000 1
 try_shape fan 30000 8100
+
+# Steps start in the file's order, which here isn't a dependency order.
+sh "$top/examples/make-graph.sh" tangle 30000 | sort > sorted
+try_cores sorted 16
+expect_build_time steps sorted 16
+
+# These steps are too long to merge, and the cores are never all busy, so they win as they are.
+sh "$top/examples/make-graph.sh" grid 30000 | awk '{ $2 = $2 "00000"; print }' > graph
+sort graph > sorted
+try_cores sorted 200 --no-run
+[ "$winner" = steps ]
+awk -v handoff=1000 -v percent=0 -f "$top/test/check-bundles.awk" graph chosen
 
 # Far more threads than cores, and most of them asleep at any time.
 sh "$top/examples/make-graph.sh" grid 30000 > graph

@@ -14,3 +14,24 @@ try_shape() {
   tr -d , < report | grep -q "^Bundling saved $((steps - bundles)) of $((steps)) handoffs"
   grep -q '^Every step had the same result in every run' report
 }
+
+# try_cores GRAPH CORES [--no-run]
+# Chooses a plan, and checks the winner's build time, and that its slack alone writes the same file.
+# It leaves the winner's name in `winner`.
+try_cores() {
+  "$PROGRAM" "$1" chosen --cores "$2" --runs 1 ${3-} > report
+  [ $# = 3 ] || grep -q '^Every step had the same result in every run' report
+  winner=$(sed -n 's/^Chose \(.*\)\.$/\1/p' report)
+  echo "$2 cores: chose $winner"
+  expect_build_time "$winner" chosen "$2"
+  if [ "$winner" != steps ]; then
+    "$PROGRAM" "$1" same --slack "${winner#slack }" --no-run > /dev/null
+    cmp chosen same
+  fi
+}
+
+# expect_build_time ROW FILE CORES
+expect_build_time() {
+  estimate=$(awk -v handoff=1000 -v cores="$3" -f "$top/test/build-time.awk" "$2")
+  tr -d , < report | grep -q "^$1  .* $estimate\$"
+}

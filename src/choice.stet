@@ -3,7 +3,7 @@ import ./dag { Dag, Handoff }
 import ./merging { Merged, Proposal }
 import ./rows
 import ./schedule { Cores, Schedule }
-import ./slack { Slack }
+import ./slack { Slack, usual_slack }
 
 const percents_to_try = [0, 10, 30, 100, 300, 1000, 3000, 10_000]
 
@@ -25,6 +25,33 @@ pub fn choose(
   cores: Cores,
   most: Slack?,
 ) -> (Merged, Choice) {
+  spec given = old steps
+  spec own_path = given.critical_path(handoff)
+  spec plan = result.0.plan
+  spec choice = result.1
+  claim identical(plan.steps, given) and plan.handoff == handoff
+  claim choice.cores == cores and is_best(choice.tried, choice.winner)
+
+  // The plan is the winner's, and it's just what the winner's slack would give by itself.
+  claim choice.tried[choice.winner].describes(plan.bundles, handoff, cores)
+  claim if choice.tried[choice.winner].slack is some(slack) {
+    slack.limit(own_path) == plan.limit
+      and if merging.merge(given, handoff, plan.limit) returns same { identical(result.0, same) }
+  } else {
+    plan.limit == own_path
+  }
+
+  // A slack that's given is never exceeded.
+  claim if most is some(slack) { slack.limit(own_path) is some(limit) and plan.limit <= limit }
+
+  // Choosing never does harm: the plan is as quick as the steps, and as merging without a choice.
+  spec time = schedule.of(plan.bundles, handoff, cores).build_time
+  claim time <= schedule_steps(given, file_order, handoff, cores).build_time
+  claim (most else usual_slack).limit(own_path) is some(limit)
+    and if merging.merge(given, handoff, limit) returns usual {
+      time <= schedule.of(usual.plan.bundles, handoff, cores).build_time
+    }
+
   path = steps.critical_path(handoff)
   alone = schedule_steps(steps, file_order, handoff, cores)
   var tried: List<Candidate> = [
@@ -33,7 +60,29 @@ pub fn choose(
 
   // Only the best bundles so far are kept, since each try's may be as large as the graph.
   var winner: Size = 0, best: Proposal? = none, limit = path
-  for allowed in allowances(path, most) {
+  to_try = allowances(path, most)
+  for done, allowed in to_try {
+    invariant tried.size == done + 1 and is_best(tried, winner)
+    invariant tried[0].slack is none
+      and tried[0].jobs == steps.size()
+      and tried[0].build_time == alone.build_time
+    invariant every at in 0..done {
+      tried[at + 1].slack == to_try[at].slack
+        and tried[at + 1].describes(
+          merging.propose(steps, handoff, to_try[at].limit).bundles,
+          handoff,
+          cores,
+        )
+    }
+
+    invariant if best is some(proposal) {
+      winner > 0
+        and limit == to_try[winner - 1].limit
+        and identical(proposal, merging.propose(steps, handoff, limit))
+    } else {
+      winner == 0 and limit == path
+    }
+
     proposal = merging.propose(steps, handoff, allowed.limit)
     build_time = schedule.of(proposal.bundles, handoff, cores).build_time
     candidate = Candidate { slack: allowed.slack, jobs: proposal.bundles.size(), build_time }
@@ -49,12 +98,32 @@ pub fn choose(
   (chosen.checked(steps, handoff, limit), Choice { cores, tried, winner })
 }
 
+// The shortest build time wins. A tie goes to the fewest jobs, and then to the one tried first.
+spec fn is_best(tried: [Candidate], winner: Int) -> Bool {
+  0 <= winner < tried.size and every at, other in tried {
+    tried[winner].build_time < other.build_time
+      or (tried[winner].build_time == other.build_time
+        and (tried[winner].jobs < other.jobs
+          or (tried[winner].jobs == other.jobs and winner <= at)))
+  }
+}
+
+pub spec fn Candidate.describes(self, bundles: Dag, handoff: Handoff, cores: Cores) -> Bool {
+  @jobs == bundles.size() and @build_time == schedule.of(bundles, handoff, cores).build_time
+}
+
 fn Candidate.beats(self, other: Candidate) -> Bool {
   (@build_time, @jobs) < (other.build_time, other.jobs)
 }
 
 // The slacks to try, in order, for steps whose critical path is `path`.
 fn allowances(path: Int, most: Slack?) -> List<Allowance> {
+  claim every allowed in result { allowed.slack.limit(path) == allowed.limit }
+  claim any allowed in result { allowed.slack == (most else usual_slack) }
+  claim if most is some(given) {
+    given.limit(path) is some(limit) and every allowed in result { allowed.limit <= limit }
+  }
+
   usual = percents_to_try.filter_map(amount => allowance(Slack { amount, is_percent: true }, path))
   given = most else return usual
   last = allowance(given, path) else panic("the slack is too large")
@@ -75,6 +144,9 @@ fn schedule_steps(steps: Dag, file_order: [u32], handoff: Handoff, cores: Cores)
 
 // Bundles go by number, so if they're numbered as the steps start, each starts when its step did.
 fn unmerged(steps: Dag, alone: Schedule, handoff: Handoff, cores: Cores) -> Proposal {
+  claim result.bundles.size() == alone.order.size
+  claim schedule.of(result.bundles, handoff, cores).build_time == alone.build_time
+
   proposal = merging.unmerged(steps, alone.order)
   if schedule.of(proposal.bundles, handoff, cores).build_time != alone.build_time {
     panic("numbering the steps changed their build time")

@@ -12,7 +12,7 @@ import ./plan { Plan }
 import ./pool { Threads }
 import ./report
 import ./schedule { Cores }
-import ./slack { Slack }
+import ./slack { Slack, usual_slack }
 import ./steps { Steps }
 import ./trial { Repeats }
 
@@ -22,8 +22,6 @@ claim never uses write_bundles except [run]
 
 // They also cover all that goes to standard output, apart from --help.
 claim never uses Stdout except [run, cli.read, cli.report]
-
-const usual_slack = Slack { amount: 10, is_percent: true }
 
 // Merges a graph of tiny steps into bundles, and runs both versions to measure the handoffs saved.
 data Options {
@@ -116,16 +114,43 @@ fn run(options: Options) {
         a == options.graph.path() and b == to and not same
       })
       and any io.read_text(from, _) returned text {
-        from == options.graph.path()
-          and Steps { names, dag: plan.steps }.are_those_of(text.trim_prefix("\u{feff}").bytes)
+        from == options.graph.path() and any steps.parse(_, _) returned read {
+          identical(read.names, names)
+            and identical(read.dag, plan.steps)
+            and read.are_those_of(text.trim_prefix("\u{feff}").bytes)
+        }
       }
   }
 
-  // Its limit is those steps' own critical path, plus the slack that was asked for.
+  // Its limit is those steps' own critical path, plus the slack that was asked for. With --cores,
+  // that's the most that it can be, if a slack is given.
   claim before write_bundles(_, plan, _) {
     plan.handoff == options.handoff
       and (options.slack else usual_slack).limit(plan.steps.critical_path(options.handoff))
-        == plan.limit
+        is some(limit)
+      and if options.cores is none {
+        plan.limit == limit
+          and identical(plan, merging.merge(plan.steps, options.handoff, limit).plan)
+      } else {
+        options.slack is none or plan.limit <= limit
+      }
+  }
+
+  // With --cores, it's the plan that was chosen, with the steps in the graph file's order.
+  claim before write_bundles(_, plan, _) {
+    if options.cores is some(count) {
+      any choice.choose(_, _, _, given, most) returned chosen {
+        given == count and most == options.slack and identical(chosen.0.plan, plan)
+      }
+    }
+  }
+
+  claim before choice.choose(_, file_order, _, _, _) {
+    any steps.parse(_, _) returned read { file_order == read.file_order() }
+  }
+
+  claim before report.of_choice(reported) {
+    any choice.choose(_, _, _, _, _) returned chosen { chosen.1 == reported }
   }
 
   // The plan that's run is the one that was written.

@@ -30,6 +30,9 @@ pub fn merge(take steps: Dag, handoff: Handoff, limit: Int) -> Merged {
 }
 
 pub fn Proposal.checked(take self, take steps: Dag, handoff: Handoff, limit: Int) -> Merged {
+  claim identical(result.plan.steps, old steps) and identical(result.plan.bundles, old @bundles)
+  claim result.plan.handoff == handoff and result.plan.limit == limit
+
   Proposal { bundles, bundle_of, tally } = take self
   plan = Plan(steps, bundles, bundle_of, handoff, limit) catch flaw {
     panic("merging broke a rule: {flaw}")

@@ -66,6 +66,8 @@ pub fn Plan.new(
     identical(result.steps, old steps) and result.handoff == handoff and result.limit == limit
   }
 
+  claim if succeeds { identical(result.bundles, old bundles) }
+
   if bundle_of.any(bundle => bundle >= bundles.size()) { fail Flaw.misplaced_step }
   members = Rows.by_key(bundle_of, bundles.size())
   check_partition(steps, bundles, members, bundle_of)

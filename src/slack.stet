@@ -4,6 +4,8 @@ import ./dag { max_time }
 // It's written as "10%" of the path before merging, or as "5000" nanoseconds.
 pub data Slack { amount: Int, is_percent: Bool } where amount >= 0
 
+pub const usual_slack = Slack { amount: 10, is_percent: true }
+
 pub Slack is Shown {
   fn text(self) -> Text {
     if @is_percent { "{@amount}%" } else { "{@amount}" }

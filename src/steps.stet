@@ -19,6 +19,9 @@ pub data Steps { names: Names, dag: Dag, renumbered: List<u32>? = none }
 
 // The steps' numbers, in the order of their lines in the file.
 pub fn Steps.file_order(self) -> List<u32> {
+  claim every line, step in result { step == @step_at(line) }
+  claim result.size == if @renumbered is some(numbers) { numbers.size } else { @dag.size() }
+
   @renumbered else List.filled_by(@dag.size(), step => u32(step))
 }
 
@@ -32,6 +35,17 @@ pub spec fn Steps.are_those_of(self, file: [u8]) -> Bool {
     and every step in 0..entries.size {
       any line in 0..entries.size { @is_as_written(step, file, entries[line]) }
     }
+}
+
+// Whether `file_order` gives the step of each of the file's entries in turn.
+pub spec fn Steps.remember_order_of(self, file: [u8]) -> Bool {
+  entries = entries_from(file, 0)
+  (if @renumbered is some(numbers) { numbers.size == entries.size })
+    and every line in 0..entries.size { @is_as_written(@step_at(line), file, entries[line]) }
+}
+
+pub spec fn Steps.step_at(self, line: Int) -> Int {
+  if @renumbered is some(numbers) { numbers.get(line) else 0 } else { line }
 }
 
 // Whether a step has an entry's name and cost, and needs just the steps that it names.
@@ -86,6 +100,7 @@ pub fn Mistake.message(self) -> Text {
 pub fn parse(text: Str, seed: u64) -> Steps {
   require text.size <= max_file_bytes
   claim if succeeds { result.are_those_of(text.trim_prefix("\u{feff}").bytes) }
+  claim if succeeds { result.remember_order_of(text.trim_prefix("\u{feff}").bytes) }
 
   bytes = text.trim_prefix("\u{feff}").bytes
   written = lines.read(bytes) catch e {

@@ -55,12 +55,12 @@ proof fn keeps_entry(file: [u8], written: Lines, line: Int, needs: [u32], steps:
 }
 
 proof fn keeps_all_in_order(file: [u8], written: Lines, steps: Steps) {
-  require is_resolved(file, written, steps.dag)
+  require is_resolved(file, written, steps.dag), steps.renumbered is none
   require every step in 0..steps.dag.size() {
     steps.is_named(step, file, written.name_starts[step])
   }
 
-  claim steps.are_those_of(file)
+  claim steps.are_those_of(file) and steps.remember_order_of(file)
 
   prove every step in 0..steps.dag.size() {
     steps.is_as_written(step, file, entries_from(file, 0)[step])
@@ -78,6 +78,7 @@ proof fn keeps_all_reordered(
   number_of: [u32],
 ) {
   require is_resolved(file, written, before), lists_all(order)
+  require steps.renumbered is some(numbers) and numbers == number_of
   require order.size == number_of.size == before.size() == steps.dag.size()
   require every line in order { line < order.size and order.get(number_of[line]) == line }
   require every step in 0..order.size {
@@ -92,7 +93,7 @@ proof fn keeps_all_reordered(
     }
   }
 
-  claim steps.are_those_of(file)
+  claim steps.are_those_of(file) and steps.remember_order_of(file)
 
   prove every line in 0..order.size {
     number_of[line] < order.size and order[number_of[line]] == line

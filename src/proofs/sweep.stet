@@ -152,13 +152,12 @@ proof fn stays_sound<T: Time>(
 
   claim after.is_sound(ahead, needs, at + 1)
 
-  prove runs_forward(before.slots, before.bundle_of, needs, at)
-    and are_on_time(before.slots, before.limit)
   prove before.has_blank_slot()
     and before.knows_users_behind(needs, at)
     and before.protects_users_ahead(ahead, needs, at)
   prove if needs.listed(at).size > 0 { needs.listed(at)[0] < at and arrival.ready > 0 }
 
+  // No bundle starts any sooner, or grows past the start of one that needs it.
   prove every other in 0..before.slots.size {
     after.slots[other].start.ns() >= before.slots[other].start.ns()
       and after.slots[other].next_start.ns() <= before.slots[other].next_start.ns()

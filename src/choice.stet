@@ -32,6 +32,17 @@ pub fn choose(
   claim identical(plan.steps, given) and plan.handoff == handoff
   claim choice.cores == cores and is_best(choice.tried, choice.winner)
 
+  // Each row has the figures of the plan that it names, so no loser was quicker than it seems.
+  spec own_time = schedule_steps(given, file_order, handoff, cores).build_time
+  claim every row in choice.tried {
+    if row.slack is some(slack) {
+      slack.limit(own_path) is some(limit)
+        and row.describes(merging.propose(given, handoff, limit).bundles, handoff, cores)
+    } else {
+      row.jobs == given.size() and row.build_time == own_time
+    }
+  }
+
   // The plan is the winner's, and it's just what the winner's slack would give by itself.
   claim choice.tried[choice.winner].describes(plan.bundles, handoff, cores)
   claim if choice.tried[choice.winner].slack is some(slack) {
@@ -46,7 +57,7 @@ pub fn choose(
 
   // Choosing never does harm: the plan is as quick as the steps, and as merging without a choice.
   spec time = schedule.of(plan.bundles, handoff, cores).build_time
-  claim time <= schedule_steps(given, file_order, handoff, cores).build_time
+  claim time <= own_time
   claim (most else usual_slack).limit(own_path) is some(limit)
     and if merging.merge(given, handoff, limit) returns usual {
       time <= schedule.of(usual.plan.bundles, handoff, cores).build_time

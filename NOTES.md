@@ -8,7 +8,8 @@ None.
 2. The bundles never depend on each other in a circle.
 3. No dependency is lost: a step never runs before one that it needs.
 4. Merging never stretches the estimated critical path beyond the slack that I allowed. With
-   `--cores`, a slack that I give is never exceeded, and if I give none, the limit is the chosen one.
+   `--cores`, a slack that I give is never exceeded, and if I give none, the limit is the chosen
+   one.
 5. Both runs give every step the same result.
 6. A graph with a mistake in it is refused, and my files are left as they were.
 7. A graph gives the same bundles, checksum and messages whichever of the three line endings it's
@@ -57,10 +58,11 @@ None.
   It's ready once all that it needs have ended. A free core takes the first ready job: steps go by
   their order in the graph file, and bundles by number. Jobs that end at the same moment all end
   before any starts. The build time is when the last ends, or 0 with no jobs.
-- `--cores` leaves out any of its eight slacks that's over 2^60 nanoseconds. With `--slack`, it tries
-  those whose longest allowed path is shorter than that slack's, and then that slack. Too large a
-  `--slack` is refused, as it is without `--cores`.
-- Of plans with the same build time, the one with the fewest jobs wins, and then the one tried first.
+- `--cores` leaves out any of its eight slacks that's over 2^60 nanoseconds. With `--slack`, it
+  tries those whose longest allowed path is shorter than that slack's, and then that slack. Too
+  large a `--slack` is refused, as it is without `--cores`.
+- Of plans with the same build time, the one with the fewest jobs wins, and then the one tried
+  first.
 - If the unmerged steps win, each is a bundle of its own. They're numbered in the order that they
   start in the estimate, and those that start together in the graph file's order. Each lists its
   waits in rising order. The report counts no merges or refusals, and the longest allowed is their
@@ -68,5 +70,5 @@ None.
 - With `--cores`, the report begins as it would with the winner's slack alone. What was tried comes
   next, before the runs. Slacks and the number of cores have no commas, so that I can paste them.
 - Neither `--threads`, `--no-run` nor the machine that I plan on affects the choice.
-- With `--cores`, a million steps take about as long as trying the eight slacks by hand, or less, and
-  at most twice the memory of one try.
+- With `--cores`, a million steps take about as long as trying the eight slacks by hand, or less,
+  and at most twice the memory of one try.

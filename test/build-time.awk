@@ -48,7 +48,8 @@ END {
     for (core = 1; core <= cores; core++) {
       if (!job[core] || end[core] != now) continue
       ended = name[job[core]]
-      for (i = 1; i <= user_count[ended]; i++) if (!--unmet[user[ended, i]]) add_ready(user[ended, i])
+      for (i = 1; i <= user_count[ended]; i++)
+        if (!--unmet[user[ended, i]]) add_ready(user[ended, i])
       job[core] = 0
     }
   }

@@ -129,6 +129,7 @@ fn Candidate.beats(self, other: Candidate) -> Bool {
 
 // The slacks to try, in order, for steps whose critical path is `path`.
 fn allowances(path: Int, most: Slack?) -> List<Allowance> {
+  require if most is some(given) { given.limit(path) is not none }
   claim every allowed in result { allowed.slack.limit(path) == allowed.limit }
   claim any allowed in result { allowed.slack == (most else usual_slack) }
   claim if most is some(given) {

@@ -94,3 +94,12 @@ spec fn Names.size_of(self, step: Int) -> Int {
 pub fn Names.text(self, step: Int) -> Text {
   @bytes[@bounds[step] + 1..@bounds[step + 1]].utf8_lossy()
 }
+
+// Returns the step that has just this name.
+pub fn Names.find(self, name: [u8]) -> u32? {
+  for step in 0..@bounds.size - 1 {
+    if @bytes[@bounds[step] + 1..@bounds[step + 1]] == name { return u32(step) }
+  }
+
+  none
+}

@@ -147,6 +147,13 @@ pub fn Dag.reordered(self, order: [u32], number_of: [u32]) -> Dag {
   }
 }
 
+// The same, with each node's needs in rising order, as bundles list them.
+pub fn Dag.renumbered(self, order: [u32], number_of: [u32]) -> Dag {
+  var graph = @reordered(order, number_of)
+  graph.needs.sort_each()
+  graph
+}
+
 // Row `d` lists the nodes of *depth* `d`, which have that many before them on their longest chain.
 pub fn Dag.by_depth(self) -> Rows {
   var depths = List<u32>.filled(@size(), 0), deepest = u32(0)

@@ -44,9 +44,7 @@ pub fn Proposal.checked(take self, take steps: Dag, handoff: Handoff, limit: Int
 // Makes each step a bundle of its own. `order` lists them all, each after those that it needs.
 pub fn unmerged(steps: Dag, order: [u32]) -> Proposal {
   bundle_of = rows.positions_in(order)
-  var bundles = steps.reordered(order, bundle_of)
-  bundles.needs.sort_each()
-  Proposal { bundles, bundle_of, tally: Tally {} }
+  Proposal { bundles: steps.renumbered(order, bundle_of), bundle_of, tally: Tally {} }
 }
 
 // `merge` without the check. It only borrows the steps, so several limits can be tried on them.

@@ -1,6 +1,8 @@
 // Tries the unmerged steps and several slacks, and chooses the plan with the shortest build time.
 import ./dag { Dag, Handoff }
 import ./merging { Merged, Proposal }
+import ./moving
+import ./plan { Plan }
 import ./rows
 import ./schedule { Cores, Schedule }
 import ./slack { Slack, usual_slack }
@@ -11,19 +13,30 @@ const percents_to_try = [0, 10, 30, 100, 300, 1000, 3000, 10_000]
 pub data Candidate { slack: Slack?, jobs: Size, build_time: Int }
 
 // `winner` is a position in `tried`.
-pub data Choice { cores: Cores, tried: List<Candidate>, winner: Size }
+pub data Choice {
+  cores: Cores,
+  tried: List<Candidate>,
+  winner: Size,
+  usual_time: Int,                // That of the bundles that would be written with no choice.
+  time_before_move: Int? = none,  // The winner's, if moving its bundles has changed it.
+}
+
+// Moved bundles would take `time`, where the steps or the usual bundles take only `most`.
+pub data Slower { time: Int, most: Int, than_steps: Bool }
 
 // A slack, and the longest path that it allows.
 data Allowance { slack: Slack, limit: Int }
 
 // Returns the winner's plan. `file_order` lists the steps as the graph file does, and `most` is the
-// most slack that's allowed, which mustn't be too large to have a limit.
+// most slack that's allowed, which mustn't be too large to have a limit. `first` is a step whose
+// bundle is going to be moved to the top. It only affects `usual_time`.
 pub fn choose(
   take steps: Dag,
   file_order: [u32],
   handoff: Handoff,
   cores: Cores,
   most: Slack?,
+  first: u32? = none,
 ) -> (Merged, Choice) {
   spec given = old steps
   spec own_path = given.critical_path(handoff)
@@ -70,7 +83,7 @@ pub fn choose(
   ]
 
   // Only the best bundles so far are kept, since each try's may be as large as the graph.
-  var winner: Size = 0, best: Proposal? = none, limit = path
+  var winner: Size = 0, best: Proposal? = none, limit = path, usual_time = 0
   to_try = allowances(path, most)
   for done, allowed in to_try {
     invariant tried.size == done + 1 and is_best(tried, winner)
@@ -96,6 +109,14 @@ pub fn choose(
 
     proposal = merging.propose(steps, handoff, allowed.limit)
     build_time = schedule.of(proposal.bundles, handoff, cores).build_time
+    if allowed.slack == (most else usual_slack) {
+      usual_time = if first is some(step) {
+        moved_time(proposal, step, handoff, cores)
+      } else {
+        build_time
+      }
+    }
+
     candidate = Candidate { slack: allowed.slack, jobs: proposal.bundles.size(), build_time }
     if candidate.beats(tried[winner]) {
       (winner, limit) = (tried.size, allowed.limit)
@@ -106,7 +127,24 @@ pub fn choose(
   }
 
   chosen = best else unmerged(steps, alone, handoff, cores)
-  (chosen.checked(steps, handoff, limit), Choice { cores, tried, winner })
+  (chosen.checked(steps, handoff, limit), Choice { cores, tried, winner, usual_time })
+}
+
+fn moved_time(proposal: Proposal, first: u32, handoff: Handoff, cores: Cores) -> Int {
+  moved = moving.to_top(proposal.bundles, proposal.bundle_of[first])
+  schedule.of(moved.bundles, handoff, cores).build_time
+}
+
+// Bundles start by number, so moving them can change their build time. This gives the winner the
+// time of its `moved` plan, and fails if choosing that plan would now do harm.
+pub fn Choice.retime(edit self, moved: Plan) {
+  time = schedule.of(moved.bundles, moved.handoff, @cores).build_time
+  own_time = @tried[0].build_time
+  if time > own_time { fail Slower { time, most: own_time, than_steps: true } }
+  if time > @usual_time { fail Slower { time, most: @usual_time, than_steps: false } }
+
+  edit row = @tried[@winner]
+  if time != row.build_time { @time_before_move = replace(edit row.build_time, time) }
 }
 
 // The shortest build time wins. A tie goes to the fewest jobs, and then to the one tried first.

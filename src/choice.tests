@@ -1,6 +1,7 @@
 import random
 import ./dag { max_time }
 import ./models { random_dag }
+import ./plain_moving
 import ./plain_schedule { by_number, estimate }
 import ./sweep { Tally }
 
@@ -56,7 +57,8 @@ test "it tries each slack as merging alone would, and keeps the first of the bes
     .filled_by(expected.size, at => at)
     .sorted_by(at => (expected[at].build_time, expected[at].jobs, at))[0]
   (merged, choice) = choose(steps, file_order, handoff, cores, most)
-  expect choice == Choice { cores, tried: expected, winner }
+  usual = expected.first_where(row => row.slack == (most else usual_slack)) else panic("not tried")
+  expect choice == Choice { cores, tried: expected, winner, usual_time: usual.build_time }
 
   plan = merged.plan
   expect estimate(plan.bundles, by_number(plan.bundles), handoff, cores).1
@@ -88,4 +90,41 @@ test "unmerged steps start just when they did, once they're numbered as bundles"
   expect estimate(plan.bundles, by_number(plan.bundles), handoff, cores).0
     == plan.members.items.map(step => starts[step])
   for bundle in 0..steps.size() { expect plan.bundles.needs.row(bundle).is_sorted() }
+}
+
+fn time_with_first(plan: Plan, step: u32, cores: Cores) -> Int {
+  bundles = plain_moving.moved(plan.bundles, plan.bundle_of[step]).1
+  estimate(bundles, by_number(bundles), plan.handoff, cores).1
+}
+
+// Few moves change the time, so this tries every step of a graph.
+test "a moved winner gets its new time, unless the steps or the usual bundles are now quicker" (
+  seed: u32,
+  size: u8,
+  percent: u8?,
+) {
+  var rng = random.new(seed)
+  steps = random_dag(seed, size % 12)
+  (handoff, cores) = (1 + rng.below(4).pow(3), 2 + rng.below(2))
+  most = percent.map(amount => Slack { amount, is_percent: true })
+  limit = (most else usual_slack).limit(steps.critical_path(handoff)) else panic("no limit")
+  usual = merging.merge(steps, handoff, limit).plan
+  own_time = estimate(steps, by_number(steps), handoff, cores).1
+  (best, unmoved) = choose(steps, by_number(steps), handoff, cores, most)
+  for step in by_number(steps) {
+    var (merged, choice) = choose(steps, by_number(steps), handoff, cores, most, step)
+    var expected = Choice { ..unmoved, usual_time: time_with_first(usual, step, cores) }
+    expect merged == best and choice == expected
+
+    (moved, time) = (moving.with_first(best.plan, step), time_with_first(best.plan, step, cores))
+    if time > min(own_time, expected.usual_time) {
+      expect choice.retime(moved) fails Slower { .. }
+    } else {
+      choice.retime(moved)
+      before = replace(edit expected.tried[unmoved.winner].build_time, time)
+      if before != time { expected.time_before_move = before }
+    }
+
+    expect choice == expected
+  }
 }

@@ -3,9 +3,10 @@ import cli
 import cores
 import io
 import system
-import ./choice
+import ./choice { Choice, Slower }
 import ./dag { Handoff, max_time }
 import ./merging
+import ./moving
 import ./names { Names }
 import ./output
 import ./plan { Plan }
@@ -30,6 +31,7 @@ data Options {
   handoff: Handoff = 1000,  // the cost of passing a job to a thread, in nanoseconds
   slack: Slack?,  // how much the critical path may grow: N% or nanoseconds (10% by default)
   cores: Cores?,  // choose the quickest plan for this many cores, within --slack if it's given
+  first: cli.AnyText?,  // put this step's bundle at the top, after only those that it waits for
   threads: Threads?,  // the size of the pool (one for each core by default)
   runs: Repeats = 3,  // how many times to run each version
   no_run: Bool,  // only write the bundles
@@ -41,6 +43,7 @@ Options is cli.Cli {
   handoff as "--handoff NS",
   slack as "--slack SLACK",
   cores as "--cores N",
+  first as "--first NAME",
   threads as "--threads N",
   runs as "--runs N"
 }
@@ -73,6 +76,21 @@ fn read_steps(options: Options) -> Steps {
   text = read_graph(options.graph.path(), options.bundles.path())
   seed = u64(Random.below(Int.max_value()))
   steps.parse(text, seed) catch mistake { fail stop(:bad_graph, mistake.message()) }
+}
+
+// An argument has some characters escaped that a name may hold, so this looks for what was typed.
+fn step_to_put_first(name: Str, names: Names) -> u32 {
+  names.find(system.raw_name_bytes(name))
+    else fail stop(:cannot_start, "--first: there is no step named {name}")
+}
+
+fn too_slow(slower: Slower) -> Stop {
+  rival = if slower.than_steps { "the unmerged steps take" } else { "without --cores it takes" }
+  stop(
+    :cannot_start,
+    "with --first, the chosen build would take {slower.time.with_commas()} ns, and {rival} "
+      + "{slower.most.with_commas()}: leave out --first or --cores",
+  )
 }
 
 fn write_bundles(to: Path, plan: Plan, names: Names) {
@@ -139,18 +157,18 @@ fn run(options: Options) {
   // With --cores, it's the plan that was chosen, with the steps in the graph file's order.
   claim before write_bundles(_, plan, _) {
     if options.cores is some(count) {
-      any choice.choose(_, _, _, given, most) returned chosen {
+      any choice.choose(_, _, _, given, most, _) returned chosen {
         given == count and most == options.slack and identical(chosen.0.plan, plan)
       }
     }
   }
 
-  claim before choice.choose(_, file_order, _, _, _) {
+  claim before choice.choose(_, file_order, _, _, _, _) {
     any steps.parse(_, _) returned read { file_order == read.file_order() }
   }
 
   claim before report.of_choice(reported) {
-    any choice.choose(_, _, _, _, _) returned chosen { chosen.1 == reported }
+    any choice.choose(_, _, _, _, _, _) returned chosen { chosen.1 == reported }
   }
 
   // The plan that's run is the one that was written.
@@ -180,15 +198,26 @@ fn run(options: Options) {
   path = build.dag.critical_path(options.handoff)
   limit = (options.slack else usual_slack).limit(path)
     else fail stop(:cannot_start, "the slack is more than 2^60 nanoseconds")
-  (merged, tries) = if options.cores is some(count) {
+  first = options.first.map(name => step_to_put_first(name.text(), build.names))
+  var chosen: Choice? = none
+  var merged = if options.cores is some(count) {
     file_order = build.file_order()
-    (best, chosen) =
-      choice.choose(take build.dag, file_order, options.handoff, count, options.slack)
-    (best, "\n{report.of_choice(chosen)}")
+    (best, made) =
+      choice.choose(take build.dag, file_order, options.handoff, count, options.slack, first)
+    chosen = made
+    best
   } else {
-    (merging.merge(take build.dag, options.handoff, limit), "")
+    merging.merge(take build.dag, options.handoff, limit)
   }
 
+  if first is some(step) {
+    merged.plan = moving.with_first(take merged.plan, step)
+    if edit chosen is some(made) {
+      made.retime(merged.plan) catch e { fail too_slow(e) }
+    }
+  }
+
+  tries = if chosen is some(made) { "\n{report.of_choice(made)}" } else { "" }
   write_bundles(options.bundles.path(), merged.plan, build.names)
   print_report(report.of_merging(merged, path) + tries, options.bundles)
   if options.no_run { return }

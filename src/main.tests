@@ -586,3 +586,197 @@ test "the file that's chosen has the winner's time, is no slower, and can be had
     expect with_runs.contains("saved {steps.size() - chosen.size()} of {steps.size()} handoffs")
   })
 }
+
+const five_steps = "load 100\nmesh 200 load\nskin 3000 load\npack 400 mesh\nship 50 pack skin\n"
+const mesh_first = """
+  0 cost 100 after steps load
+  1 cost 600 after 0 steps mesh pack
+  2 cost 3000 after 0 steps skin
+  3 cost 50 after 1 2 steps ship
+
+  """
+const game = """
+  scan 50000
+  music 90000
+  rock 80000 scan
+  tree 70000 scan
+  font 60000
+  menu 50000 tree font
+  wood 50000 rock tree
+  game 50000 music menu wood
+
+  """
+
+test "--first moves a step's bundle up, and leaves the report alone" with scenarios {
+  with_tool(() => {
+    write_file("graph", five_steps)
+    stdout = """
+                            steps  bundles
+      jobs                      5        4
+      dependencies              5        4
+      critical path (ns)    3,450    3,450
+      longest allowed (ns)           3,450
+
+      merged along an edge              1
+      merged with a sibling             0
+      refused: could close a circle     0
+      refused: could exceed the slack  16
+
+      """
+    expect run_command("graph out --handoff 100 --slack 0 --no-run --first mesh")
+      == CommandResult { stdout }
+    expect read_file("out") == mesh_first
+  })
+}
+
+fn piped(graph: Str, options: Str) -> CommandResult {
+  write_file("graph", graph)
+  result = run_command("graph /dev/stdout --handoff 100 {options}")
+  expect result.exit_code == 0
+  result
+}
+
+test "the bundles that move keep their order, and so do the rest" with scenarios {
+  with_tool(() => {
+    expect piped(game, "--slack 0 --no-run --first menu").stdout == """
+      0 cost 50000 after steps scan
+      1 cost 70000 after 0 steps tree
+      2 cost 60000 after steps font
+      3 cost 50000 after 1 2 steps menu
+      4 cost 80000 after 0 steps rock
+      5 cost 90000 after steps music
+      6 cost 50000 after 1 4 steps wood
+      7 cost 50000 after 3 5 6 steps game
+
+      """
+  })
+}
+
+test "nothing moves for a step that waits for everything" with scenarios {
+  with_tool(() => {
+    expect piped(game, "--slack 0 --no-run --first game").stdout == """
+      0 cost 50000 after steps scan
+      1 cost 80000 after 0 steps rock
+      2 cost 70000 after 0 steps tree
+      3 cost 60000 after steps font
+      4 cost 90000 after steps music
+      5 cost 50000 after 2 3 steps menu
+      6 cost 50000 after 1 2 steps wood
+      7 cost 50000 after 4 5 6 steps game
+
+      """
+  })
+}
+
+test "whole bundles move, with what the step's bundle mates need" with scenarios {
+  graph = """
+    music 90000
+    game 50000 big icon tag
+    big 90000
+    font 50000
+    art 50000
+    icon 10 art
+    tag 10 art font
+
+    """
+  with_tool(() => {
+    expect piped(graph, "--no-run --first tag").stdout == """
+      0 cost 90000 after steps big
+      1 cost 50010 after steps art icon
+      2 cost 50000 after steps font
+      3 cost 50010 after 0 1 2 steps tag game
+      4 cost 90000 after steps music
+
+      """
+  })
+}
+
+test "moved bundles run, and give the same checksum" with scenarios {
+  with_tool(() => {
+    result = piped(game, "--threads 2 --first font")
+    expect result.stdout == """
+      0 cost 60000 after steps font
+      1 cost 50000 after steps scan
+      2 cost 80000 after 1 steps rock
+      3 cost 70000 after 1 steps tree
+      4 cost 90000 after steps music
+      5 cost 50000 after 0 3 steps menu
+      6 cost 50000 after 2 3 steps wood
+      7 cost 50000 after 4 5 6 steps game
+
+      """
+    expect result.stderr.contains("checksum ec6d65855d387313")
+  })
+}
+
+test "--first moves the bundles that --cores has chosen" with scenarios {
+  with_tool(() => {
+    result = piped(five_steps, "--cores 64 --no-run --first pack")
+    expect result.stdout == mesh_first and result.stderr.ends_with("Chose slack 0%.\n")
+  })
+}
+
+test "a name that isn't a step is a bad option, unless the graph has a mistake" with scenarios {
+  with_tool(() => {
+    write_file("graph", five_steps)
+    for to in ["out", "new", "/dev/stdout"] {
+      expect run_command("graph {to} --first Mesh")
+        == refusal(2, "--first: there is no step named Mesh")
+    }
+
+    write_file("graph", "a 1\nb 2 nope\n")
+    expect run_command("graph out --first nobody")
+      == refusal(1, "line 2: there is no step named nope")
+    expect read_file("out") == "old" and read_file("new") is none
+  })
+}
+
+test "any step's name can be given, however odd" with scenarios {
+  names = ["-x", "--help", "--", "7", "a=b", "é"]
+  graph = names.map(name => "{name} 90000\n").join("")
+  with_tool(() => {
+    for name in names {
+      expect piped(graph, "--first {name} --no-run").stdout
+        .starts_with("0 cost 90000 after steps {name}\n")
+    }
+  })
+}
+
+test "if a move changes the winner's build time, the report has the new one" with scenarios {
+  with_tool(() => {
+    for (graph, name, before, after) in [
+      ("a 100\nb 400 a\nc 500\nd 500 a\n", "b", "1,100", 1200),
+      ("a 300\nb 800\nc 600 a\nd 100 a\ne 700\n", "e", "1,600", 1500),
+    ] {
+      result = piped(graph, "--cores 2 --no-run --first {name}")
+      expect reported_time(result.stderr, "slack 0%") == after
+      expect result.stderr.ends_with(
+        "Chose slack 0%.\nIts build time was {before} ns before --first moved its bundles.\n"
+      )
+    }
+  })
+}
+
+test "a move is refused if --cores would then do harm" with scenarios {
+  with_tool(() => {
+    for (graph, name, times) in [
+      ("a 400\nb 500\nc 300\n", "c", "1,000 ns, and the unmerged steps take 900"),
+      (
+        "a 900\nb 200\nc 200 b\nd 200 c\ne 900 c\n",
+        "d",
+        "1,800 ns, and without --cores it takes 1,600",
+      ),
+      // Here the winner's time stays, but the move makes the usual bundles quicker.
+      (
+        "a 100\nb 400 a\nc 700 a\nd 900\ne 800\n",
+        "e",
+        "1,800 ns, and without --cores it takes 1,700",
+      ),
+    ] {
+      write_file("graph", graph)
+      message = "with --first, the chosen build would take {times}: leave out --first or --cores"
+      expect run_command("graph out --handoff 100 --cores 2 --first {name}") == refusal(2, message)
+      expect read_file("out") == "old"
+    }
+  })
+}

@@ -3,6 +3,7 @@ import random
 import server/scenarios { CommandResult, check_all_or_nothing, read_file, run_command, write_file }
 import ./dag { Dag }
 import ./models { edges_of, graph_lines, longest_chain, random_dag }
+import ./plain_moving
 import ./plain_schedule { by_number, estimate }
 import ./rows { Rows }
 
@@ -777,6 +778,81 @@ test "a move is refused if --cores would then do harm" with scenarios {
       message = "with --first, the chosen build would take {times}: leave out --first or --cores"
       expect run_command("graph out --handoff 100 --cores 2 --first {name}") == refusal(2, message)
       expect read_file("out") == "old"
+    }
+  })
+}
+
+// What --first should make of a bundles file, whose steps are named by numbers.
+fn moved_file(file: Str, step: Int) -> Text {
+  members = file.lines().map(line => numbers_between(line, "steps", "\n"))
+  own = members.find_where(steps => steps.has(step)) else panic("it's in no bundle")
+  (order, bundles) = plain_moving.moved(bundles_in(file), u32(own))
+  var out = ""
+  for number, was in order {
+    waits = bundles.needs.row(number).map(need => " {need}").join("")
+    names = members[was].map(member => " {member}").join("")
+    out.add("{number} cost {bundles.costs[number]} after{waits} steps{names}\n")
+  }
+
+  out
+}
+
+fn write_shuffled(steps: Dag, edit rng: random.Rng) {
+  var lines = graph_lines(steps)
+  rng.shuffle(edit lines)
+  write_file("graph", lines.join("\n"))
+}
+
+test "--first changes only the order and the numbers, and not the report or the checksum" (
+  seed: u32,
+  size: u8,
+  percent: u8,
+) with scenarios {
+  steps = random_dag(seed, 1 + size % 40)
+  var rng = random.new(seed)
+  with_tool(() => {
+    write_shuffled(steps, edit rng)
+    (options, step) = ("--slack {percent % 30}% --threads 1 --runs 1", rng.below(steps.size()))
+    (report, file) = planned(options)
+    expect planned("{options} --first {step}") == (report, moved_file(file, step))
+  })
+}
+
+fn time_of(file: Str, count: Int) -> Int {
+  bundles = bundles_in(file)
+  estimate(bundles, by_number(bundles), 20, count).1
+}
+
+test "with --cores, --first only departs from that to keep the rules of the choice" (
+  seed: u32,
+  size: u8,
+  percent: u8?,
+) with scenarios {
+  steps = random_dag(seed, 1 + size % 20)
+  var rng = random.new(seed)
+  (count, step) = (2 + rng.below(2), rng.below(steps.size()))
+  most = if percent is some(amount) { "--slack {amount}% --no-run" } else { "--no-run" }
+  with_tool(() => {
+    write_shuffled(steps, edit rng)
+    (report, unmoved) = planned("{most} --cores {count}")
+    winner = (report.cut_text("Chose ").1 else panic("there's no winner")).trim_suffix(".\n")
+    file = moved_file(unmoved, step)
+    time = time_of(file, count)
+    own_time = reported_time(report, "steps") else panic("the steps have no time")
+    usual_time = time_of(planned("{most} --first {step}").1, count)
+
+    write_file("out", "old")
+    result = run_command("graph out --handoff 20 {most} --cores {count} --first {step}")
+    if time > own_time or time > usual_time {
+      expect result.exit_code == 2 and result.stdout == "" and read_file("out") == "old"
+      return
+    }
+
+    expect result.exit_code == 0 and read_file("out") == file
+    expect reported_time(result.stdout, winner) == time
+    expect (result.stdout == report) == (time == time_of(unmoved, count))
+    if winner != "steps" {
+      expect planned("--{winner} --no-run --first {step}").1 == file
     }
   })
 }

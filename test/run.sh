@@ -8,6 +8,13 @@ top=$(dirname "$0")/..
 try_shape assets 1000000 25000
 try_cores graph 4
 
+# One archive first. It waits for 432 bundles, and moving the chosen plan changes its build time.
+try_first pack.90000
+sed -n 433p moved | grep -q ' pack\.90000\( \|$\)'
+"$PROGRAM" graph moved --cores 4 --first pack.90000 --no-run > report
+awk -v name=pack.90000 -f "$top/test/move-first.awk" chosen | cmp moved -
+expect_build_time "$winner" moved 4
+
 # A real pipe gets the same bundles, and nothing else.
 "$PROGRAM" graph /dev/stdout --runs 1 2> report | cmp bundles -
 grep -q '^Every step had the same result in every run' report
@@ -26,8 +33,10 @@ awk '{ line[NR] = $0 } END { for (i = NR; i > 0; i--) print line[i] }' slow > ba
 awk -v handoff=100000000 -v percent=10 -f "$top/test/check-bundles.awk" slow bundles
 
 try_shape layers 30000 5400
+try_first s20000
 try_shape grid 30000 1500
 try_shape tangle 30000 2800
+try_first s20000
 try_shape tree 30000 1000
 try_shape chain 30000 1
 try_shape fan 30000 8100
@@ -52,6 +61,14 @@ grep -q '^Every step had the same result in every run' report
 printf 'a 5\nb 7 a\n' > graph
 "$PROGRAM" graph bundles > report
 grep -qx '0 cost 12 after steps a b' bundles
+
+# A name may hold a character that's used to escape bytes in arguments, and --first may come before
+# the files. Bytes that aren't UTF-8 name no step.
+odd=$(printf '\364\217\273\277')
+printf 'a 900000\n%s 800000\n' "$odd" > graph
+"$PROGRAM" --first "$odd" graph bundles --no-run > report
+grep -qx "0 cost 800000 after steps $odd" bundles
+[ "$("$PROGRAM" graph bundles --first "$(printf '\377')" 2> report || echo $?)" = 2 ]
 
 # A report that can't be written gives exit code 3, whichever stream it was for.
 if [ -w /dev/full ]; then

@@ -15,6 +15,16 @@ try_shape() {
   grep -q '^Every step had the same result in every run' report
 }
 
+# try_first NAME
+# Checks that --first only moves the bundles of `graph`. They're left in `moved`.
+try_first() {
+  "$PROGRAM" graph bundles --threads 4 --runs 1 > report
+  "$PROGRAM" graph moved --threads 4 --runs 1 --first "$1" > moved-report
+  awk -v name="$1" -f "$top/test/move-first.awk" bundles | cmp moved -
+  sed '/threads, best of/,/^One thread/d' report > untimed
+  sed '/threads, best of/,/^One thread/d' moved-report | cmp untimed -
+}
+
 # try_cores GRAPH CORES [--no-run]
 # Chooses a plan, and checks the winner's build time, and that its slack alone writes the same file.
 # It leaves the winner's name in `winner`.

@@ -76,6 +76,15 @@ pub fn choose(
       time <= schedule.of(usual.plan.bundles, handoff, cores).build_time
     }
 
+  // `retime` has the right times to hold a moved plan to.
+  claim choice.tried[0].build_time == own_time and choice.time_before_move is none
+  claim (most else usual_slack).limit(own_path) is some(limit)
+    and if merging.merge(given, handoff, limit) returns usual {
+      is_final_time(
+        choice.usual_time, usual.plan.bundles, usual.plan.bundle_of, first, handoff, cores,
+      )
+    }
+
   path = steps.critical_path(handoff)
   alone = schedule_steps(steps, file_order, handoff, cores)
   var tried: List<Candidate> = [
@@ -107,14 +116,17 @@ pub fn choose(
       winner == 0 and limit == path
     }
 
+    invariant every at in 0..done {
+      if to_try[at].slack == (most else usual_slack) {
+        usual = merging.propose(steps, handoff, to_try[at].limit)
+        is_final_time(usual_time, usual.bundles, usual.bundle_of, first, handoff, cores)
+      }
+    }
+
     proposal = merging.propose(steps, handoff, allowed.limit)
     build_time = schedule.of(proposal.bundles, handoff, cores).build_time
     if allowed.slack == (most else usual_slack) {
-      usual_time = if first is some(step) {
-        moved_time(proposal, step, handoff, cores)
-      } else {
-        build_time
-      }
+      usual_time = final_time(proposal, build_time, first, handoff, cores)
     }
 
     candidate = Candidate { slack: allowed.slack, jobs: proposal.bundles.size(), build_time }
@@ -130,14 +142,49 @@ pub fn choose(
   (chosen.checked(steps, handoff, limit), Choice { cores, tried, winner, usual_time })
 }
 
-fn moved_time(proposal: Proposal, first: u32, handoff: Handoff, cores: Cores) -> Int {
-  moved = moving.to_top(proposal.bundles, proposal.bundle_of[first])
+// Whether some bundles have this build time, once any step has been put first.
+spec fn is_final_time(
+  time: Int,
+  bundles: Dag,
+  bundle_of: [u32],
+  first: u32?,
+  handoff: Handoff,
+  cores: Cores,
+) -> Bool {
+  opaque
+
+  if first is some(step) {
+    bundle_of.get(step) is some(own)
+      and time == schedule.of(moving.to_top(bundles, own).bundles, handoff, cores).build_time
+  } else {
+    time == schedule.of(bundles, handoff, cores).build_time
+  }
+}
+
+// `unmoved_time` saves estimating again if there's nothing to move.
+fn final_time(
+  proposal: Proposal,
+  unmoved_time: Int,
+  first: u32?,
+  handoff: Handoff,
+  cores: Cores,
+) -> Int {
+  proved require unmoved_time == schedule.of(proposal.bundles, handoff, cores).build_time
+  claim is_final_time(result, proposal.bundles, proposal.bundle_of, first, handoff, cores)
+
+  step = first else return unmoved_time
+  moved = moving.to_top(proposal.bundles, proposal.bundle_of[step])
   schedule.of(moved.bundles, handoff, cores).build_time
 }
 
 // Bundles start by number, so moving them can change their build time. This gives the winner the
 // time of its `moved` plan, and fails if choosing that plan would now do harm.
 pub fn Choice.retime(edit self, moved: Plan) {
+  require @winner < @tried.size
+  spec new_time = schedule.of(moved.bundles, moved.handoff, old @cores).build_time
+  claim succeeds == (new_time <= (old @tried)[0].build_time and new_time <= old @usual_time)
+  claim if succeeds { @is_retimed(old self, new_time) }
+
   time = schedule.of(moved.bundles, moved.handoff, @cores).build_time
   own_time = @tried[0].build_time
   if time > own_time { fail Slower { time, most: own_time, than_steps: true } }
@@ -145,6 +192,17 @@ pub fn Choice.retime(edit self, moved: Plan) {
 
   edit row = @tried[@winner]
   if time != row.build_time { @time_before_move = replace(edit row.build_time, time) }
+}
+
+// Whether this is `before` with `time` for the winner's, and just the same if it had that already.
+pub spec fn Choice.is_retimed(self, before: Choice, time: Int) -> Bool {
+  row = before.tried.get(before.winner) else return false
+  if row.build_time == time { return self == before }
+  self == Choice { ..before, tried: @tried, time_before_move: row.build_time }
+    and @tried.size == before.tried.size
+    and every at, other in before.tried {
+      @tried[at] == if at == @winner { Candidate { ..row, build_time: time } } else { other }
+    }
 }
 
 // The shortest build time wins. A tie goes to the fewest jobs, and then to the one tried first.

@@ -21,6 +21,22 @@ pub spec fn Dag.is_chain(self, chain: [u32]) -> Bool {
     and (every at in 1..chain.size { @needs.listed(chain[at]).has(chain[at - 1]) })
 }
 
+// Whether `user` needs `node`, directly or through others.
+pub spec fn Dag.waits_for(self, user: Int, node: Int) -> Bool {
+  any chain: [u32] { @links(chain, node, user) }
+}
+
+pub spec fn Dag.links(self, chain: [u32], first: Int, last: Int) -> Bool {
+  chain.size > 1 and @is_chain(chain) and chain[0] == first and chain[chain.size - 1] == last
+}
+
+// Whether every node comes after those that it needs.
+pub spec fn Dag.needs_come_first(self) -> Bool {
+  every node in 0..@costs.size {
+    every need in @needs.listed(node) { need < node }
+  }
+}
+
 pub spec fn Dag.cost_of(self, nodes: [u32]) -> Int { nodes.sum(node => @costs.get(node) else 0) }
 
 // Whether every node comes after those that it needs, and has time to run between their ends and
@@ -66,7 +82,7 @@ fn last_end(ends: [Int], nodes: [u32]) -> Int {
 // The time that the longest chain of nodes takes, with a handoff for each.
 pub fn Dag.critical_path(self, handoff: Handoff) -> Int {
   require @costs.size <= 1 << 32
-  claim @has_no_circle() and @is_within(result, handoff)
+  claim @has_no_circle() and @needs_come_first() and @is_within(result, handoff)
 
   // Some chain does take that long, so the slack isn't measured from an inflated path.
   claim any chain: [u32] {
@@ -132,7 +148,7 @@ proof fn along_chain(graph: Dag, chain: [u32], ends: [Int], handoff: Int) {
 
 // Returns the same graph, in which node `order[n]` has become node `n`. `number_of` is the inverse.
 pub fn Dag.reordered(self, order: [u32], number_of: [u32]) -> Dag {
-  claim result.costs.size == order.size
+  claim result.costs.size == order.size and result.needs.count() == order.size
   claim every node in 0..order.size { @costs.get(order[node]) == result.costs[node] }
   claim every node in 0..order.size {
     (after, before) = (result.needs.listed(node), @needs.listed(order[node]))
@@ -149,6 +165,11 @@ pub fn Dag.reordered(self, order: [u32], number_of: [u32]) -> Dag {
 
 // The same, with each node's needs in rising order, as bundles list them.
 pub fn Dag.renumbered(self, order: [u32], number_of: [u32]) -> Dag {
+  claim result.costs == @reordered(order, number_of).costs
+  claim every node in 0..order.size {
+    is_permutation(result.needs.listed(node), @reordered(order, number_of).needs.listed(node))
+  }
+
   var graph = @reordered(order, number_of)
   graph.needs.sort_each()
   graph

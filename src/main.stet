@@ -124,6 +124,17 @@ fn print_report(text: Str, bundles: cli.File) {
   }
 }
 
+// Whether `plan` is the one that was `made`, or with --first, what moving that one gave.
+spec fn is_at_most_moved(plan: Plan, made: Plan, options: Options) -> Bool {
+  if options.first is none {
+    identical(plan, made)
+  } else {
+    any moving.with_first(given, _) returned moved {
+      identical(given, made) and identical(moved, plan)
+    }
+  }
+}
+
 fn run(options: Options) {
   // What's written is a plan for the steps in the graph file, and never replaces that file.
   claim before write_bundles(to, plan, names) {
@@ -148,7 +159,11 @@ fn run(options: Options) {
         is some(limit)
       and if options.cores is none {
         plan.limit == limit
-          and identical(plan, merging.merge(plan.steps, options.handoff, limit).plan)
+          and is_at_most_moved(
+            plan,
+            merging.merge(plan.steps, options.handoff, limit).plan,
+            options,
+          )
       } else {
         options.slack is none or plan.limit <= limit
       }
@@ -158,7 +173,31 @@ fn run(options: Options) {
   claim before write_bundles(_, plan, _) {
     if options.cores is some(count) {
       any choice.choose(_, _, _, given, most, _) returned chosen {
-        given == count and most == options.slack and identical(chosen.0.plan, plan)
+        given == count and most == options.slack and is_at_most_moved(plan, chosen.0.plan, options)
+      }
+    }
+  }
+
+  // With --first, it's the step with that name that has been put first.
+  claim before write_bundles(_, plan, names) {
+    if options.first is some(name) {
+      any moving.with_first(_, step) returned moved {
+        identical(moved, plan) and names.is_named(step, system.raw_name_bytes(name.text()))
+      }
+    }
+  }
+
+  // With --cores as well, it's still as quick as the steps, and as the usual plan once that's
+  // moved.
+  claim before write_bundles(_, plan, _) {
+    if options.cores is some(count) and options.first is not none {
+      time = schedule.of(plan.bundles, options.handoff, count).build_time
+      any choice.choose(_, _, _, _, _, first) returned chosen {
+        time <= chosen.1.tried[0].build_time
+          and time <= chosen.1.usual_time
+          and any moving.with_first(_, step) returned moved {
+            first == step and identical(moved, plan)
+          }
       }
     }
   }
@@ -167,8 +206,18 @@ fn run(options: Options) {
     any steps.parse(_, _) returned read { file_order == read.file_order() }
   }
 
+  // The choice that's reported is the one that was made, and its winner has the written plan's
+  // time.
   claim before report.of_choice(reported) {
-    any choice.choose(_, _, _, _, _, _) returned chosen { chosen.1 == reported }
+    any choice.choose(_, _, _, count, _, _) returned chosen {
+      (options.first is not none or chosen.1 == reported)
+        and any write_bundles(_, plan, _) returned _ {
+          reported.is_retimed(
+            chosen.1,
+            schedule.of(plan.bundles, options.handoff, count).build_time,
+          )
+        }
+    }
   }
 
   // The plan that's run is the one that was written.
@@ -217,8 +266,8 @@ fn run(options: Options) {
     }
   }
 
-  tries = if chosen is some(made) { "\n{report.of_choice(made)}" } else { "" }
   write_bundles(options.bundles.path(), merged.plan, build.names)
+  tries = if chosen is some(made) { "\n{report.of_choice(made)}" } else { "" }
   print_report(report.of_merging(merged, path) + tries, options.bundles)
   if options.no_run { return }
 

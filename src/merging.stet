@@ -31,6 +31,7 @@ pub fn merge(take steps: Dag, handoff: Handoff, limit: Int) -> Merged {
 
 pub fn Proposal.checked(take self, take steps: Dag, handoff: Handoff, limit: Int) -> Merged {
   claim identical(result.plan.steps, old steps) and identical(result.plan.bundles, old @bundles)
+  claim result.plan.bundle_of == old @bundle_of
   claim result.plan.handoff == handoff and result.plan.limit == limit
 
   Proposal { bundles, bundle_of, tally } = take self

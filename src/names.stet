@@ -95,8 +95,17 @@ pub fn Names.text(self, step: Int) -> Text {
   @bytes[@bounds[step] + 1..@bounds[step + 1]].utf8_lossy()
 }
 
+pub spec fn Names.is_named(self, step: Int, name: [u8]) -> Bool {
+  @spaced(step).size > 0 and @spaced(step)[1..] == name
+}
+
 // Returns the step that has just this name.
 pub fn Names.find(self, name: [u8]) -> u32? {
+  claim if result is some(step) { @is_named(step, name) }
+  claim if result is none {
+    every step: Int { not @is_named(step, name) }
+  }
+
   for step in 0..@bounds.size - 1 {
     if @bytes[@bounds[step] + 1..@bounds[step + 1]] == name { return u32(step) }
   }

@@ -17,7 +17,7 @@ pub type Plan {
   claim is_partition(@steps, @bundles, @members, @bundle_of)
   claim keeps_needs(@steps, @bundles, @bundle_of)
   claim has_true_costs(@steps, @bundles, @members)
-  claim @bundles.has_no_circle()
+  claim @bundles.has_no_circle() and @bundles.needs_come_first()
   claim @bundles.is_within(@critical_path, @handoff) and @critical_path <= @limit
 
 // Every step is listed by its own bundle, by no other, and only once.
@@ -66,7 +66,9 @@ pub fn Plan.new(
     identical(result.steps, old steps) and result.handoff == handoff and result.limit == limit
   }
 
-  claim if succeeds { identical(result.bundles, old bundles) }
+  claim if succeeds {
+    identical(result.bundles, old bundles) and result.bundle_of == old bundle_of
+  }
 
   if bundle_of.any(bundle => bundle >= bundles.size()) { fail Flaw.misplaced_step }
   members = Rows.by_key(bundle_of, bundles.size())

@@ -52,7 +52,21 @@ pub fn Rows.end_row(edit self) { @bounds.push(u32(@items.size)) }
 pub fn Rows.rename_items(edit self, names: [u32]) { rename(edit @items, names) }
 
 pub fn Rows.sort_each(edit self) {
-  for row in 0..@count() { @items[@bounds[row]..@bounds[row + 1]].sort() }
+  claim @bounds == old @bounds and @items.size == old @items.size
+  claim every row in 0..@count() { is_permutation(@listed(row), (old self).listed(row)) }
+
+  for row in 0..@count() {
+    invariant @bounds == old @bounds and @items.size == old @items.size
+    invariant every at in (@bounds.get(row) else 0)..@items.size {
+      @items[at] == (old self).items[at]
+    }
+
+    invariant every done in 0..row {
+      @bounds[done + 1] <= @bounds[row] and is_permutation(@listed(done), (old self).listed(done))
+    }
+
+    @items[@bounds[row]..@bounds[row + 1]].sort()
+  }
 }
 
 // Replaces each number `n` with `names[n]`.
@@ -166,6 +180,7 @@ fn Rows.repeats_in(self, first: Int, end: Int) -> List<Repeat> {
 
 // Returns the rows that `order` lists, with `renamed` applied to each item.
 pub inline fn Rows.picked(self, order: [u32], renamed: pure fn(u32) -> u32) -> Rows {
+  claim result.count() == order.size
   claim every row in 0..order.size { is_renamed(result.listed(row), @listed(order[row]), renamed) }
 
   var bounds = List<u32>.filled(order.size + 1, 0)

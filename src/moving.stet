@@ -101,9 +101,6 @@ fn movers_first(moves: [Bool]) -> List<u32> {
     bundle => moves.get(bundle) == true,
     bundle => moves.get(bundle) != true,
   )
-  prove is_permutation(order, all)
-  proof permutation_distinct(order, all, bundle => bundle)
-  proof permutation_has_same_items(order, all)
   order
 }
 

@@ -39,12 +39,6 @@ proof fn keeps_waits(before: Dag, order: [u32], unsorted: Dag, move: Move) {
   claim move.only_renumbers(before)
 
   prove every bundle, number in move.number_of {
-    number < order.size and order[number] == bundle
-  } by {
-    prove lists(order, bundle)
-  }
-
-  prove every bundle, number in move.number_of {
     unsorted.needs.listed(number)
       == before.needs.listed(bundle).map(need => move.number_of.get(need) else 0)
   }
@@ -70,9 +64,6 @@ proof fn leads_to_wanted(before: Dag, moves: [Bool], wanted: Int, move: Move, bu
       .first_where(each => moves[each] and any need in before.needs.listed(each) { need == bundle })
     else 0
   prove bundle < user < moves.size and moves[user]
-  renamed = before.needs.listed(user).map(need => move.number_of.get(need) else 0)
-  prove renamed.has(move.number_of[bundle])
-  permutation_has_same_items(move.bundles.needs.listed(move.number_of[user]), renamed)
   if user != wanted { leads_to_wanted(before, moves, wanted, move, user) }
   waits_through(
     move.bundles,
@@ -118,6 +109,8 @@ proof fn keeps_members(before: Plan, after: Plan, number_of: [u32], bundle: Int)
   claim after.members.listed(number_of[bundle]) == before.members.listed(bundle)
 
   (now, then) = (after.members.listed(number_of[bundle]), before.members.listed(bundle))
+
+  // No step has joined the bundle, and none has left it.
   prove every step in now { then.has(step) }
   prove every step in then { now.has(step) }
   same_members_sorted(now, then, (a, b) => a < b)

@@ -3,7 +3,8 @@
 ## Open questions
 **What should `--first` do with `--cores`, when the move changes the build time?** Bundles start by
 number, so it often does. The ticket for `--first` says that it works with every option and leaves
-the report alone, but the report would then break rule 10. For now rule 10 wins, in just these cases:
+the report alone, but the report would then break rule 10. For now rule 10 wins, in just these
+cases:
 - If the time changes, the winner's row has the time of the bundles that are written, and a line
   after the choice gives the old one. The other rows are still for plans that haven't been moved.
 - If the moved bundles would be slower than the steps, or than those that the same options give

@@ -31,7 +31,7 @@ data Options {
   handoff: Handoff = 1000,  // the cost of passing a job to a thread, in nanoseconds
   slack: Slack?,  // how much the critical path may grow: N% or nanoseconds (10% by default)
   cores: Cores?,  // choose the quickest plan for this many cores, within --slack if it's given
-  first: cli.AnyText?,  // put this step's bundle at the top, after only those that it waits for
+  first: cli.AnyText?,  // start with this step's bundle (little gain if it holds late work too)
   threads: Threads?,  // the size of the pool (one for each core by default)
   runs: Repeats = 3,  // how many times to run each version
   no_run: Bool,  // only write the bundles

@@ -1,5 +1,84 @@
 # Reviews
 
+## 2027-01-09, second review, of commit f4d888f
+This looked where the review below didn't: at the runs, the report's figures, and interruptions. I
+found no wrong bundles file and no lost data, but two parts of the report mislead. The bug and the
+questions in the review below are still open.
+
+### Bug 1: the runs don't start the bundles in the order that's written, so their time is wrong
+With `--cores 2 --first bake --threads 2 --runs 5`, this graph
+
+    music 200000000
+    film 200000000
+    scan 1000000
+    bake 400000000 scan
+    icon 1000000 scan
+
+becomes the following, which is right. The report estimates 601 ms for the steps and 401 ms for it.
+
+    0 cost 1000000 after steps scan
+    1 cost 400000000 after 0 steps bake
+    2 cost 200000000 after steps music
+    3 cost 200000000 after steps film
+    4 cost 1000000 after 0 steps icon
+
+**The right answer** is a run of about 400 ms for the bundles, 1.5 times as fast as the steps. The
+ticket for `--first` says that the build starts ready bundles by number, and that "the runs use the
+bundles as they're written". A separate pool that goes by number, with the same made-up work, ran
+this file in 396 ms, and the steps in 596 ms.
+
+**The program** reported 588 ms for the steps and 586 ms for the bundles, and "ran 1.00 times as
+fast". That's how long it takes if `bake` has to wait for `music` or `film`. Either option alone
+also gives about 1.00. So the runs seem to show that the chosen plan gains nothing, and neither
+README.md nor NOTES.md warns that they use another order. The gap can be wider:
+
+    awk 'BEGIN { print "c0 10000000"
+      for (i = 1; i < 20; i++) { print "c" i, 10000000, "c" i-1; print "x" i, 1000000, "c" i-1 }
+      for (i = 0; i < 600; i++) print "w" i, 1000000 }'
+
+With `--cores 4 --first c19 --threads 4`, the estimate is 205 ms and the separate pool took 203 ms,
+but the report gave 489 ms, where one thread took 1,014.
+
+### Bug 2: the report blames the slack for refusals that no slack could have caused
+With `--slack 1000000000 --no-run`, this graph
+
+    load 100
+    mesh 100 load
+    skin 100 load
+
+gives `refused: could exceed the slack  1`. **The right answer** is 0. All three steps and their
+handoffs come to 3,300 ns, so no merge could come near the 1,000,002,200 that's allowed. NOTES.md
+says that the check is cautious, and counts a refusal in each round, which explains a count that's
+too high. It doesn't explain naming a limit that can't be reached.
+
+On the million assets of README.md, `--slack 100000000000000` (28 hours, for 1.1 seconds of work)
+still reports 1,456,106 such refusals. So do `--slack 2000000000` and `--slack 10000%`. Someone who
+wants fewer bundles is told to raise a slack that makes no difference. It happened in 58% of 4,000
+random graphs of three to six steps, given a slack of 1,000 seconds. The bundles are right.
+
+### For the owner to decide
+1. **Should a byte-order mark be ignored at the start of any line?** It's only dropped at the start
+   of the file, so it matters when two files that have one are joined with `cat`. If the second
+   begins with `b 2`, a step that needs `b` gets "there is no step named b". If both begin with a
+   step `a`, the repeat is accepted, as two steps whose names look the same. NOTES.md allows this,
+   since a name is any UTF-8.
+2. **Should a graph that's typed at a terminal be accepted?** There, `/dev/stdin /dev/stdout` exits
+   with 2 and "the bundles would overwrite the graph", though nothing would be lost. Pipes work.
+
+### What else was tried, and found right
+- Three commands writing one bundles file at once, 150 kills at random moments, a limit on the
+  file's size, a graph replaced as the command starts, and a slow pipe that doesn't block. The file
+  was always the old one or a whole new one. A signal during the runs ends them at once.
+- The pool on 800 random graphs, 20 runs each, with up to 40 threads held to 1, 2 or 4 cores. Also
+  20,000 repeats, and 256 threads with only 20 files allowed open. Nothing hung or disagreed.
+- The million assets give the same bundles and report with `STET_CORES` from 1 to 64.
+- In 30,000 random graphs, the merges counted add up to the jobs saved, and no two bundles were
+  left as a plain chain.
+- A million steps in 12 more shapes, each with all eight slacks, `--cores` and `--first`. One merge
+  took at most 3.4 seconds, and `--cores` kept to the time and memory in NOTES.md.
+- Steps named `steps`, `after`, `--` and `--help`, control characters, a last line that's cut off
+  before its cost, and badly written numbers.
+
 ## 2027-01-09, of commit 7a04431
 
 ### Bug: a tiny final result is held up by a long step that it doesn't need

@@ -88,6 +88,40 @@ test "a long step isn't made to wait for steps that it doesn't need" with scenar
   })
 }
 
+test "a tiny result doesn't share a bundle with a long step that it doesn't need" with scenarios {
+  with_tool(() => {
+    write_file("graph", "scan 1000\nload 200 scan\nicon 20 load\nmovie 10000000000 load\n")
+    expect run_command("graph out --no-run").exit_code == 0
+    expect read_file("out") == """
+      0 cost 1220 after steps scan load icon
+      1 cost 10000000000 after 0 steps movie
+
+      """
+  })
+}
+
+test "a tiny result doesn't wait for a long step that its bundle mate needs" with scenarios {
+  graph = """
+    load 20
+    bake 10000000000
+    icon 20 load
+    menu 50000 load bake
+    level 10000000000 bake
+
+    """
+  with_tool(() => {
+    write_file("graph", graph)
+    expect run_command("graph out --no-run --first icon").exit_code == 0
+    expect read_file("out") == """
+      0 cost 40 after steps load icon
+      1 cost 10000000000 after steps bake
+      2 cost 10000000000 after 1 steps level
+      3 cost 50000 after 0 1 steps menu
+
+      """
+  })
+}
+
 test "an empty graph has no bundles" with scenarios {
   with_tool(() => {
     write_file("empty", "# nothing to do\n")

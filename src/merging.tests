@@ -1,5 +1,5 @@
 import random
-import ./models { Sketch, dag_of, edges_of, longest_chain, random_dag }
+import ./models { Sketch, dag_of, earliest_ends, edges_of, grouped, longest_chain, random_dag }
 import ./plain_merging
 import ./rows { Rows }
 
@@ -114,6 +114,98 @@ test "whatever the slack, merging puts no long step in the way of others" (seed:
     expect bundled_behind[from] == behind[need]
     expect bundled_ahead[to] == ahead[user]
   }
+
+  // A result that passes nowhere is ready as early too.
+  for step in needed_by_nothing(steps) {
+    expect bundled_behind[plan.bundle_of[step]] == behind[step]
+  }
+}
+
+fn needed_by_nothing(steps: Dag) -> List<u32> {
+  List.filled_by(steps.size(), step => u32(step)).filter(step => not steps.needs.items.has(step))
+}
+
+// Returns the merges in order, each as a step from either part. A backward round judges a bundle's
+// merges as if what it needs were still unmerged, so those go a bundle at a time, from the last.
+fn merges_of(steps: Dag, handoff: Handoff, limit: Int) -> List<(Int, Int)> {
+  var rules = Rules { handoff, limit, max_price: 0 }, tally = Tally {}, idle_rounds = 0, rounds = 0
+  var ahead = nodes.of_graph<Int>(steps, handoff, limit), needs = copy steps.needs
+  var node_of = List.filled_by(steps.size(), step => u32(step)), merges = List<(Int, Int)>()
+  while idle_rounds < 2 or rounds % 2 == 1 {
+    round = sweep.run(ahead, needs, rules, edit tally)
+    step_in = List.filled_by(ahead.size, node => node_of.find(u32(node)) else panic("it's empty"))
+    var joined = List.filled_by(ahead.size, node => node).filter(node => round.earlier[node] > 0)
+    if rounds % 2 == 1 {
+      joined.sort_by(node => round.slots[round.bundle_of[node]].end)
+    }
+
+    for node in joined {
+      merges.push((step_in[node - round.earlier[node]], step_in[node]))
+    }
+
+    turned = end_round(round, needs, edit rules, edit idle_rounds)
+    rows.rename(edit node_of, turned.next_of)
+    (ahead, needs) = (turned.nodes, turned.needs)
+    rounds += 1
+  }
+
+  expect node_of == propose(steps, handoff, limit).bundle_of
+  merges
+}
+
+// When each step's bundle would end, with as many threads as it takes.
+fn result_times(steps: Dag, bundle_of: [u32], handoff: Handoff) -> List<Int> {
+  bundles = grouped(steps, bundle_of, steps.size())
+  ends = earliest_ends(bundles.costs, edges_of(bundles), handoff) else panic("a circle")
+  bundle_of.map(bundle => ends[bundle])
+}
+
+// Makes the merges again one at a time, and times the whole graph after each.
+fn expect_results_on_time(steps: Dag, handoff: Handoff, slack: Int) {
+  var bundle_of = List.filled_by(steps.size(), step => u32(step))
+  var before = result_times(steps, bundle_of, handoff)
+  for (one, other) in merges_of(steps, handoff, steps.critical_path(handoff) + slack) {
+    (kept, gone) = (bundle_of[one], bundle_of[other])
+    links = edges_of(steps).map(((need, user)) => (bundle_of[need], bundle_of[user]))
+    most = handoff * if links.has((kept, gone)) or links.has((gone, kept)) { 200 } else { 100 }
+    bundle_of = bundle_of.map(bundle => if bundle == gone { kept } else { bundle })
+    after = result_times(steps, bundle_of, handoff)
+    for step in needed_by_nothing(steps) { expect after[step] - before[step] <= most }
+    before = after
+  }
+
+  expect_plain_choices(steps, handoff, slack)
+}
+
+test "no merge holds up a step that nothing needs by more than 200 handoffs, or 100 for siblings" (
+  seed: u32,
+) {
+  var rng = random.new(seed)
+  for size in 3..20 {
+    var steps = random_dag(u32(rng.below(1 << 32)), size)
+    handoff = 1 + rng.below(10)
+    for edit cost in steps.costs {
+      handoffs = [0, 0, 0, 0, 99, 100, 199, 200, rng.below(400), 1 << 20][rng.below(10)]
+      cost = handoffs * handoff + rng.below(handoff + 1)
+    }
+
+    slack = 1 << rng.below(34)
+    expect_results_on_time(steps, handoff, slack)
+  }
+}
+
+// A merge saves step 6 a handoff, and in the same round, step 7 could hold it up by just over 200.
+test "that's so even if the merge before it has saved that step some time" {
+  needs = Rows.of([[], [0], [0], [1, 2], [3], [4], [5], [5]])
+  expect_results_on_time(Dag { costs: [1, 597, 597, 300, 1, 3000, 597, 601], needs }, 3, 1 << 19)
+}
+
+test "a tiny result doesn't wait for a long chain of short steps, which still merges" {
+  chain = List<List<u32>>.filled_by(50, at => [u32(at + 3)])
+  needs = Rows.of([[], [0], [1], [1]] + chain)
+  steps = Dag { costs: [1000, 200, 20] + List.filled(51, 150_000), needs }
+  plan = merge(steps, 1000, 2 * steps.critical_path(1000)).plan
+  expect plan.bundles.costs == [1220, 51 * 150_000]
 }
 
 test "the slack in a fan goes to its many siblings, and not to the step at either end" {

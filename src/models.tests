@@ -95,7 +95,7 @@ pub fn edges_of(graph: Dag) -> List<(Int, Int)> {
 
 // Lengthens chains until none can grow, whatever order the nodes are in. Returns none for a circle,
 // whose chains never stop growing.
-pub fn longest_chain(costs: [Int], edges: [(Int, Int)], handoff: Int) -> Int? {
+pub fn earliest_ends(costs: [Int], edges: [(Int, Int)], handoff: Int) -> List<Int>? {
   var longest = costs.map(cost => cost + handoff)
   for _ in 0..=costs.size {
     before = copy longest
@@ -103,8 +103,12 @@ pub fn longest_chain(costs: [Int], edges: [(Int, Int)], handoff: Int) -> Int? {
       longest[to] = max(longest[to], longest[from] + costs[to] + handoff)
     }
 
-    if longest == before { return longest.max() else 0 }
+    if longest == before { return longest }
   }
 
   none
+}
+
+pub fn longest_chain(costs: [Int], edges: [(Int, Int)], handoff: Int) -> Int? {
+  earliest_ends(costs, edges, handoff).map(ends => ends.max() else 0)
 }

@@ -32,6 +32,7 @@ If rule 10 is only meant for the bundles before they move, both of these can go.
 12. With `--first`, every bundle above the named step's is one that it waits for, directly or
     through others.
 13. Moving a bundle never changes which steps it holds, or which bundles it waits for.
+14. No merge holds up a step that nothing needs by more than 200 handoffs.
 
 ## Other rules
 - In the estimate of the critical path, a bundle takes one handoff plus its steps' costs. It starts
@@ -51,6 +52,8 @@ If rule 10 is only meant for the bundles before they move, both of these can go.
   hold a result up by more than 200 handoffs, or 100 for siblings, is left out even if there's slack
   for it. So is one that would need an input that much sooner. What passes only between the two
   parts doesn't count, so a plain chain is merged however long its steps are.
+- The result of a step that nothing needs always counts, whatever else its bundle holds. Those
+  limits are for each merge, so several merges together may hold it up by more.
 - The same graph file and options always give the same bundles and the same checksum. Putting its
   lines or needs in another order may change both.
 - A step's made-up work is one turn of a short loop for each nanosecond of its cost, so a run takes

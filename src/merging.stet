@@ -58,18 +58,20 @@ pub fn propose(steps: Dag, handoff: Handoff, limit: Int) -> Proposal {
 }
 
 fn run_rounds<T: Time>(steps: Dag, handoff: Handoff, limit: Int) -> Proposal {
-  var rules = Rules { handoff, limit, max_price: 0 }, tally = Tally {}, idle_rounds = 0
-  first = sweep.run(nodes.of_graph<T>(steps, handoff, limit), steps.needs, rules, edit tally)
-  var graph = end_round(first, steps.needs, edit rules, edit idle_rounds), is_backward = true
+  ahead = nodes.of_graph<T>(steps, handoff, limit)
+  var rules = Rules { handoff, limit, max_price: 0, finals: nodes.without_users(ahead) }
+  var tally = Tally {}, idle_rounds = 0
+  first = sweep.run(ahead, steps.needs, rules, edit tally)
+  _ = take ahead
+  var graph = end_round(first, steps.needs, edit rules, edit idle_rounds)
 
   // The first round often saves the most, so it's quicker to follow its bundles than the steps.
   var bundle_of = graph.next_of.take()
   var latest_of = List.filled_by(graph.nodes.size, bundle => u32(bundle))
-  while idle_rounds < 2 or is_backward {
+  while idle_rounds < 2 or rules.is_backward {
     round = sweep.run(graph.nodes.take(), graph.needs, rules, edit tally)
     graph = end_round(round, take graph.needs, edit rules, edit idle_rounds)
     rows.rename(edit latest_of, graph.next_of.take())
-    is_backward = not is_backward
   }
 
   rows.rename(edit bundle_of, latest_of)
@@ -77,7 +79,7 @@ fn run_rounds<T: Time>(steps: Dag, handoff: Handoff, limit: Int) -> Proposal {
   Proposal { bundles: Dag { costs, needs: take graph.needs }, bundle_of, tally }
 }
 
-// Returns the next round's graph, and sets its price.
+// Returns the next round's graph, and sets its rules.
 fn end_round<T: Time>(
   take round: Round<T>,
   take needs: Rows,
@@ -88,5 +90,8 @@ fn end_round<T: Time>(
   is_idle = (before - after) * worthwhile_share <= before and round.next_price == rules.max_price
   idle_rounds = if is_idle { idle_rounds + 1 } else { 0 }
   rules.max_price = round.next_price
-  turning.turn(round, needs, rules)
+  rules.is_backward = not rules.is_backward
+  turned = turning.turn(round, needs, rules)
+  rows.rename(edit rules.finals, turned.next_of)
+  turned
 }

@@ -1,5 +1,7 @@
 import random
-import ./models { Sketch, dag_of, earliest_ends, edges_of, grouped, longest_chain, random_dag }
+import ./models {
+  Sketch, dag_of, earliest_ends, edges_of, grouped, longest_chain, needed_by_nothing, random_dag,
+}
 import ./plain_merging
 import ./rows { Rows }
 
@@ -121,21 +123,18 @@ test "whatever the slack, merging puts no long step in the way of others" (seed:
   }
 }
 
-fn needed_by_nothing(steps: Dag) -> List<u32> {
-  List.filled_by(steps.size(), step => u32(step)).filter(step => not steps.needs.items.has(step))
-}
-
 // Returns the merges in order, each as a step from either part. A backward round judges a bundle's
 // merges as if what it needs were still unmerged, so those go a bundle at a time, from the last.
 fn merges_of(steps: Dag, handoff: Handoff, limit: Int) -> List<(Int, Int)> {
-  var rules = Rules { handoff, limit, max_price: 0 }, tally = Tally {}, idle_rounds = 0, rounds = 0
+  var rules = Rules { handoff, limit, max_price: 0, finals: needed_by_nothing(steps) }
+  var tally = Tally {}, idle_rounds = 0
   var ahead = nodes.of_graph<Int>(steps, handoff, limit), needs = copy steps.needs
   var node_of = List.filled_by(steps.size(), step => u32(step)), merges = List<(Int, Int)>()
-  while idle_rounds < 2 or rounds % 2 == 1 {
+  while idle_rounds < 2 or rules.is_backward {
     round = sweep.run(ahead, needs, rules, edit tally)
     step_in = List.filled_by(ahead.size, node => node_of.find(u32(node)) else panic("it's empty"))
     var joined = List.filled_by(ahead.size, node => node).filter(node => round.earlier[node] > 0)
-    if rounds % 2 == 1 {
+    if rules.is_backward {
       joined.sort_by(node => round.slots[round.bundle_of[node]].end)
     }
 
@@ -146,7 +145,6 @@ fn merges_of(steps: Dag, handoff: Handoff, limit: Int) -> List<(Int, Int)> {
     turned = end_round(round, needs, edit rules, edit idle_rounds)
     rows.rename(edit node_of, turned.next_of)
     (ahead, needs) = (turned.nodes, turned.needs)
-    rounds += 1
   }
 
   expect node_of == propose(steps, handoff, limit).bundle_of

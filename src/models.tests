@@ -93,6 +93,11 @@ pub fn edges_of(graph: Dag) -> List<(Int, Int)> {
   edges
 }
 
+pub fn needed_by_nothing(steps: Dag) -> List<u32> {
+  needed = Set.of(steps.needs.items)
+  List.filled_by(steps.size(), step => u32(step)).filter(step => not needed.has(step))
+}
+
 // Lengthens chains until none can grow, whatever order the nodes are in. Returns none for a circle,
 // whose chains never stop growing.
 pub fn earliest_ends(costs: [Int], edges: [(Int, Int)], handoff: Int) -> List<Int>? {

@@ -84,3 +84,12 @@ pub fn of_graph<T: Time>(graph: Dag, handoff: Handoff, limit: Int) -> List<Node<
 
   all
 }
+
+pub fn without_users<T: Time>(all: [Node<T>]) -> List<u32> {
+  var found = List<u32>()
+  for at, node in all {
+    if node.user_count == 0 { found.push(u32(at)) }
+  }
+
+  found
+}

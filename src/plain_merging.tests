@@ -1,6 +1,6 @@
 // Merging, written plainly and on one thread. The real code has to make the very same choices.
 import ./dag { Dag, Handoff }
-import ./models { grouped }
+import ./models { grouped, needed_by_nothing }
 import ./rows { Rows }
 import ./sweep { Tally }
 
@@ -15,9 +15,10 @@ const top_price_in_handoffs = 200
 pub fn merge(steps: Dag, handoff: Handoff, limit: Int) -> (List<u32>, Tally) {
   var bundle_of = List.filled_by(steps.size(), step => u32(step)), graph = copy steps
   var rules = Rules { handoff, limit, max_price: 0 }, tally = Tally {}
-  var is_backward = false, idle_rounds = 0
-  while idle_rounds < 2 or is_backward {
-    round = run_round(graph, rules, edit tally)
+  var idle_rounds = 0
+  finals = needed_by_nothing(steps)
+  while idle_rounds < 2 or rules.is_backward {
+    round = run_round(graph, Set.of(finals.map(step => bundle_of[step])), rules, edit tally)
     next_of = last_to_first(round)
     for edit bundle in bundle_of { bundle = next_of[bundle] }
 
@@ -28,7 +29,7 @@ pub fn merge(steps: Dag, handoff: Handoff, limit: Int) -> (List<u32>, Tally) {
     rules.max_price = max_price
     graph = grouped(graph, next_of, round.ends.size)
     graph.needs = transposed(graph.needs)
-    is_backward = not is_backward
+    rules.is_backward = not rules.is_backward
   }
 
   (bundle_of, tally)
@@ -108,6 +109,7 @@ data Slot {
   next_start: Int,            // The first start of a bundle that needs this one, or else the limit.
   promised_end: Int,          // The first time that any of its members would have ended by itself.
   user_count: u32,            // About how many edges lead out of the bundle.
+  has_final: Bool,            // Whether it holds a step that nothing needs.
   newest_user: u32 = nobody,  // The bundle that last took in a node which needs this one.
 }
 
@@ -119,6 +121,7 @@ data Arrival {
   deadline: Deadline,
   need_count: Int,
   user_count: u32,
+  has_final: Bool,
   own_end: Int,
   ready: Int,
   last_needed: u32,
@@ -142,13 +145,14 @@ fn judge(slot: Slot, arrival: Arrival, ready: Int) -> Verdict {
   deadline = slot.deadline.without(arrival.node).and_also(arrival.deadline)
   if end > deadline.time or end > slot.next_start { return :may_stretch_path }
 
-  :fits(Slot { ..slot, start, end, deadline })
+  :fits(Slot { ..slot, start, end, deadline, has_final: slot.has_final or arrival.has_final })
 }
 
 data Rules {
   handoff: Handoff,
   limit: Int,
   max_price: i128,  // A dearer merge is left for a later round.
+  is_backward: Bool = false,
 }
 
 // `next_price` is the smallest `max_price` that would have let in another merge.
@@ -156,6 +160,7 @@ data Round { bundle_of: List<u32>, ends: List<Int>, next_price: i128? }
 
 type Sweep {
   rules: Rules,
+  finals: Set<u32>,  // The nodes that hold a step which nothing needs.
   slots: List<Slot>,
   bundle_of: List<u32>,
   next_price: i128?,
@@ -164,8 +169,8 @@ type Sweep {
 }
 
 // Groups the nodes into bundles. The graph's critical path has to be within the limit.
-fn run_round(graph: Dag, rules: Rules, edit tally: Tally) -> Round {
-  var sweep = Sweep { rules, slots: [], bundle_of: [], next_price: none, tally }
+fn run_round(graph: Dag, finals: Set<u32>, rules: Rules, edit tally: Tally) -> Round {
+  var sweep = Sweep { rules, finals, slots: [], bundle_of: [], next_price: none, tally }
   sweep.slots.reserve(graph.size())
   sweep.bundle_of.reserve(graph.size())
   var user_counts = List<u32>.filled(graph.size(), 0)
@@ -202,6 +207,7 @@ fn Sweep.arrival(self, graph: Dag, node: u32, deadline: Deadline, user_count: u3
     deadline,
     need_count: needs.size,
     user_count,
+    has_final: @finals.has(node),
     own_end,
     ready,
     last_needed,
@@ -247,6 +253,7 @@ fn Sweep.open_bundle(edit self, arrival: Arrival) -> u32 {
     next_start: @rules.limit,
     promised_end: arrival.own_end,
     user_count: arrival.user_count,
+    has_final: arrival.has_final,
   })
 
   u32(@slots.size - 1)
@@ -268,6 +275,11 @@ fn Sweep.join_if_cheap(edit self, bundle: u32, merged: Slot, arrival: Arrival) -
   is_along_edge = bundle == arrival.last_needed
   if @is_too_hasty(slot, merged, arrival, is_along_edge) { return false }
 
+  // A graph that ends in a single step is left to the other rules.
+  if @finals.size > 1 and not @rules.is_backward and not @only_passes_to(slot, arrival) {
+    if merged.end - slot.end > i128(@rules.handoff) * top_price_in_handoffs { return false }
+  }
+
   promised_end = @promised_end(slot, arrival)
   delay = merged.end - promised_end
   price = if is_along_edge {
@@ -288,7 +300,8 @@ fn Sweep.join_if_cheap(edit self, bundle: u32, merged: Slot, arrival: Arrival) -
 }
 
 // Whether either part would have to start much sooner. That doesn't matter for a node that needs
-// nothing but the bundle.
+// nothing but the bundle. But going backward, a node's start is when its results are ready, and
+// that of a step which nothing needs is always wanted.
 fn Sweep.is_too_hasty(
   self,
   slot: Slot,
@@ -297,7 +310,7 @@ fn Sweep.is_too_hasty(
   is_along_edge: Bool,
 ) -> Bool {
   var own_start = slot.latest_start()
-  if not is_along_edge or arrival.others_ready > 0 {
+  if not is_along_edge or arrival.others_ready > 0 or (@rules.is_backward and arrival.has_final) {
     own_start = max(own_start, arrival.deadline.time - arrival.cost - @rules.handoff)
   }
 
@@ -317,8 +330,14 @@ fn edge_price(delay: Int, edge_count: Int) -> i128 { i128(delay) * max(1, edge_c
 // Grouping siblings takes no handoff off any chain, so it waits for the merges that do.
 fn sibling_price(delay: Int, handoff: Handoff) -> i128 { 2 * (i128(delay) + handoff) }
 
-// If nothing but the new node needs a bundle, then it doesn't matter when its members end.
+// If all that a bundle makes passes to the new node, then it doesn't matter when its members end.
 fn Sweep.promised_end(self, slot: Slot, arrival: Arrival) -> Int {
-  is_only_user = slot.deadline.owner == arrival.node and slot.deadline.otherwise == @rules.limit
-  if is_only_user { arrival.own_end } else { min(slot.promised_end, arrival.own_end) }
+  if @only_passes_to(slot, arrival) { return arrival.own_end }
+  min(slot.promised_end, arrival.own_end)
+}
+
+// The result of a step that nothing needs never just passes between two merged parts.
+fn Sweep.only_passes_to(self, slot: Slot, arrival: Arrival) -> Bool {
+  if slot.has_final and not @rules.is_backward { return false }
+  slot.deadline.owner == arrival.node and slot.deadline.otherwise == @rules.limit
 }

@@ -95,10 +95,14 @@ pub data Tally {
   may_stretch_path: Int = 0,
 }
 
+// A *final* result is that of a step which nothing needs. It's wanted for its own sake, so it never
+// just passes between two merged parts.
 pub data Rules {
   handoff: Handoff,
   limit: Int,
-  max_price: i128,  // A dearer merge is left for a later round.
+  max_price: i128,            // A dearer merge is left for a later round.
+  finals: List<u32> = [],     // For each final result, the node that has it.
+  is_backward: Bool = false,  // If so, a node's results are ready as it starts.
 }
 
 // `next_price` is the next round's `max_price`.
@@ -116,6 +120,9 @@ pub data Members { last: u32, user_count: u32 }
 type Sweep<T: Time> {
   handoff: Handoff,
   limit: Int,
+  is_backward: Bool,
+  has_several_finals: Bool,
+  has_final: List<Bool>,  // For each node, whether it or an earlier member of its bundle has one.
   slots: List<Slot<T>>,
   members: List<Members>,
   bundle_of: List<u32>,
@@ -232,10 +239,16 @@ inline fn Sweep.new<T: Time>(size: Size, rules: Rules) -> Sweep<T> {
   })
 
   members.push(Members { last: nobody, user_count: 0 })
+  var has_final = List.filled(size, false)
+  for node in rules.finals { has_final[node] = true }
+
   bundle_of = List.filled(size, no_bundle)
   Sweep {
     handoff: rules.handoff,
     limit: rules.limit,
+    is_backward: rules.is_backward,
+    has_several_finals: rules.finals.size > 1,
+    has_final,
     slots,
     members,
     bundle_of,
@@ -418,6 +431,7 @@ inline fn Sweep.try_edge<T: Time>(
   if verdict.end > min(verdict.latest_end, promised_end + prices.edge_delay) { return false }
 
   if prices.is_never_allowed(@haste(bundle, arrival)) { return false }
+  if prices.is_never_allowed(@setback(bundle, arrival, verdict)) { return false }
 
   edge_count = Int(@members[bundle].user_count) + need_count
   if not prices.offer(edge_price(verdict.end - promised_end, edge_count)) { return false }
@@ -457,16 +471,29 @@ inline fn Sweep.count<T: Time>(edit self, verdict: Verdict) {
   @circles += Int(verdict.may_close_circle)
 }
 
-// If nothing but the new node needs a bundle, then it doesn't matter when its members end.
-inline fn Sweep.promised_end<T: Time>(self, bundle: u32, arrival: Arrival<T>) -> Int {
+// If nothing but the new node needs a bundle, then it doesn't matter when its members end, unless
+// that's when a final result is ready.
+inline fn Sweep.may_end_later<T: Time>(self, bundle: u32, arrival: Arrival<T>) -> Bool {
   slot = @slots[bundle]
   is_only_user = (slot.deadline.owner == arrival.number) & (slot.deadline.otherwise.ns() == @limit)
-  pick(is_only_user, arrival.own_end, min(slot.promised_end.ns(), arrival.own_end))
+  is_only_user and (@is_backward or not @has_final[@members[bundle].last])
+}
+
+inline fn Sweep.promised_end<T: Time>(self, bundle: u32, arrival: Arrival<T>) -> Int {
+  first_end = min(@slots[bundle].promised_end.ns(), arrival.own_end)
+  pick(@may_end_later(bundle, arrival), arrival.own_end, first_end)
+}
+
+// How much later the bundle's results would be ready. That's up to a handoff more than the delay,
+// if the bundle is ahead of its promise. `haste` covers this if there's just one final result.
+inline fn Sweep.setback<T: Time>(self, bundle: u32, arrival: Arrival<T>, verdict: Verdict) -> Int {
+  if @is_backward or not @has_several_finals or @may_end_later(bundle, arrival) { return 0 }
+  verdict.end - @slots[bundle].end.ns()
 }
 
 // How much sooner the bundle or the node would have to start. A delay doesn't show this, and it's
 // what a round in the other direction would see as the delay. If the node needs nothing but the
-// bundle, then it doesn't matter when it has to start.
+// bundle, then it doesn't matter when it has to start, unless that's when a final result is ready.
 inline fn Sweep.haste<T: Time>(self, bundle: u32, arrival: Arrival<T>) -> Int {
   slot = @slots[bundle]
   (length, cost) = (slot.end.ns() - slot.start.ns(), arrival.node.cost.ns())
@@ -475,7 +502,8 @@ inline fn Sweep.haste<T: Time>(self, bundle: u32, arrival: Arrival<T>) -> Int {
   of_bundle = slot.deadline.time.ns() - length - latest_start
   of_node = node_deadline - cost - @handoff - latest_start
   is_only_need = bundle == arrival.last_needed and arrival.others_ready == 0
-  if is_only_need { of_bundle } else { max(of_bundle, of_node) }
+  starts_with_final = @is_backward and @has_final[arrival.number]
+  if is_only_need and not starts_with_final { of_bundle } else { max(of_bundle, of_node) }
 }
 
 inline fn Sweep.join<T: Time>(
@@ -499,5 +527,6 @@ inline fn Sweep.join<T: Time>(
   slot.deadline = slot.deadline.without(arrival.number).and_also(arrival.node.deadline)
   edit members = @members[bundle]
   members.user_count += arrival.node.user_count
+  if @has_final[members.last] { @has_final[arrival.number] = true }
   @earlier[arrival.number] = arrival.number - replace(edit members.last, arrival.number)
 }

@@ -6,6 +6,9 @@ top=$(dirname "$0")/..
 . "$top/test/try-shape.inc"
 
 try_shape assets 1000000 25000
+
+# They end in a single step, so the rule for steps that nothing needs mustn't change their bundles.
+[ "$(cksum < bundles)" = "3931634701 12143004" ]
 try_cores graph 4
 
 # One archive first. It waits for 432 bundles, and moving the chosen plan changes its build time.

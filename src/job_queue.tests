@@ -1,7 +1,7 @@
 import random
 import ./dag { Dag }
 import ./merging
-import ./models { Sketch, dag_of }
+import ./models { Sketch, dag_of, plan_of }
 import ./rows { Rows }
 
 // Takes jobs and ends them in a random order, with about half of the results being 0.
@@ -38,6 +38,17 @@ test "it gives out a job exactly if one is ready" (sketches: List<Sketch>, seed:
   expect_ready_jobs_given_out(Jobs.of_steps(steps), seed)
   plan = merging.merge(steps, 5, steps.critical_path(5)).plan
   expect_ready_jobs_given_out(Jobs.of_bundles(plan), seed)
+}
+
+// The bundles are scan, bake, music, film and icon, and there are two threads.
+test "a bundle that has just become ready goes before a later one that has been waiting" {
+  steps = Dag { costs: [1, 400, 200, 200, 1], needs: Rows.of([[], [0], [], [], [0]]) }
+  jobs = Jobs.of_bundles(plan_of(steps, [0, 1, 2, 3, 4], 1, 999))
+  var queue = JobQueue(Frozen.of(jobs))
+  (some(scan), some(music)) = (queue.next(), queue.next()) else panic("two jobs need nothing")
+  queue.finish(scan, [1])
+  third = queue.next() else panic("three jobs are ready")
+  expect [scan, music, third].map(job => jobs.steps[jobs.start(job)]) == [0, 2, 1]
 }
 
 // The last job needs the end of a chain that starts late, and then many jobs that have ended.

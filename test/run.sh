@@ -61,6 +61,18 @@ sh "$top/examples/make-graph.sh" grid 30000 > graph
 "$PROGRAM" graph bundles --threads 256 --runs 1 > report
 grep -q '^Every step had the same result in every run' report
 
+# The order of the runs doesn't affect the results. slow/speedup.sh checks this graph's times.
+printf 'music 200000000\nfilm 200000000\nscan 1000000\nbake 400000000 scan\nicon 1000000 scan\n' > graph
+"$PROGRAM" graph /dev/stdout --threads 2 --runs 1 --first bake > bundles 2> report
+grep -q 'checksum f2deaeeb1314e3ed' report
+cmp bundles - << END
+0 cost 1000000 after steps scan
+1 cost 400000000 after 0 steps bake
+2 cost 200000000 after steps music
+3 cost 200000000 after steps film
+4 cost 1000000 after 0 steps icon
+END
+
 printf 'a 5\nb 7 a\n' > graph
 "$PROGRAM" graph bundles > report
 grep -qx '0 cost 12 after steps a b' bundles

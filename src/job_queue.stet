@@ -76,6 +76,13 @@ pub inline fn JobQueue.next(edit self) -> u32? {
       and @given() == (old self).given() + [job]
   }
 
+  // It's the first that can start, of those that haven't been given out.
+  claim if result is some(job) {
+    every earlier: u32 {
+      if earlier < job and can_start(@jobs, earlier, @ended()) { @given().has(earlier) }
+    }
+  }
+
   // No job that could start is held back.
   claim if result is none {
     @given() == (old self).given() and holds_none_back(@jobs, @given(), @ended())

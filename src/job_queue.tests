@@ -16,9 +16,8 @@ fn expect_ready_jobs_given_out(jobs: Jobs, seed: u8) {
 
     if running.is_empty() or rng.below(3) > 0 {
       given = queue.next()
-      expect (given is none) == ready.is_empty()
+      expect given == ready.first()
       if given is some(job) {
-        expect ready.has(job)
         waiting.retain(other => other != job)
         running.push(job)
       }
@@ -33,7 +32,7 @@ fn expect_ready_jobs_given_out(jobs: Jobs, seed: u8) {
   expect queue.next() is none
 }
 
-test "it gives out a job exactly if one is ready" (sketches: List<Sketch>, seed: u8) {
+test "it gives out the first job that's ready, if any is" (sketches: List<Sketch>, seed: u8) {
   steps = dag_of(sketches)
   expect_ready_jobs_given_out(Jobs.of_steps(steps), seed)
   plan = merging.merge(steps, 5, steps.critical_path(5)).plan

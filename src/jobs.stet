@@ -29,6 +29,10 @@ pub fn Jobs.of_steps(graph: Dag) -> Jobs {
 pub fn Jobs.empty() -> Jobs { Jobs.of_steps(Dag { costs: [], needs: Rows.new() }) }
 
 pub fn Jobs.of_bundles(plan: Plan) -> Jobs {
+  // Each job has the steps of the bundle that's written with its number.
+  claim result.steps == plan.members.items
+  claim every number, start in plan.members.bounds { result.start_of(number) == start }
+
   (depth_starts, order) = plan.bundles.by_depth().into_parts()
   job_of = rows.positions_in(order)
   (starts, steps) = plan.members.picked(order, step => step).into_parts()

@@ -1,5 +1,6 @@
 import ./merging
 import ./models { Sketch, dag_of, edges_of }
+import ./plain_schedule { by_number }
 
 test "running the jobs in order gives each step's result" (sketches: List<Sketch>, slack: u8) {
   steps = dag_of(sketches)
@@ -22,8 +23,11 @@ fn Jobs.edges(self) -> List<(Int, Int)> {
     .sorted()
 }
 
-test "the jobs are the steps or the plan's bundles, and wait as those do" (sketches: List<Sketch>) {
+test "the jobs are the steps or the bundles, in order, and wait as those do" (
+  sketches: List<Sketch>,
+) {
   steps = dag_of(sketches)
+  expect Jobs.of_steps(steps).steps == by_number(steps)
   expect Jobs.of_steps(steps).edges() == edges_of(steps).sorted()
 
   plan = merging.merge(steps, 20, steps.critical_path(20)).plan
@@ -33,7 +37,7 @@ test "the jobs are the steps or the plan's bundles, and wait as those do" (sketc
     jobs.count(),
     job => jobs.steps[jobs.start(u32(job))..jobs.start(u32(job + 1))].list(),
   )
-  expect laid_out.sorted() == members.sorted()
+  expect laid_out == members
   expect jobs.edges()
     == edges_of(plan.bundles)
       .map(((from, to)) => (Int(members[from][0]), Int(members[to][0])))

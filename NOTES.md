@@ -33,6 +33,7 @@ If rule 10 is only meant for the bundles before they move, both of these can go.
     through others.
 13. Moving a bundle never changes which steps it holds, or which bundles it waits for.
 14. No merge holds up a step that nothing needs by more than 200 handoffs.
+15. No run starts a job while an earlier one is ready and waiting.
 
 ## Other rules
 - In the estimate of the critical path, a bundle takes one handoff plus its steps' costs. It starts
@@ -44,6 +45,9 @@ If rule 10 is only meant for the bundles before they move, both of these can go.
   each other at every step aren't merged at all with `--slack 0`.
 - Each job makes its own trip through one shared queue, since that trip is what the runs measure.
   The pool never hands out several at once.
+- In the runs, a free thread takes the first ready job, as in the estimate: bundles by their written
+  number, and steps by their order in the graph file, even with `--first`. The one thread with no
+  pool has no jobs to choose from, and just works out each step after its needs.
 - The check on a merge is cautious. It may refuse one that a search of the whole graph would allow,
   and a merge that's refused in several rounds is counted in each.
 - Steps are siblings if they need the same bundle, are needed by the same one, or have no needs or no

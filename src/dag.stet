@@ -175,19 +175,6 @@ pub fn Dag.renumbered(self, order: [u32], number_of: [u32]) -> Dag {
   graph
 }
 
-// Row `d` lists the nodes of *depth* `d`, which have that many before them on their longest chain.
-pub fn Dag.by_depth(self) -> Rows {
-  var depths = List<u32>.filled(@size(), 0), deepest = u32(0)
-  for node in 0..@size() {
-    var depth = u32(0)
-    for need in @needs.row(node) { depth = max(depth, depths[need] + 1) }
-    depths[node] = depth
-    deepest = max(deepest, depth)
-  }
-
-  Rows.by_key(depths, deepest + 1)
-}
-
 // Whether every node comes after those that it needs.
 pub fn Dag.is_in_order(self) -> Bool {
   firsts = parts.cuts(@size())

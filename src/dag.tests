@@ -20,7 +20,3 @@ test "a group adds up its costs, and needs each other group once" {
     == Dag { costs: [1, 320, 4000], needs: Rows.of([[], [0], [1]]) }
   expect grouped(diamond(), [0, 0, 0, 0], 1) == Dag { costs: [4321], needs: Rows.of([[]]) }
 }
-
-test "a node's depth is that of its deepest need, plus one" {
-  expect diamond().by_depth() == Rows.of([[0], [1, 2], [3]])
-}

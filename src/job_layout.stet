@@ -1,9 +1,7 @@
 // What the queue relies on in a layout of jobs, and the check of that.
 part of jobs
 
-pub spec fn Jobs.is_laid_out(self) -> Bool {
-  @have_own_places() and @wait_for_earlier() and @have_true_depths()
-}
+pub spec fn Jobs.is_laid_out(self) -> Bool { @have_own_places() and @wait_for_lower() }
 
 pub spec fn Jobs.have_own_places(self) -> Bool {
   every later in 0..@count() + 1 {
@@ -11,28 +9,26 @@ pub spec fn Jobs.have_own_places(self) -> Bool {
   }
 }
 
-pub spec fn Jobs.wait_for_earlier(self) -> Bool {
+// Every wait is for a job of a lower rank, so there's no circle.
+pub spec fn Jobs.wait_for_lower(self) -> Bool {
   every job in 0..@count() {
     every place in @waits_of(job) { @starts_one_below(place, job) }
   }
 }
 
-pub spec fn Jobs.starts_one_below(self, place: Int, job: Int) -> Bool {
-  any earlier in 0..job { @start_of(earlier) == place }
-}
-
-// From the first job of a depth on, each waits for one that's at least as deep as the depth before.
-pub spec fn Jobs.have_true_depths(self) -> Bool {
-  every depth in 1..@depth_starts.size {
-    @all_wait_past(@depth_starts[depth], @start_of(@depth_starts[depth - 1]))
+spec fn Jobs.starts_one_below(self, place: Int, job: Int) -> Bool {
+  any other: u32 {
+    other < @count() and @start_of(other) == place and @rank(other) < @rank(job)
   }
 }
 
-// Whether each job from `first` on waits for `gate`, or for a later place.
-pub spec fn Jobs.all_wait_past(self, first: Int, gate: Int) -> Bool {
-  every job in first..@count() {
-    any place in @waits_of(job) { place >= gate }
-  }
+// The number of a job's bundle or step, which is in dependency order.
+pub spec fn Jobs.rank(self, job: Int) -> Int {
+  if @bundles is not none { job } else { @steps.get(job) else 0 }
+}
+
+pub spec fn Jobs.is_start(self, place: Int) -> Bool {
+  any job in 0..@count() { @start_of(job) == place }
 }
 
 // Laying out the jobs is only tested, and a slip there could leave the pool waiting forever.
@@ -41,7 +37,6 @@ pub fn Jobs.check_layout(self) {
 
   @check_places()
   @check_waits()
-  @check_depths()
 }
 
 fn Jobs.check_places(self) {
@@ -54,42 +49,20 @@ fn Jobs.check_places(self) {
 }
 
 fn Jobs.check_waits(self) {
-  claim @wait_for_earlier()
+  claim @wait_for_lower()
 
   parallel.each_index(@count(), job => {
-    if not @waits(u32(job)).all(place => @is_earlier_start(place, job)) {
-      panic("a job waits for something other than an earlier job")
+    if not @waits(u32(job)).all(place => @is_lower_start(place, job)) {
+      panic("a job waits for something other than a job of a lower rank")
     }
   })
 }
 
-inline fn Jobs.is_earlier_start(self, place: u32, job: Int) -> Bool {
+inline fn Jobs.is_lower_start(self, place: u32, job: Int) -> Bool {
+  proved require 0 <= job < @count()
   claim if result { @starts_one_below(place, job) }
 
-  earlier = if @bundles is some(bundles) {
-    u32(bundles.starts.partition_point(start => start < place))
-  } else {
-    place
-  }
-
-  earlier < job and @start(earlier) == place
-}
-
-fn Jobs.check_depths(self) {
-  claim @have_true_depths()
-
-  var job = @count(), gate = Int.max_value()
-  for depth in reverse 1..@depth_starts.size {
-    invariant @all_wait_past(job, gate)
-    invariant every deeper in max(depth, 1)..@depth_starts.size {
-      @all_wait_past(@depth_starts[deeper], @start_of(@depth_starts[deeper - 1]))
-    }
-
-    while job > @depth_starts[depth] {
-      job -= 1
-      gate = min(gate, @waits(u32(job)).max() else panic("a job with no waits isn't at depth 0"))
-    }
-
-    if gate < @start(@depth_starts[depth - 1]) { panic("a job is deeper than its waits make it") }
-  }
+  some(bundles) = @bundles else return place < @steps.size and @steps[place] < @steps[job]
+  other = u32(bundles.starts.partition_point(start => start < place))
+  other < job and @start(other) == place
 }

@@ -1,9 +1,8 @@
-// The pool's queue, which gives out each job once all that it needs have ended, and keeps their
-// results.
+// The pool's queue, which always gives out the first job that's ready, and keeps their results.
 //
 // Whatever a thread writes while it has the pool's lock, the next one has to fetch from that core.
-// So the queue doesn't count down every job's needs. It goes through the jobs in order, and most
-// are ready by their turn. One that isn't is *parked* on a job that it needs, until that one ends.
+// So the queue doesn't count down every job's needs. It goes through the jobs in order, and one
+// that isn't ready by its turn is *parked* on a job that it needs, until that one ends.
 part proofs/job_queue
 
 import ./jobs { Jobs }
@@ -12,25 +11,22 @@ import ./parking { Parking, Spot }
 pub type JobQueue { state: State, jobs: Frozen<Jobs> }
   claim @jobs.is_laid_out()
   claim @state.accounts_for_all(@jobs, none)
-  claim @state.knows_who_is_ready(@jobs) and @state.is_gate_safe(@jobs)
+  claim @state.knows_who_is_ready(@jobs)
   claim @state.parks_only_blocked(none)
   claim every method { identical(@jobs, old @jobs) }
 
 // A job has ended if its first result is there. That's so if it isn't 0, or else is in `zeros`.
 //
-// The first three fields change with every job. They share a cache line with the pool's lock, and
+// The first two fields change with every job. They share a cache line with the pool's lock, and
 // the gap keeps the rest off that line, so that each core can hold a copy of them.
 type State {
   taken: Int = 0,
-  unseen: Int = 0,       // The first job that hasn't had its turn.
-  ended_below: Int = 0,  // No job has ended whose first place is this high.
+  unseen: Int = 0,  // The first job that hasn't had its turn.
   gap: [u64; 8] = [0; 8],
   results: List<u64>,
   zeros: Set<u32>,
-  ready: Deque<u32>,  // Jobs that have had their turn, and can start.
+  ready: Heap<u32>,  // Jobs that have had their turn, and can start.
   parking: Parking,
-  depth: u32 = 0,  // The depth of the last job that wasn't ready by its turn.
-  gate: Int = -1,  // No unseen job can be ready until `ended_below` is past this.
   given: ProofOnly<List<u32>> = proof_only([]),
   ended: ProofOnly<List<u32>> = proof_only([]),
 }
@@ -59,14 +55,16 @@ pub fn JobQueue.new(take jobs: Frozen<Jobs>) -> JobQueue {
   state = State {
     results: List.filled(jobs.steps.size, 0),
     zeros: Set(),
-    ready: Deque(),
+    ready: Heap(),
     parking: Parking(jobs.count(), jobs.steps.size),
   }
 
   JobQueue { state, jobs }
 }
 
-// Takes a job that's ready, if there is one.
+fn is_earlier(a: u32, b: u32) -> Bool { a < b }
+
+// Takes the first job that's ready, if there is one.
 pub inline fn JobQueue.next(edit self) -> u32? {
   // No job is given out twice, or before all that it waits for have ended.
   claim if result is some(job) {
@@ -90,7 +88,7 @@ pub inline fn JobQueue.next(edit self) -> u32? {
 
   claim @ended() == (old self).ended() and @state.results == old @state.results
 
-  job = @state.ready.pop_front() else @state.next_unseen(@jobs) else return none
+  job = @state.ready.pop(is_earlier) else @state.next_unseen(@jobs) else return none
 
   @state.taken += 1
   @state.given = proof_only(@state.given + [job])
@@ -107,7 +105,7 @@ pub fn JobQueue.has_ready(edit self, count: Int) -> Bool {
 
   while @state.ready.size < count {
     job = @state.next_unseen(@jobs) else return false
-    @state.ready.push_back(job)
+    @state.ready.push(job, is_earlier)
   }
 
   true
@@ -147,9 +145,9 @@ pub fn JobQueue.into_results(take self) -> List<u64> { take @state.results }
 inline fn State.record(edit self, jobs: Jobs, job: u32, first: u32, outputs: [u64]) {
   proved require jobs.is_laid_out() and job < jobs.count() and first == jobs.start_of(job)
   proved require first + outputs.size == jobs.start_of(job + 1)
-  proved require @knows_who_is_ready(jobs) and @is_gate_safe(jobs) and @parks_only_blocked(none)
+  proved require @knows_who_is_ready(jobs) and @parks_only_blocked(none)
   claim @ended == old @ended + [first] and is_stored(old @results, @results, first, outputs)
-  claim @knows_who_is_ready(jobs) and @is_gate_safe(jobs) and @parks_only_blocked(first)
+  claim @knows_who_is_ready(jobs) and @parks_only_blocked(first)
 
   for at, output in outputs {
     invariant at == 0 or first < @results.size
@@ -157,7 +155,6 @@ inline fn State.record(edit self, jobs: Jobs, job: u32, first: u32, outputs: [u6
     @results[first + at] = output
   }
 
-  @ended_below = max(@ended_below, first + 1)
   if outputs[0] == 0 { @zeros.add(first) }
   @ended = proof_only(@ended + [first])
 }
@@ -176,23 +173,19 @@ fn State.release(edit self, jobs: Jobs, place: u32) {
       @parking.move_top(place, spot)
     } else {
       @parking.remove_top(place)
-      @ready.push_back(waiter.job)
+      @ready.push(waiter.job, is_earlier)
     }
   }
 }
 
 inline fn State.next_unseen(edit self, jobs: Jobs) -> u32? {
   proved require jobs.is_laid_out() and @accounts_for_all(jobs, none)
-  proved require @knows_who_is_ready(jobs) and @is_gate_safe(jobs) and @parks_only_blocked(none)
+  proved require @knows_who_is_ready(jobs) and @parks_only_blocked(none)
   claim @accounts_for_all(jobs, result)
-  claim @knows_who_is_ready(jobs) and @is_gate_safe(jobs) and @parks_only_blocked(none)
-  claim if result is some(job) {
-    can_start(jobs, job, @ended)
-  } else {
-    @unseen == jobs.count() or @ended_below <= @gate
-  }
+  claim @knows_who_is_ready(jobs) and @parks_only_blocked(none)
+  claim if result is some(job) { can_start(jobs, job, @ended) } else { @unseen == jobs.count() }
 
-  while @unseen < jobs.count() and @ended_below > @gate {
+  while @unseen < jobs.count() {
     invariant @accounts_for_all(jobs, none)
 
     job = u32(@unseen)
@@ -201,8 +194,6 @@ inline fn State.next_unseen(edit self, jobs: Jobs) -> u32? {
       return job
     }
 
-    @set_gate(jobs, job)
-    if @ended_below <= @gate { return none }
     @unseen += 1
     @parking.park(job, spot)
   }
@@ -210,20 +201,9 @@ inline fn State.next_unseen(edit self, jobs: Jobs) -> u32? {
   none
 }
 
-// A job needs one of the depth before its own. If none of those has ended, then no later job can be
-// ready either, and there's no point in parking them all.
-fn State.set_gate(edit self, jobs: Jobs, job: u32) {
-  proved require jobs.have_true_depths() and @is_gate_safe(jobs) and job == @unseen
-  claim @is_gate_safe(jobs)
-
-  while jobs.depth_starts[@depth + 1] <= job { @depth += 1 }
-
-  @gate = jobs.start(jobs.depth_starts[@depth - 1])
-}
-
 // Finds the last of a job's first `count` waits that hasn't ended.
 inline fn State.blocked_at(self, jobs: Jobs, job: u32, count: Int) -> Spot? {
-  proved require jobs.wait_for_earlier() and job < jobs.count() and @shows_ends(jobs)
+  proved require jobs.wait_for_lower() and job < jobs.count() and @shows_ends(jobs)
   proved require are_met_from(jobs.waits_of(job), count, @ended)
   claim if result is some(spot) {
     is_last_wait(jobs.waits_of(job), spot, @ended) and not @ended.has(spot.place)

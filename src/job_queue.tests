@@ -1,7 +1,8 @@
 import random
 import ./dag { Dag }
 import ./merging
-import ./models { Sketch, dag_of, plan_of }
+import ./models { Sketch, dag_of, plan_of, shuffled }
+import ./plain_schedule { by_number }
 import ./rows { Rows }
 
 // Takes jobs and ends them in a random order, with about half of the results being 0.
@@ -34,7 +35,7 @@ fn expect_ready_jobs_given_out(jobs: Jobs, seed: u8) {
 
 test "it gives out the first job that's ready, if any is" (sketches: List<Sketch>, seed: u8) {
   steps = dag_of(sketches)
-  expect_ready_jobs_given_out(Jobs.of_steps(steps), seed)
+  expect_ready_jobs_given_out(Jobs.of_steps(steps, shuffled(steps, seed)), seed)
   plan = merging.merge(steps, 5, steps.critical_path(5)).plan
   expect_ready_jobs_given_out(Jobs.of_bundles(plan), seed)
 }
@@ -64,7 +65,8 @@ test "a job with many needs isn't looked through again and again" {
   for node in 2 * length - 2..needs.count() { needs.add(u32(node)) }
   needs.end_row()
 
-  jobs = Jobs.of_steps(Dag { costs: List.filled(needs.count(), 0), needs })
+  steps = Dag { costs: List.filled(needs.count(), 0), needs }
+  jobs = Jobs.of_steps(steps, by_number(steps))
   var queue = JobQueue(Frozen.of(jobs))
   late = queue.next() else panic("the first job needs nothing")
   while queue.next() is some(job) { queue.finish(job, [1]) }

@@ -9,45 +9,39 @@ import ./rows { Rows }
 import ./work
 
 // A step's *place* is its position in `steps`. Each job's places lie side by side, and the jobs are
-// sorted by depth, so that one seldom needs another that's just ahead of it.
+// numbered as they're written, since the first that's ready is the next to start.
 pub type Jobs {
   pub readonly steps: List<u32>,
-  pub readonly places: List<u32>,        // For each step, its place.
-  pub readonly depth_starts: List<u32>,  // The first job of each depth, and then the count.
-  by_place: Dag,                         // The steps' costs and needs, with places for numbers.
-  bundles: Bundles?,                     // Without these, each step is a job.
+  pub readonly places: List<u32>,  // For each step, its place.
+  by_place: Dag,                   // The steps' costs and needs, with places for numbers.
+  bundles: Bundles?,               // Without these, each step is a job.
 }
 
 // For each bundle, its first place, and those of the bundles that it waits for.
 type Bundles { starts: List<u32>, waits: Rows }
 
-pub fn Jobs.of_steps(graph: Dag) -> Jobs {
-  (depth_starts, steps) = graph.by_depth().into_parts()
-  lay_out(graph, steps, depth_starts, none)
+// `file_order` lists the steps as the graph file does, so a job may wait for a later one.
+pub fn Jobs.of_steps(graph: Dag, take file_order: List<u32>) -> Jobs {
+  claim result.steps == old file_order and every job: u32 { result.start_of(job) == job }
+
+  lay_out(graph, file_order, none)
 }
 
-pub fn Jobs.empty() -> Jobs { Jobs.of_steps(Dag { costs: [], needs: Rows.new() }) }
+pub fn Jobs.empty() -> Jobs { Jobs.of_steps(Dag { costs: [], needs: Rows.new() }, []) }
 
 pub fn Jobs.of_bundles(plan: Plan) -> Jobs {
   // Each job has the steps of the bundle that's written with its number.
   claim result.steps == plan.members.items
   claim every number, start in plan.members.bounds { result.start_of(number) == start }
 
-  (depth_starts, order) = plan.bundles.by_depth().into_parts()
-  job_of = rows.positions_in(order)
-  (starts, steps) = plan.members.picked(order, step => step).into_parts()
-  waits = plan.bundles.needs.picked(order, bundle => starts[job_of[bundle]])
-  lay_out(plan.steps, steps, depth_starts, Bundles { starts, waits })
+  var waits = plan.bundles.needs
+  waits.rename_items(plan.members.bounds)
+  lay_out(plan.steps, plan.members.items, Bundles { starts: plan.members.bounds, waits })
 }
 
-fn lay_out(
-  graph: Dag,
-  take steps: List<u32>,
-  take depth_starts: List<u32>,
-  take bundles: Bundles?,
-) -> Jobs {
+fn lay_out(graph: Dag, take steps: List<u32>, take bundles: Bundles?) -> Jobs {
   places = rows.positions_in(steps)
-  Jobs { by_place: graph.reordered(steps, places), steps, places, depth_starts, bundles }
+  Jobs { by_place: graph.reordered(steps, places), steps, places, bundles }
 }
 
 pub inline fn Jobs.count(self) -> Int {
@@ -114,7 +108,12 @@ pub fn Jobs.run(self, job: u32, edit values: Values) {
   for here in first..@start(job + 1) {
     var state = work.begin(@steps[here])
     for place in @by_place.needs.row(here) {
-      value = if place >= first { values.outputs[place - first] } else { values.inputs[input] }
+      value = if first <= place < here {
+        values.outputs[place - first]
+      } else {
+        values.inputs[input]
+      }
+
       state = work.take_in(state, value)
       input += 1
     }

@@ -1,6 +1,5 @@
 import ./merging
-import ./models { Sketch, dag_of, edges_of }
-import ./plain_schedule { by_number }
+import ./models { Sketch, dag_of, edges_of, shuffled }
 
 test "running the jobs in order gives each step's result" (sketches: List<Sketch>, slack: u8) {
   steps = dag_of(sketches)
@@ -25,10 +24,11 @@ fn Jobs.edges(self) -> List<(Int, Int)> {
 
 test "the jobs are the steps or the bundles, in order, and wait as those do" (
   sketches: List<Sketch>,
+  seed: u32,
 ) {
   steps = dag_of(sketches)
-  expect Jobs.of_steps(steps).steps == by_number(steps)
-  expect Jobs.of_steps(steps).edges() == edges_of(steps).sorted()
+  single = Jobs.of_steps(steps, shuffled(steps, seed))
+  expect single.steps == shuffled(steps, seed) and single.edges() == edges_of(steps).sorted()
 
   plan = merging.merge(steps, 20, steps.critical_path(20)).plan
   jobs = Jobs.of_bundles(plan)

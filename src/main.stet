@@ -220,14 +220,15 @@ fn run(options: Options) {
     }
   }
 
-  // The plan that's run is the one that was written.
-  claim before trial.compare(plan, _, _) {
-    any write_bundles(_, written, _) returned _ { identical(written, plan) }
+  // The plan that's run is the one that was written, and its steps go by the graph file's order.
+  claim before trial.compare(plan, file_order, _, _) {
+    (any write_bundles(_, written, _) returned _ { identical(written, plan) })
+      and any steps.parse(_, _) returned read { file_order == read.file_order() }
   }
 
   // The times that are reported are the ones that the comparison found.
   claim before report.of_trial(reported) {
-    any trial.compare(_, _, _) returned outcome { outcome == reported }
+    any trial.compare(_, _, _, _) returned outcome { outcome == reported }
   }
 
   // If the bundles go to standard output, nothing else does.
@@ -248,9 +249,9 @@ fn run(options: Options) {
   limit = (options.slack else usual_slack).limit(path)
     else fail stop(:cannot_start, "the slack is more than 2^60 nanoseconds")
   first = options.first.map(name => step_to_put_first(name.text(), build.names))
+  file_order = build.file_order()
   var chosen: Choice? = none
   var merged = if options.cores is some(count) {
-    file_order = build.file_order()
     (best, made) =
       choice.choose(take build.dag, file_order, options.handoff, count, options.slack, first)
     chosen = made
@@ -273,6 +274,7 @@ fn run(options: Options) {
 
   outcome = trial.compare(
     take merged.plan,
+    file_order,
     options.threads else cores.count(),
     options.runs,
   ) catch e {

@@ -43,6 +43,13 @@ pub fn random_dag(seed: u32, size: Size, unit: Int = 1) -> Dag {
   Dag { costs: List.filled_by(size, _ => unit * rng.below(top_cost)), needs }
 }
 
+// The steps in any order that a graph file might list them in.
+pub fn shuffled(steps: Dag, seed: u32) -> List<u32> {
+  var rng = random.new(seed), order = List.filled_by(steps.size(), step => u32(step))
+  rng.shuffle(edit order)
+  order
+}
+
 // The lines of a graph file, in which each step is named by its number.
 pub fn graph_lines(steps: Dag) -> List<Text> {
   List.filled_by(

@@ -21,8 +21,14 @@ pub data Trial {
 
 pub data Mismatch { step: Int }
 
-// Fails if any run gives a step a different result than one thread does.
-pub fn compare(take plan: Plan, threads: Threads, repeats: Repeats) -> Trial {
+// Fails if any run gives a step a different result than one thread does. `file_order` lists the
+// steps as the graph file does.
+pub fn compare(
+  take plan: Plan,
+  take file_order: List<u32>,
+  threads: Threads,
+  repeats: Repeats,
+) -> Trial {
   claim if succeeds {
     pool.run.calls.size == 2 * repeats and every pool.run(jobs, _) returned finished {
       agrees(finished.results, jobs.steps, work.run_in_order((old plan).steps))
@@ -38,8 +44,10 @@ pub fn compare(take plan: Plan, threads: Threads, repeats: Repeats) -> Trial {
   }
 
   claim if succeeds {
-    any Jobs.of_steps(laid_out) returned jobs {
-      identical(laid_out, (old plan).steps) and is_best_of(repeats, jobs, result.unbundled.time)
+    any Jobs.of_steps(laid_out, order) returned jobs {
+      identical(laid_out, (old plan).steps)
+        and order == old file_order
+        and is_best_of(repeats, jobs, result.unbundled.time)
     }
   }
 
@@ -48,7 +56,7 @@ pub fn compare(take plan: Plan, threads: Threads, repeats: Repeats) -> Trial {
   plain_time = Clock.monotonic() - start
 
   bundles = Frozen.of(Jobs.of_bundles(plan))
-  single_steps = Frozen.of(Jobs.of_steps(plan.into_steps()))
+  single_steps = Frozen.of(Jobs.of_steps(plan.into_steps(), file_order))
   var unbundled = time_run(single_steps, threads, expected)
   var bundled = time_run(bundles, threads, expected)
 

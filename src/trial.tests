@@ -9,7 +9,7 @@ fn plan_with(cost: Int) -> Plan {
 }
 
 test "it counts the handoffs of one run of each version" {
-  trial = compare(plan_with(2), 2, 3)
+  trial = compare(plan_with(2), [2, 0, 1], 2, 3)
   expect trial.unbundled.handoffs == 3 and trial.bundled.handoffs == 2
 }
 
@@ -29,15 +29,17 @@ type Turns = List<(u8, u8)> where 1 <= it.size <= 5
 
 test "each version's time in the report is the shortest of its own" (plain: u8, turns: Turns) {
   will_take([plain] + turns.flat_map(((steps, bundles)) => [steps, bundles]))
-  text = report.of_trial(compare(plan_with(2), 2, turns.size))
+  text = report.of_trial(compare(plan_with(2), [2, 0, 1], 2, turns.size))
   (steps, bundles) = (turns.map(turn => turn.0).sorted()[0], turns.map(turn => turn.1).sorted()[0])
   expect text.lines()[2].words().list() == ["time", "(ms)", "{steps}.000", "{bundles}.000"]
   expect text.contains("no pool took {plain}.000 ms")
 }
 
 test "the checksum depends on the graph, and not on the threads" {
-  expect compare(plan_with(2), 1, 1).checksum == compare(plan_with(2), 3, 1).checksum
-  expect compare(plan_with(2), 1, 1).checksum != compare(plan_with(5), 1, 1).checksum
+  expect compare(plan_with(2), [2, 0, 1], 1, 1).checksum
+    == compare(plan_with(2), [2, 0, 1], 3, 1).checksum
+  expect compare(plan_with(2), [2, 0, 1], 1, 1).checksum
+    != compare(plan_with(5), [2, 0, 1], 1, 1).checksum
 }
 
 test "a run with a wrong result is caught" {

@@ -16,6 +16,7 @@ spec fn State.times_held(self, job: u32) -> Int {
 
 spec fn State.knows_who_is_ready(self, jobs: Jobs) -> Bool {
   @shows_ends(jobs)
+    and is_heap(@ready.items(), is_earlier)
     and (every job in @ready.items() { can_start(jobs, job, @ended) })
     and every job in 0..@parking.spots.size {
       if @parking.spots[job] is some(spot) { is_last_wait(jobs.waits_of(job), spot, @ended) }
@@ -25,7 +26,7 @@ spec fn State.knows_who_is_ready(self, jobs: Jobs) -> Bool {
 // A job's first result is there exactly if the job has ended, whatever that result is.
 spec fn State.shows_ends(self, jobs: Jobs) -> Bool {
   every place: u32 {
-    if jobs.starts_one_below(place, jobs.count()) { @has_result(place) == @ended.has(place) }
+    if jobs.is_start(place) { @has_result(place) == @ended.has(place) }
   }
 }
 
@@ -48,13 +49,6 @@ spec fn State.parks_only_blocked(self, releasing: u32?) -> Bool {
   }
 }
 
-spec fn State.is_gate_safe(self, jobs: Jobs) -> Bool {
-  @ended_below >= 0
-    and (every place in @ended { place < @ended_below })
-    and (@gate < 0 or jobs.all_wait_past(@unseen, @gate))
-    and (@depth == 0 or (jobs.depth_starts.get(@depth) is some(first) and first <= @unseen))
-}
-
 // The queue can't get stuck: if it has nothing to give and no job is running, then all have run.
 pub proof fn never_stalls(queue: JobQueue, job: u32) {
   require holds_none_back(queue.jobs, queue.given(), queue.ended())
@@ -63,14 +57,19 @@ pub proof fn never_stalls(queue: JobQueue, job: u32) {
   }
 
   require job < queue.jobs.count()
-  decreases job
+  decreases queue.jobs.rank(job)
   claim queue.given().has(job)
 
-  prove every earlier in 0..Int(job) { queue.given().has(u32(earlier)) } by {
-    never_stalls(queue, u32(earlier))
+  jobs = queue.jobs
+  prove every other: u32 {
+    if other < jobs.count() and jobs.rank(other) < jobs.rank(job) { queue.given().has(other) }
+  } by {
+    if other < jobs.count() and jobs.rank(other) < jobs.rank(job) { never_stalls(queue, other) }
   }
 
-  prove every earlier in 0..Int(job) {
-    any place in queue.ended() { place == queue.jobs.start_of(earlier) }
+  prove every other: u32 {
+    if other < jobs.count() and jobs.rank(other) < jobs.rank(job) {
+      any place in queue.ended() { place == jobs.start_of(other) }
+    }
   }
 }

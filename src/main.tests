@@ -777,6 +777,49 @@ test "any step's name can be given, however odd" with scenarios {
   })
 }
 
+test "with --cores, a move may make the build slower than the steps in the file's order"
+    with scenarios {
+  with_tool(() => {
+    write_file("graph", "long 3000000\na 1000000\nb 1000000\nmenu 1000000 a b\n")
+    stdout = """
+                                steps    bundles
+      jobs                          4          4
+      dependencies                  2          2
+      critical path (ns)    3,001,000  3,001,000
+      longest allowed (ns)             3,001,000
+
+      merged along an edge             0
+      merged with a sibling            0
+      refused: could close a circle    0
+      refused: could exceed the slack  0
+
+      cores: 2      jobs  build time (ns)
+      steps            4        4,002,000
+      slack 0%         4        4,002,000
+      slack 10%        4        4,002,000
+      slack 30%        4        4,002,000
+      slack 100%       4        4,002,000
+      slack 300%       4        4,002,000
+      slack 1000%      4        4,002,000
+      slack 3000%      4        4,002,000
+      slack 10000%     4        4,002,000
+      Chose steps.
+
+      """
+    expect run_command("graph out --no-run --cores 2 --first menu") == CommandResult { stdout }
+  })
+}
+
+test "--cores chooses the plan that's quickest once it's moved" with scenarios {
+  graph = "a 200\nb 600\nc 600\nd 200\ne 800 c d\nf 900 e\n"
+  with_tool(() => {
+    result = piped(graph, "--no-run --cores 2 --first a")
+    expect result.stdout == "0 cost 800 after steps a b\n1 cost 2500 after steps c d e f\n"
+    expect result.stderr.ends_with("Chose slack 10%.\n")
+    expect reported_time(result.stderr, "slack 10%") == 2600
+  })
+}
+
 test "if a move changes the winner's build time, the report has the new one" with scenarios {
   with_tool(() => {
     for (graph, name, before, after) in [

@@ -202,6 +202,9 @@ fn run(options: Options) {
     }
   }
 
+  // Whatever is chosen is written, so the choice is never a reason to refuse.
+  claim after choice.choose(_, _, _, _, _, _) returned _ { write_bundles called }
+
   claim before choice.choose(_, file_order, _, _, _, _) {
     any steps.parse(_, _) returned read { file_order == read.file_order() }
   }

@@ -2,7 +2,7 @@
 import random
 import server/scenarios { CommandResult, check_all_or_nothing, read_file, run_command, write_file }
 import ./dag { Dag }
-import ./models { edges_of, graph_lines, longest_chain, random_dag }
+import ./models { edges_of, graph_lines, longest_chain, random_dag, shuffled }
 import ./plain_moving
 import ./plain_schedule { by_number, estimate }
 import ./rows { Rows }
@@ -930,6 +930,45 @@ test "with --cores, --first only departs from that to keep the rules of the choi
     expect (result.stdout == report) == (time == time_of(unmoved, count))
     if winner != "steps" {
       expect planned("--{winner} --no-run --first {step}").1 == file
+    }
+  })
+}
+
+// The steps as bundles, numbered as they start, with `step`'s then moved to the top.
+fn moved_steps(steps: Dag, file_order: [u32], step: Int, count: Int) -> Dag {
+  starts = estimate(steps, file_order, 20, count).0
+  order = file_order.sorted_by(each => starts[each])
+  number_of = rows.positions_in(order)
+  plain_moving.moved(steps.renumbered(order, number_of), number_of[step]).1
+}
+
+test "adding --cores to --first never causes a refusal or a slower build" (
+  seed: u32,
+  size: u8,
+  percent: u8?,
+) with scenarios {
+  steps = random_dag(seed, 1 + size % 20)
+  var rng = random.new(seed)
+  (count, step, file_order) = (2 + rng.below(2), rng.below(steps.size()), shuffled(steps, seed))
+  most = if percent is some(amount) { "--slack {amount}% --no-run" } else { "--no-run" }
+  unmerged = moved_steps(steps, file_order, step, count)
+  own_time = estimate(unmerged, by_number(unmerged), 20, count).1
+  with_tool(() => {
+    lines = graph_lines(steps)
+    write_file("graph", file_order.map(each => lines[each]).join("\n"))
+    (report, file) = planned("{most} --first {step} --cores {count}")
+    winner = (report.cut_text("Chose ").1 else panic("there's no winner")).trim_suffix(".\n")
+    time = time_of(file, count)
+    expect reported_time(report, winner) == time and reported_time(report, "steps") == own_time
+    expect time <= own_time and time <= time_of(planned("{most} --first {step}").1, count)
+    if winner == "steps" { expect bundles_in(file) == unmerged }
+
+    // Each row has the time of what its slack writes with the same --first.
+    for row in report.lines().filter(line => line.starts_with("slack ")) {
+      name = row.cut_text("  ").0
+      own_file = planned("--{name} --no-run --first {step}").1
+      expect reported_time(report, name) == time_of(own_file, count)
+      expect time <= time_of(own_file, count) and (name != winner or own_file == file)
     }
   })
 }

@@ -1,16 +1,7 @@
 # Notes
 
 ## Open questions
-**What should `--first` do with `--cores`, when the move changes the build time?** Bundles start by
-number, so it often does. The ticket for `--first` says that it works with every option and leaves
-the report alone, but the report would then break rule 10. For now rule 10 wins, in just these
-cases:
-- If the time changes, the winner's row has the time of the bundles that are written, and a line
-  after the choice gives the old one. The other rows are still for plans that haven't been moved.
-- If the moved bundles would be slower than the steps, or than those that the same options give
-  without `--cores`, the command exits with 2, gives both times and writes nothing.
-
-If rule 10 is only meant for the bundles before they move, both of these can go.
+None.
 
 ## Rules that must always hold
 1. Every step is in exactly one bundle.
@@ -27,13 +18,16 @@ If rule 10 is only meant for the bundles before they move, both of these can go.
    there.
 9. Each version's reported time is the best of its own runs.
 10. With `--cores`, the bundles written have the build time reported for the winner. That's never
-    longer than the steps' own, or than that of the bundles I'd get without `--cores`.
-11. Giving the chosen slack as `--slack`, without `--cores`, writes the very same bundles.
+    longer than the steps' own, or than that of the bundles I'd get without `--cores`. With
+    `--first`, all of those are as moved.
+11. Giving the chosen slack as `--slack`, without `--cores` but with the same `--first`, writes the
+    very same bundles.
 12. With `--first`, every bundle above the named step's is one that it waits for, directly or
     through others.
 13. Moving a bundle never changes which steps it holds, or which bundles it waits for.
 14. No merge holds up a step that nothing needs by more than 200 handoffs.
 15. No run starts a job while an earlier one is ready and waiting.
+16. Adding `--cores` to `--first` never causes a refusal or a slower estimated build.
 
 ## Other rules
 - In the estimate of the critical path, a bundle takes one handoff plus its steps' costs. It starts
@@ -93,7 +87,9 @@ If rule 10 is only meant for the bundles before they move, both of these can go.
   and at most twice the memory of one try.
 - `--first` moves the named step's bundle, and all that it waits for, to the top. Those that move
   keep their order, and so do the rest. All are numbered afresh from 0, and list their waits in
-  rising order. It comes after merging and after the choice, and neither takes any notice of it.
+  rising order. It comes after merging, which takes no notice of it.
+- With `--first` and `--cores`, every plan that's tried is moved, and then estimated. The unmerged
+  steps are numbered as above before they're moved. Ties go the same way as without `--first`.
 - The name after `--first` has to match a step's byte for byte, and may begin with a dash. Any other
   gives exit code 2 and writes nothing, but a mistake in the graph is reported first.
 - With `--first`, a million steps take little longer.

@@ -2,7 +2,6 @@
 import ./dag { Dag, Handoff }
 import ./merging { Merged, Proposal }
 import ./moving
-import ./plan { Plan }
 import ./rows
 import ./schedule { Cores, Schedule }
 import ./slack { Slack, usual_slack }
@@ -13,23 +12,15 @@ const percents_to_try = [0, 10, 30, 100, 300, 1000, 3000, 10_000]
 pub data Candidate { slack: Slack?, jobs: Size, build_time: Int }
 
 // `winner` is a position in `tried`.
-pub data Choice {
-  cores: Cores,
-  tried: List<Candidate>,
-  winner: Size,
-  usual_time: Int,                // That of the bundles that would be written with no choice.
-  time_before_move: Int? = none,  // The winner's, if moving its bundles has changed it.
-}
-
-// Moved bundles would take `time`, where the steps or the usual bundles take only `most`.
-pub data Slower { time: Int, most: Int, than_steps: Bool }
+pub data Choice { cores: Cores, tried: List<Candidate>, winner: Size }
 
 // A slack, and the longest path that it allows.
 data Allowance { slack: Slack, limit: Int }
 
 // Returns the winner's plan. `file_order` lists the steps as the graph file does, and `most` is the
 // most slack that's allowed, which mustn't be too large to have a limit. `first` is a step whose
-// bundle is going to be moved to the top. It only affects `usual_time`.
+// bundle is going to be moved to the top. Each plan is judged as it would be after that move, but
+// the winner's is returned as it is before.
 pub fn choose(
   take steps: Dag,
   file_order: [u32],
@@ -46,18 +37,20 @@ pub fn choose(
   claim choice.cores == cores and is_best(choice.tried, choice.winner)
 
   // Each row has the figures of the plan that it names, so no loser was quicker than it seems.
-  spec own_time = schedule_steps(given, file_order, handoff, cores).build_time
+  spec as_written = schedule_steps(given, file_order, handoff, cores)
   claim every row in choice.tried {
     if row.slack is some(slack) {
-      slack.limit(own_path) is some(limit)
-        and row.describes(merging.propose(given, handoff, limit).bundles, handoff, cores)
+      slack.limit(own_path) is some(limit) and {
+        made = merging.propose(given, handoff, limit)
+        row.describes(made.bundles, made.bundle_of, first, handoff, cores)
+      }
     } else {
-      row.jobs == given.size() and row.build_time == own_time
+      row.describes_steps(given, as_written, first, handoff, cores)
     }
   }
 
   // The plan is the winner's, and it's just what the winner's slack would give by itself.
-  claim choice.tried[choice.winner].describes(plan.bundles, handoff, cores)
+  claim choice.tried[choice.winner].describes(plan.bundles, plan.bundle_of, first, handoff, cores)
   claim if choice.tried[choice.winner].slack is some(slack) {
     slack.limit(own_path) == plan.limit
       and if merging.merge(given, handoff, plan.limit) returns same { identical(result.0, same) }
@@ -69,43 +62,31 @@ pub fn choose(
   claim if most is some(slack) { slack.limit(own_path) is some(limit) and plan.limit <= limit }
 
   // Choosing never does harm: the plan is as quick as the steps, and as merging without a choice.
-  spec time = schedule.of(plan.bundles, handoff, cores).build_time
-  claim time <= own_time
+  spec time = choice.tried[choice.winner].build_time
+  claim choice.tried[0].slack is none and time <= choice.tried[0].build_time
   claim (most else usual_slack).limit(own_path) is some(limit)
     and if merging.merge(given, handoff, limit) returns usual {
-      time <= schedule.of(usual.plan.bundles, handoff, cores).build_time
-    }
-
-  // `retime` has the right times to hold a moved plan to.
-  claim choice.tried[0].build_time == own_time and choice.time_before_move is none
-  claim (most else usual_slack).limit(own_path) is some(limit)
-    and if merging.merge(given, handoff, limit) returns usual {
-      is_final_time(
-        choice.usual_time, usual.plan.bundles, usual.plan.bundle_of, first, handoff, cores,
-      )
+      any row in choice.tried {
+        row.describes(usual.plan.bundles, usual.plan.bundle_of, first, handoff, cores)
+          and time <= row.build_time
+      }
     }
 
   path = steps.critical_path(handoff)
   alone = schedule_steps(steps, file_order, handoff, cores)
-  var tried: List<Candidate> = [
-    Candidate { slack: none, jobs: steps.size(), build_time: alone.build_time },
-  ]
+  var tried: List<Candidate> = [try_steps(steps, alone, first, handoff, cores)]
 
   // Only the best bundles so far are kept, since each try's may be as large as the graph.
-  var winner: Size = 0, best: Proposal? = none, limit = path, usual_time = 0
+  var winner: Size = 0, best: Proposal? = none, limit = path
   to_try = allowances(path, most)
   for done, allowed in to_try {
     invariant tried.size == done + 1 and is_best(tried, winner)
     invariant tried[0].slack is none
-      and tried[0].jobs == steps.size()
-      and tried[0].build_time == alone.build_time
+      and tried[0].describes_steps(steps, alone, first, handoff, cores)
     invariant every at in 0..done {
+      made = merging.propose(steps, handoff, to_try[at].limit)
       tried[at + 1].slack == to_try[at].slack
-        and tried[at + 1].describes(
-          merging.propose(steps, handoff, to_try[at].limit).bundles,
-          handoff,
-          cores,
-        )
+        and tried[at + 1].describes(made.bundles, made.bundle_of, first, handoff, cores)
     }
 
     invariant if best is some(proposal) {
@@ -116,19 +97,8 @@ pub fn choose(
       winner == 0 and limit == path
     }
 
-    invariant every at in 0..done {
-      if to_try[at].slack == (most else usual_slack) {
-        usual = merging.propose(steps, handoff, to_try[at].limit)
-        is_final_time(usual_time, usual.bundles, usual.bundle_of, first, handoff, cores)
-      }
-    }
-
     proposal = merging.propose(steps, handoff, allowed.limit)
-    build_time = schedule.of(proposal.bundles, handoff, cores).build_time
-    if allowed.slack == (most else usual_slack) {
-      usual_time = final_time(proposal, build_time, first, handoff, cores)
-    }
-
+    build_time = final_time(proposal, first, handoff, cores)
     candidate = Candidate { slack: allowed.slack, jobs: proposal.bundles.size(), build_time }
     if candidate.beats(tried[winner]) {
       (winner, limit) = (tried.size, allowed.limit)
@@ -139,7 +109,7 @@ pub fn choose(
   }
 
   chosen = best else unmerged(steps, alone, handoff, cores)
-  (chosen.checked(steps, handoff, limit), Choice { cores, tried, winner, usual_time })
+  (chosen.checked(steps, handoff, limit), Choice { cores, tried, winner })
 }
 
 // Whether some bundles have this build time, once any step has been put first.
@@ -161,48 +131,31 @@ spec fn is_final_time(
   }
 }
 
-// `unmoved_time` saves estimating again if there's nothing to move.
-fn final_time(
-  proposal: Proposal,
-  unmoved_time: Int,
-  first: u32?,
-  handoff: Handoff,
-  cores: Cores,
-) -> Int {
-  proved require unmoved_time == schedule.of(proposal.bundles, handoff, cores).build_time
+fn final_time(proposal: Proposal, first: u32?, handoff: Handoff, cores: Cores) -> Int {
   claim is_final_time(result, proposal.bundles, proposal.bundle_of, first, handoff, cores)
 
-  step = first else return unmoved_time
+  step = first else return schedule.of(proposal.bundles, handoff, cores).build_time
   moved = moving.to_top(proposal.bundles, proposal.bundle_of[step])
   schedule.of(moved.bundles, handoff, cores).build_time
 }
 
-// Bundles start by number, so moving them can change their build time. This gives the winner the
-// time of its `moved` plan, and fails if choosing that plan would now do harm.
-pub fn Choice.retime(edit self, moved: Plan) {
-  require @winner < @tried.size
-  spec new_time = schedule.of(moved.bundles, moved.handoff, old @cores).build_time
-  claim succeeds == (new_time <= (old @tried)[0].build_time and new_time <= old @usual_time)
-  claim if succeeds { @is_retimed(old self, new_time) }
+// The steps only have to be made into bundles if one of those is going to be moved.
+fn try_steps(
+  steps: Dag,
+  alone: Schedule,
+  first: u32?,
+  handoff: Handoff,
+  cores: Cores,
+) -> Candidate {
+  claim result.slack is none and result.describes_steps(steps, alone, first, handoff, cores)
 
-  time = schedule.of(moved.bundles, moved.handoff, @cores).build_time
-  own_time = @tried[0].build_time
-  if time > own_time { fail Slower { time, most: own_time, than_steps: true } }
-  if time > @usual_time { fail Slower { time, most: @usual_time, than_steps: false } }
+  if first is none {
+    return Candidate { slack: none, jobs: steps.size(), build_time: alone.build_time }
+  }
 
-  edit row = @tried[@winner]
-  if time != row.build_time { @time_before_move = replace(edit row.build_time, time) }
-}
-
-// Whether this is `before` with `time` for the winner's, and just the same if it had that already.
-pub spec fn Choice.is_retimed(self, before: Choice, time: Int) -> Bool {
-  row = before.tried.get(before.winner) else return false
-  if row.build_time == time { return self == before }
-  self == Choice { ..before, tried: @tried, time_before_move: row.build_time }
-    and @tried.size == before.tried.size
-    and every at, other in before.tried {
-      @tried[at] == if at == @winner { Candidate { ..row, build_time: time } } else { other }
-    }
+  own = merging.unmerged(steps, alone.order)
+  build_time = final_time(own, first, handoff, cores)
+  Candidate { slack: none, jobs: own.bundles.size(), build_time }
 }
 
 // The shortest build time wins. A tie goes to the fewest jobs, and then to the one tried first.
@@ -215,8 +168,32 @@ spec fn is_best(tried: [Candidate], winner: Int) -> Bool {
   }
 }
 
-pub spec fn Candidate.describes(self, bundles: Dag, handoff: Handoff, cores: Cores) -> Bool {
-  @jobs == bundles.size() and @build_time == schedule.of(bundles, handoff, cores).build_time
+spec fn Candidate.describes(
+  self,
+  bundles: Dag,
+  bundle_of: [u32],
+  first: u32?,
+  handoff: Handoff,
+  cores: Cores,
+) -> Bool {
+  @jobs == bundles.size() and is_final_time(@build_time, bundles, bundle_of, first, handoff, cores)
+}
+
+// `alone` is the steps' own schedule.
+spec fn Candidate.describes_steps(
+  self,
+  steps: Dag,
+  alone: Schedule,
+  first: u32?,
+  handoff: Handoff,
+  cores: Cores,
+) -> Bool {
+  if first is none {
+    return @jobs == steps.size() and @build_time == alone.build_time
+  }
+
+  own = merging.unmerged(steps, alone.order)
+  @describes(own.bundles, own.bundle_of, first, handoff, cores)
 }
 
 fn Candidate.beats(self, other: Candidate) -> Bool {
@@ -252,6 +229,7 @@ fn schedule_steps(steps: Dag, file_order: [u32], handoff: Handoff, cores: Cores)
 
 // Bundles go by number, so if they're numbered as the steps start, each starts when its step did.
 fn unmerged(steps: Dag, alone: Schedule, handoff: Handoff, cores: Cores) -> Proposal {
+  claim identical(result, merging.unmerged(steps, alone.order))
   claim result.bundles.size() == alone.order.size
   claim schedule.of(result.bundles, handoff, cores).build_time == alone.build_time
 

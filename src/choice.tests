@@ -1,7 +1,8 @@
 import random
 import ./dag { max_time }
-import ./models { random_dag }
+import ./models { random_dag, shuffled }
 import ./plain_moving
+import ./plan { Plan }
 import ./plain_schedule { by_number, estimate }
 import ./sweep { Tally }
 
@@ -57,8 +58,7 @@ test "it tries each slack as merging alone would, and keeps the first of the bes
     .filled_by(expected.size, at => at)
     .sorted_by(at => (expected[at].build_time, expected[at].jobs, at))[0]
   (merged, choice) = choose(steps, file_order, handoff, cores, most)
-  usual = expected.first_where(row => row.slack == (most else usual_slack)) else panic("not tried")
-  expect choice == Choice { cores, tried: expected, winner, usual_time: usual.build_time }
+  expect choice == Choice { cores, tried: expected, winner }
 
   plan = merged.plan
   expect estimate(plan.bundles, by_number(plan.bundles), handoff, cores).1
@@ -98,7 +98,7 @@ fn time_with_first(plan: Plan, step: u32, cores: Cores) -> Int {
 }
 
 // Few moves change the time, so this tries every step of a graph.
-test "a moved winner gets its new time, unless the steps or the usual bundles are now quicker" (
+test "with a step first, each plan is estimated as it's moved, and the first of the best is kept" (
   seed: u32,
   size: u8,
   percent: u8?,
@@ -107,24 +107,23 @@ test "a moved winner gets its new time, unless the steps or the usual bundles ar
   steps = random_dag(seed, size % 12)
   (handoff, cores) = (1 + rng.below(4).pow(3), 2 + rng.below(2))
   most = percent.map(amount => Slack { amount, is_percent: true })
-  limit = (most else usual_slack).limit(steps.critical_path(handoff)) else panic("no limit")
-  usual = merging.merge(steps, handoff, limit).plan
-  own_time = estimate(steps, by_number(steps), handoff, cores).1
-  (best, unmoved) = choose(steps, by_number(steps), handoff, cores, most)
+  (path, file_order) = (steps.critical_path(handoff), shuffled(steps, seed))
+  starts = estimate(steps, file_order, handoff, cores).0
+  own = merging.unmerged(steps, file_order.sorted_by(step => starts[step]))
+  var plans: List<(Slack?, Merged)> = [(none, own.checked(steps, handoff, path))]
+  for allowed in allowances(path, most) {
+    plans.push((allowed.slack, merging.merge(steps, handoff, allowed.limit)))
+  }
+
   for step in by_number(steps) {
-    var (merged, choice) = choose(steps, by_number(steps), handoff, cores, most, step)
-    var expected = Choice { ..unmoved, usual_time: time_with_first(usual, step, cores) }
-    expect merged == best and choice == expected
+    tried = plans.map(((slack, merged)) => Candidate {
+      slack,
+      jobs: merged.plan.bundles.size(),
+      build_time: time_with_first(merged.plan, step, cores),
+    })
 
-    (moved, time) = (moving.with_first(best.plan, step), time_with_first(best.plan, step, cores))
-    if time > min(own_time, expected.usual_time) {
-      expect choice.retime(moved) fails Slower { .. }
-    } else {
-      choice.retime(moved)
-      before = replace(edit expected.tried[unmoved.winner].build_time, time)
-      if before != time { expected.time_before_move = before }
-    }
-
-    expect choice == expected
+    winner = tried.find_min_by(row => (row.build_time, row.jobs)) else panic("nothing was tried")
+    expect choose(steps, file_order, handoff, cores, most, step)
+      == (plans[winner].1, Choice { cores, tried, winner })
   }
 }

@@ -3,7 +3,7 @@ import cli
 import cores
 import io
 import system
-import ./choice { Choice, Slower }
+import ./choice { Choice }
 import ./dag { Handoff, max_time }
 import ./merging
 import ./moving
@@ -82,15 +82,6 @@ fn read_steps(options: Options) -> Steps {
 fn step_to_put_first(name: Str, names: Names) -> u32 {
   names.find(system.raw_name_bytes(name))
     else fail stop(:cannot_start, "--first: there is no step named {name}")
-}
-
-fn too_slow(slower: Slower) -> Stop {
-  rival = if slower.than_steps { "the unmerged steps take" } else { "without --cores it takes" }
-  stop(
-    :cannot_start,
-    "with --first, the chosen build would take {slower.time.with_commas()} ns, and {rival} "
-      + "{slower.most.with_commas()}: leave out --first or --cores",
-  )
 }
 
 fn write_bundles(to: Path, plan: Plan, names: Names) {
@@ -187,19 +178,9 @@ fn run(options: Options) {
     }
   }
 
-  // With --cores as well, it's still as quick as the steps, and as the usual plan once that's
-  // moved.
-  claim before write_bundles(_, plan, _) {
-    if options.cores is some(count) and options.first is not none {
-      time = schedule.of(plan.bundles, options.handoff, count).build_time
-      any choice.choose(_, _, _, _, _, first) returned chosen {
-        time <= chosen.1.tried[0].build_time
-          and time <= chosen.1.usual_time
-          and any moving.with_first(_, step) returned moved {
-            first == step and identical(moved, plan)
-          }
-      }
-    }
+  // With both, the plans were judged as they'd be with that same step first.
+  claim before moving.with_first(_, step) {
+    options.cores is none or any choice.choose(_, _, _, _, _, first) returned _ { first == step }
   }
 
   // Whatever is chosen is written, so the choice is never a reason to refuse.
@@ -210,16 +191,13 @@ fn run(options: Options) {
   }
 
   // The choice that's reported is the one that was made, and its winner has the written plan's
-  // time.
+  // time, even after a move. So all that `choose` claims of that time is true of what's written.
   claim before report.of_choice(reported) {
     any choice.choose(_, _, _, count, _, _) returned chosen {
-      (options.first is not none or chosen.1 == reported)
-        and any write_bundles(_, plan, _) returned _ {
-          reported.is_retimed(
-            chosen.1,
-            schedule.of(plan.bundles, options.handoff, count).build_time,
-          )
-        }
+      chosen.1 == reported and any write_bundles(_, plan, _) returned _ {
+        reported.tried[reported.winner].build_time
+          == schedule.of(plan.bundles, options.handoff, count).build_time
+      }
     }
   }
 
@@ -263,12 +241,7 @@ fn run(options: Options) {
     merging.merge(take build.dag, options.handoff, limit)
   }
 
-  if first is some(step) {
-    merged.plan = moving.with_first(take merged.plan, step)
-    if edit chosen is some(made) {
-      made.retime(merged.plan) catch e { fail too_slow(e) }
-    }
-  }
+  if first is some(step) { merged.plan = moving.with_first(take merged.plan, step) }
 
   write_bundles(options.bundles.path(), merged.plan, build.names)
   tries = if chosen is some(made) { "\n{report.of_choice(made)}" } else { "" }

@@ -820,41 +820,29 @@ test "--cores chooses the plan that's quickest once it's moved" with scenarios {
   })
 }
 
-test "if a move changes the winner's build time, the report has the new one" with scenarios {
+test "if a move changes a plan's build time, its row has the new one" with scenarios {
   with_tool(() => {
-    for (graph, name, before, after) in [
-      ("a 100\nb 400 a\nc 500\nd 500 a\n", "b", "1,100", 1200),
-      ("a 300\nb 800\nc 600 a\nd 100 a\ne 700\n", "e", "1,600", 1500),
+    for (graph, name, time) in [
+      ("a 100\nb 400 a\nc 500\nd 500 a\n", "b", 1200),
+      ("a 300\nb 800\nc 600 a\nd 100 a\ne 700\n", "e", 1500),
     ] {
       result = piped(graph, "--cores 2 --no-run --first {name}")
-      expect reported_time(result.stderr, "slack 0%") == after
-      expect result.stderr.ends_with(
-        "Chose slack 0%.\nIts build time was {before} ns before --first moved its bundles.\n"
-      )
+      expect reported_time(result.stderr, "slack 0%") == time
+      expect result.stderr.lines().last() is some(last) and last.starts_with("Chose ")
     }
   })
 }
 
-test "a move is refused if --cores would then do harm" with scenarios {
+test "the plan that's quickest before a move needn't be the one that's chosen" with scenarios {
   with_tool(() => {
-    for (graph, name, times) in [
-      ("a 400\nb 500\nc 300\n", "c", "1,000 ns, and the unmerged steps take 900"),
-      (
-        "a 900\nb 200\nc 200 b\nd 200 c\ne 900 c\n",
-        "d",
-        "1,800 ns, and without --cores it takes 1,600",
-      ),
-      // Here the winner's time stays, but the move makes the usual bundles quicker.
-      (
-        "a 100\nb 400 a\nc 700 a\nd 900\ne 800\n",
-        "e",
-        "1,800 ns, and without --cores it takes 1,700",
-      ),
+    for (graph, name, winner, time) in [
+      ("a 400\nb 500\nc 300\n", "c", "slack 0%", 900),
+      ("a 900\nb 200\nc 200 b\nd 200 c\ne 900 c\n", "d", "slack 10%", 1600),
+      // Here the move makes the usual bundles quicker.
+      ("a 100\nb 400 a\nc 700 a\nd 900\ne 800\n", "e", "slack 0%", 1700),
     ] {
-      write_file("graph", graph)
-      message = "with --first, the chosen build would take {times}: leave out --first or --cores"
-      expect run_command("graph out --handoff 100 --cores 2 --first {name}") == refusal(2, message)
-      expect read_file("out") == "old"
+      report = piped(graph, "--cores 2 --no-run --first {name}").stderr
+      expect report.ends_with("Chose {winner}.\n") and reported_time(report, winner) == time
     }
   })
 }
@@ -898,40 +886,6 @@ test "--first changes only the order and the numbers, and not the report or the 
 fn time_of(file: Str, count: Int) -> Int {
   bundles = bundles_in(file)
   estimate(bundles, by_number(bundles), 20, count).1
-}
-
-test "with --cores, --first only departs from that to keep the rules of the choice" (
-  seed: u32,
-  size: u8,
-  percent: u8?,
-) with scenarios {
-  steps = random_dag(seed, 1 + size % 20)
-  var rng = random.new(seed)
-  (count, step) = (2 + rng.below(2), rng.below(steps.size()))
-  most = if percent is some(amount) { "--slack {amount}% --no-run" } else { "--no-run" }
-  with_tool(() => {
-    write_shuffled(steps, edit rng)
-    (report, unmoved) = planned("{most} --cores {count}")
-    winner = (report.cut_text("Chose ").1 else panic("there's no winner")).trim_suffix(".\n")
-    file = moved_file(unmoved, step)
-    time = time_of(file, count)
-    own_time = reported_time(report, "steps") else panic("the steps have no time")
-    usual_time = time_of(planned("{most} --first {step}").1, count)
-
-    write_file("out", "old")
-    result = run_command("graph out --handoff 20 {most} --cores {count} --first {step}")
-    if time > own_time or time > usual_time {
-      expect result.exit_code == 2 and result.stdout == "" and read_file("out") == "old"
-      return
-    }
-
-    expect result.exit_code == 0 and read_file("out") == file
-    expect reported_time(result.stdout, winner) == time
-    expect (result.stdout == report) == (time == time_of(unmoved, count))
-    if winner != "steps" {
-      expect planned("--{winner} --no-run --first {step}").1 == file
-    }
-  })
 }
 
 // The steps as bundles, numbered as they start, with `step`'s then moved to the top.

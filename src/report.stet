@@ -35,12 +35,7 @@ pub fn of_choice(choice: Choice) -> Text {
     rows.push([name_of(tried), tried.jobs.with_commas(), tried.build_time.with_commas()])
   }
 
-  var out = "{table_of(rows)}Chose {name_of(choice.tried[choice.winner])}.\n"
-  if choice.time_before_move is some(time) {
-    out.add("Its build time was {time.with_commas()} ns before --first moved its bundles.\n")
-  }
-
-  out
+  "{table_of(rows)}Chose {name_of(choice.tried[choice.winner])}.\n"
 }
 
 fn name_of(candidate: Candidate) -> Text {

@@ -21,15 +21,3 @@ test "a trial is reported with what was saved" {
 
     """
 }
-
-test "a winner whose time has changed has the new one in its row, and the old one below" {
-  tried: List<Candidate> = [Candidate { slack: none, jobs: 5, build_time: 1600 }]
-  choice = Choice { cores: 2, tried, winner: 0, usual_time: 1800, time_before_move: 1700 }
-  expect of_choice(choice) == """
-    cores: 2  jobs  build time (ns)
-    steps        5            1,600
-    Chose steps.
-    Its build time was 1,700 ns before --first moved its bundles.
-
-    """
-}

@@ -11,7 +11,7 @@ try_shape assets 1000000 25000
 [ "$(cksum < bundles)" = "3931634701 12143004" ]
 try_cores graph 4
 
-# One archive first. It waits for 432 bundles, and moving the chosen plan changes its build time.
+# One archive first. It waits for 432 bundles. The same plan wins, but moving it changes its time.
 try_first pack.90000
 sed -n 433p moved | grep -q ' pack\.90000\( \|$\)'
 "$PROGRAM" graph moved --cores 4 --first pack.90000 --no-run > report

@@ -61,6 +61,26 @@ test "merges that would exceed the slack aren't made" with scenarios {
   })
 }
 
+test "a slack that no merge could use up isn't blamed for any refusal" with scenarios {
+  with_tool(() => {
+    write_file("graph", "load 100\nmesh 100 load\nskin 100 load\n")
+    stdout = """
+                            steps        bundles
+      jobs                      3              1
+      dependencies              2              0
+      critical path (ns)    2,200          1,300
+      longest allowed (ns)         1,000,002,200
+
+      merged along an edge             2
+      merged with a sibling            0
+      refused: could close a circle    0
+      refused: could exceed the slack  0
+
+      """
+    expect run_command("graph out --no-run --slack 1000000000") == CommandResult { stdout }
+  })
+}
+
 // In these two, there's slack for a single bundle, but nothing could then run beside `bake`.
 test "a long step isn't put in the way of steps that don't need it" with scenarios {
   with_tool(() => {

@@ -18,6 +18,10 @@ sed -n 433p moved | grep -q ' pack\.90000\( \|$\)'
 awk -v name=pack.90000 -f "$top/test/move-first.awk" chosen | cmp moved -
 expect_build_time "$winner" moved 4
 
+# 28 hours of slack, for a second's work, is never the reason for a refusal.
+"$PROGRAM" graph roomy --slack 100000000000000 --no-run > report
+grep -q '^refused: could exceed the slack  *0$' report
+
 # A real pipe gets the same bundles, and nothing else.
 "$PROGRAM" graph /dev/stdout --runs 1 2> report | cmp bundles -
 grep -q '^Every step had the same result in every run' report

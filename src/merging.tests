@@ -79,6 +79,13 @@ test "tiny steps with plenty of slack become one bundle" (sketches: List<Sketch>
   expect merge(dag_of(sketches), 100_000, 1 << 40).plan.bundles.size() == min(sketches.size, 1)
 }
 
+// No bundle can end later than all of the work takes, and no chain after it can take longer.
+test "no refusal is blamed on a limit that's out of reach" (seed: u32, size: u8, extra: u8) {
+  (steps, handoff) = (random_dag(seed, size), 1 + Int(extra))
+  work = steps.costs.sum() + handoff * steps.size()
+  expect merge(steps, handoff, 2 * work).tally.may_stretch_path == 0
+}
+
 test "large steps that could run side by side stay apart" {
   steps = Dag { costs: [1, 50_000, 50_000], needs: Rows.of([[], [0], [0]]) }
   plan = merge(steps, 100, 999_999).plan

@@ -43,7 +43,8 @@ None.
   number, and steps by their order in the graph file, even with `--first`. The one thread with no
   pool has no jobs to choose from, and just works out each step after its needs.
 - The check on a merge is cautious. It may refuse one that a search of the whole graph would allow,
-  and a merge that's refused in several rounds is counted in each.
+  and a merge that's refused in several rounds is counted in each. One that could both close a
+  circle and end too late is only counted as a circle.
 - Steps are siblings if they need the same bundle, are needed by the same one, or have no needs or no
   users at all.
 - Only small merges are made, so that a long step can still run beside other work. One that would

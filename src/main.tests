@@ -29,7 +29,7 @@ test "it writes the bundles, and reports on them" with scenarios {
       merged along an edge             3
       merged with a sibling            0
       refused: could close a circle    0
-      refused: could exceed the slack  2
+      refused: could exceed the slack  0
       """
     expect run_command("graph out --no-run") == CommandResult { stdout: stdout + "\n" }
     expect read_file("out") == "0 cost 1000 after steps load mesh skin pack\n"

@@ -132,7 +132,7 @@ fn Arrival.ready_to_join(self, bundle: u32) -> Int {
   if bundle == @last_needed { @others_ready } else { @ready }
 }
 
-type Verdict = fits(Slot) | may_close_circle | may_stretch_path
+type Verdict = fits(Slot) | may_close_circle | may_stretch_path | runs_into_user
 
 // Decides whether a node may join the bundle in `slot`, given when its inputs from outside that
 // bundle are ready.
@@ -143,7 +143,8 @@ fn judge(slot: Slot, arrival: Arrival, ready: Int) -> Verdict {
   start = max(slot.start, ready)
   end = start + (slot.end - slot.start) + arrival.cost
   deadline = slot.deadline.without(arrival.node).and_also(arrival.deadline)
-  if end > deadline.time or end > slot.next_start { return :may_stretch_path }
+  if end > deadline.time { return :may_stretch_path }
+  if end > slot.next_start { return :runs_into_user }
 
   :fits(Slot { ..slot, start, end, deadline, has_final: slot.has_final or arrival.has_final })
 }
@@ -264,6 +265,7 @@ fn Sweep.try_join(edit self, bundle: u32, arrival: Arrival) -> Bool {
   match judge(@slots[bundle], arrival, arrival.ready_to_join(bundle)) {
     :may_close_circle => @tally.may_close_circle += 1
     :may_stretch_path => @tally.may_stretch_path += 1
+    :runs_into_user => {}
     :fits(merged) => return @join_if_cheap(bundle, merged, arrival)
   }
 

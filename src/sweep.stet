@@ -41,8 +41,16 @@ data Arrival<T: Time> {
   others_ready: Int,
 }
 
-// The merged bundle would run from `start` to `end`, and fits if it ends by `latest_end`.
-data Verdict { start: Int, end: Int, latest_end: Int, may_close_circle: Bool }
+// The merged bundle would run from `start` to `end`, and fits if it ends by `latest_end`. A merge
+// may fail to fit for neither of the reasons here, if it only runs into a bundle that's been
+// placed.
+data Verdict {
+  start: Int,
+  end: Int,
+  latest_end: Int,
+  may_close_circle: Bool,
+  may_stretch_path: Bool,
+}
 
 // The merged bundle has time for all of its work, after its inputs and before its users.
 spec fn fits<T: Time>(
@@ -77,13 +85,17 @@ inline fn judge<T: Time>(slot: Slot<T>, arrival: Arrival<T>, ready: Int) -> Verd
       }
 
   start = max(slot.start.ns(), ready)
+  end = start + (slot.end.ns() - slot.start.ns()) + arrival.node.cost.ns()
   deadline = min(slot.deadline.time_without(arrival.number), arrival.node.deadline.time.ns())
+
+  // A route from the bundle to the node through a third bundle would start before `ready`.
+  may_close_circle = slot.next_start.ns() < ready
   Verdict {
     start,
-    end: start + (slot.end.ns() - slot.start.ns()) + arrival.node.cost.ns(),
+    end,
     latest_end: min(deadline, slot.next_start.ns()),
-    // A route from the bundle to the node through a third bundle would start before `ready`.
-    may_close_circle: slot.next_start.ns() < ready,
+    may_close_circle,
+    may_stretch_path: (end > deadline) & (not may_close_circle),
   }
 }
 
@@ -130,8 +142,8 @@ type Sweep<T: Time> {
   newest_root: u32 = no_bundle,  // The bundle that last took in a node which needs nothing.
   along_edges: Int = 0,
   of_siblings: Int = 0,
-  misfits: Int = 0,  // The merges that didn't fit.
-  circles: Int = 0,  // Those of them that may close a circle.
+  stretches: Int = 0,  // The merges that may have ended too late for the limit.
+  circles: Int = 0,    // Those that may have closed a circle.
 }
 
 // Every bundle takes some time, and ends by the limit.
@@ -213,7 +225,7 @@ pub simd fn run<T: Time>(
   tally.along_edges += sweep.along_edges
   tally.of_siblings += sweep.of_siblings
   tally.may_close_circle += sweep.circles
-  tally.may_stretch_path += sweep.misfits - sweep.circles
+  tally.may_stretch_path += sweep.stretches
   Round {
     bundle_of: take sweep.bundle_of,
     earlier: take sweep.earlier,
@@ -365,14 +377,14 @@ inline fn Sweep.join_any<T: Time>(
   // In the early rounds every sibling is too dear, so there's nothing to do but count the refusals.
   var tried = arrival.last_needed
   if prices.sibling_delay < 0 {
-    var misfits = 0, circles = 0
+    var stretches = 0, circles = 0
     for need in needs {
       verdict = judge(@slots[@next_sibling(need, arrival, edit tried)], arrival, arrival.ready)
-      misfits += Int(verdict.end > verdict.latest_end)
+      stretches += Int(verdict.may_stretch_path)
       circles += Int(verdict.may_close_circle)
     }
 
-    (@misfits, @circles) = (@misfits + misfits, @circles + circles)
+    (@stretches, @circles) = (@stretches + stretches, @circles + circles)
     return no_bundle
   }
 
@@ -467,7 +479,7 @@ inline fn Sweep.try_sibling<T: Time>(
 }
 
 inline fn Sweep.count<T: Time>(edit self, verdict: Verdict) {
-  @misfits += Int(verdict.end > verdict.latest_end)
+  @stretches += Int(verdict.may_stretch_path)
   @circles += Int(verdict.may_close_circle)
 }
 

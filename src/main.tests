@@ -194,6 +194,22 @@ test "a CR isn't a space between words" with scenarios {
   })
 }
 
+test "files that begin with a byte-order mark can be joined" with scenarios {
+  with_tool(() => {
+    write_file("graph", "\u{feff}a 1\r\n\u{feff}b 2 a\r\nc 3 b\r\n")
+    expect run_command("graph out --no-run").exit_code == 0
+    expect read_file("out") == "0 cost 6 after steps a b c\n"
+  })
+}
+
+test "a byte-order mark doesn't hide a repeated name" with scenarios {
+  with_tool(() => {
+    write_file("graph", "\u{feff}a 1\n\u{feff}a 2\nc 3 a\n")
+    expect run_command("graph out --no-run") == refusal(1, "line 2: a is already on line 1")
+    expect read_file("out") == "old"
+  })
+}
+
 test "bundles that are sent to standard output have it to themselves" with scenarios {
   with_tool(() => {
     write_file("graph", "a 1\nb 2 a # note\rc 3 b\r\n")

@@ -6,9 +6,17 @@ pub spec fn entries_from(file: [u8], at: Int) -> [List<Int>] {
   decreases max(file.size - at, 0)
 
   if not (0 <= at < file.size) { return [] }
-  words = words_from(file, at)
+  words = words_from(file, end_of_marks(file, at))
   rest = entries_from(file, end_of_line(file, at) + 1)
   if words.size == 0 { rest } else { [words] + rest }
+}
+
+// Byte-order marks are ignored at the start of a line, and nowhere else.
+pub spec fn end_of_marks(file: [u8], at: Int) -> Int {
+  decreases max(file.size - at, 0)
+
+  is_mark = 0 <= at <= file.size - 3 and file[at] == 0xef and file[at + 1] == 0xbb and file[at + 2] == 0xbf
+  if is_mark { end_of_marks(file, at + 3) } else { at }
 }
 
 // The words from `at` to the end of the line, or to its comment.

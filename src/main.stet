@@ -137,7 +137,7 @@ fn run(options: Options) {
         from == options.graph.path() and any steps.parse(_, _) returned read {
           identical(read.names, names)
             and identical(read.dag, plan.steps)
-            and read.are_those_of(text.trim_prefix("\u{feff}").bytes)
+            and read.are_those_of(text.bytes)
         }
       }
   }

@@ -13,7 +13,7 @@ const blank = ascii_set(" \t\x0c")
 // Returns the steps' names and their graph.
 pub fn parse(text: Str) -> (List<Text>, Dag) {
   with_only_lf = text.replace("\r\n", "\n").replace("\r", "\n")
-  entries = read_entries(with_only_lf.trim_prefix("\u{feff}"))
+  entries = read_entries(with_only_lf)
   needs = resolve_needs(entries)
   order = dependency_order(entries, needs)
 
@@ -27,7 +27,7 @@ fn read_entries(text: Str) -> List<Entry> {
   var entries = List<Entry>(), line = 0, total_cost = 0
   for whole_line in text.split('\n') {
     line += 1
-    (name, after_name) = first_word(whole_line.cut('#').0)
+    (name, after_name) = first_word(without_marks(whole_line).cut('#').0)
     if name.is_empty() { continue }
 
     (digits, needs) = first_word(after_name)
@@ -38,6 +38,10 @@ fn read_entries(text: Str) -> List<Entry> {
   }
 
   entries
+}
+
+fn without_marks(line: Str) -> Str {
+  if line.strip_prefix("\u{feff}") is some(rest) { without_marks(rest) } else { line }
 }
 
 // Returns the first word, which is empty if there's none, and the text after it.

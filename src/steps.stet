@@ -99,8 +99,8 @@ pub fn Mistake.message(self) -> Text {
 // `seed` only changes how names are hashed, so that no file can be made to collide.
 pub fn parse(text: Str, seed: u64) -> Steps {
   require text.size <= max_file_bytes
-  claim if succeeds { result.are_those_of(text.trim_prefix("\u{feff}").bytes) }
-  claim if succeeds { result.remember_order_of(text.trim_prefix("\u{feff}").bytes) }
+  claim if succeeds { result.are_those_of(text.bytes) }
+  claim if succeeds { result.remember_order_of(text.bytes) }
 
   bytes = text.trim_prefix("\u{feff}").bytes
   written = lines.read(bytes) catch e {

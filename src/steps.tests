@@ -110,7 +110,26 @@ test "untidy files are read as the plain version reads them" (seed: u32, size: u
   _ = complaint(untidy_file(seed, size % 64, 30), seed)
 }
 
-test "so are files that are split among the cores" {
+test "byte-order marks at the starts of lines change nothing" (seed: u32, size: u8) {
+  var rng = random.new(seed), marked = ""
+  text = untidy_file(seed, size % 32, 30)
+  for at, char in text.char_list() {
+    is_line_start = at == 0 or marked.ends_with("\n") or (marked.ends_with("\r") and char != '\n')
+    if is_line_start { marked.add("\u{feff}".repeat(rng.below(3))) }
+    marked.push_char(char)
+  }
+
+  expect complaint(marked, seed) == complaint(text, seed)
+}
+
+test "anywhere else, a byte-order mark is part of its word" {
+  read = parse(" \u{feff}a 1\na\u{feff} 2 \u{feff}a\n\u{feff}\u{fefe} 3\n\u{feff}", 0)
+  expect read.name_list() == ["\u{feff}a", "a\u{feff}", "\u{fefe}"]
+  expect complaint("a 1\nb 2 \u{feff}a") == "line 2: there is no step named \u{feff}a"
+  expect complaint("a \u{feff}1").starts_with("line 1: expected the cost of a")
+}
+
+test "files that are split among the cores are read as the plain version reads them" {
   set_time_limit(120s)
   expect complaint(untidy_file(1, 35_000, 1 << 40)) == "no mistake"
   expect complaint(untidy_file(each(2, 3), 35_000, 5000)) != "no mistake"

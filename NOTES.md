@@ -60,11 +60,14 @@ None.
 - A handoff is one job taken from the pool's queue, whichever thread takes it. The times include
   starting the threads, but not merging or laying out the jobs.
 - LF, CR LF and a CR alone each end a comment too, and count as one ending in a message's line number.
+- Any byte-order marks at the start of a line are ignored. Anywhere else, even after a space that
+  begins the line, they're part of the word.
 - A name is any UTF-8 without spaces or `#`. A need that's listed twice counts once. An empty graph
   has no bundles.
 - The graph file has to be under 4 GiB. The total cost, the total of the handoffs and the slack can
   each be at most 2^60 nanoseconds, and a handoff is at least 1.
-- The bundles file is replaced all at once, before the runs, and can't be the graph file.
+- The bundles file is replaced all at once, before the runs, and can't be the graph file. So
+  `/dev/stdin /dev/stdout` is refused at a terminal, where both are the same device.
 - A report that can't be written gives exit code 3, on standard error as on standard output.
 - Only `/dev/stdout` and `/dev/fd/1`, spelled just so, move the report to standard error. With
   /proc/self/fd/1, or a link to /dev/stdout, the report still follows the bundles.

@@ -15,7 +15,8 @@ pub spec fn entries_from(file: [u8], at: Int) -> [List<Int>] {
 pub spec fn end_of_marks(file: [u8], at: Int) -> Int {
   decreases max(file.size - at, 0)
 
-  is_mark = 0 <= at <= file.size - 3 and file[at] == 0xef and file[at + 1] == 0xbb and file[at + 2] == 0xbf
+  is_mark =
+    0 <= at <= file.size - 3 and file[at] == 0xef and file[at + 1] == 0xbb and file[at + 2] == 0xbf
   if is_mark { end_of_marks(file, at + 3) } else { at }
 }
 

@@ -4,7 +4,7 @@ part proofs/lines
 import parallel
 import ./dag { max_time }
 import ./graph_file {
-  end_of_line, end_of_word, entries_from, is_gap, is_line_break, word, words_from,
+  end_of_line, end_of_marks, end_of_word, entries_from, is_gap, is_line_break, word, words_from,
 }
 import ./parts { start_of }
 import ./rows { Rows }
@@ -170,6 +170,17 @@ pub fn line_at(bytes: [u8], at: Int) -> Int {
   line
 }
 
+// Files that each begin with a byte-order mark may have been joined, so any line may have some.
+inline fn skip_marks(bytes: [u8], line_start: Int) -> Int {
+  claim line_start <= result and result == end_of_marks(bytes, line_start)
+  claim end_of_line(bytes, result) == end_of_line(bytes, line_start)
+
+  var at = line_start
+  while bytes[at..].starts_with("\u{feff}") { at += 3 }
+
+  at
+}
+
 // Returns where the line's next word starts, or else where its words end.
 inline fn skip_blanks(bytes: [u8], start: Int) -> Int {
   claim start <= result and (result >= bytes.size or not blank.has(bytes[result]))
@@ -198,7 +209,7 @@ simd fn read_piece(bytes: [u8], start: Int, end: Int) -> Piece {
       and entries[piece.name_starts.size..] == entries_from(bytes, at)
     invariant if start <= end and is_between_lines(bytes, end) { at <= end or end == bytes.size }
 
-    at = skip_blanks(bytes, at)
+    at = skip_blanks(bytes, skip_marks(bytes, at))
     if has_word_at(bytes, at) {
       at = piece.add_entry(bytes, at, proof_only(start)) else return Piece { ..piece, bad_cost: at }
     }

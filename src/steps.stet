@@ -102,7 +102,7 @@ pub fn parse(text: Str, seed: u64) -> Steps {
   claim if succeeds { result.are_those_of(text.bytes) }
   claim if succeeds { result.remember_order_of(text.bytes) }
 
-  bytes = text.trim_prefix("\u{feff}").bytes
+  bytes = text.bytes
   written = lines.read(bytes) catch e {
     problem = if e.is_too_costly { :too_costly } else { Problem.bad_cost(word_at(bytes, e.at)) }
     fail mistake_at(bytes, e.at, problem)

@@ -1,9 +1,11 @@
 # Reviews
 
+The bugs in both reviews below have been fixed, and the owner has answered their questions. NOTES.md
+has the rules that came of them.
+
 ## 2027-01-09, second review, of commit f4d888f
 This looked where the review below didn't: at the runs, the report's figures, and interruptions. I
-found no wrong bundles file and no lost data, but two parts of the report mislead. The bug and the
-questions in the review below are still open.
+found no wrong bundles file and no lost data, but two parts of the report mislead.
 
 ### Bug 1: the runs don't start the bundles in the order that's written, so their time is wrong
 With `--cores 2 --first bake --threads 2 --runs 5`, this graph

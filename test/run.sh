@@ -66,7 +66,8 @@ sh "$top/examples/make-graph.sh" grid 30000 > graph
 grep -q '^Every step had the same result in every run' report
 
 # The order of the runs doesn't affect the results. slow/speedup.sh checks this graph's times.
-printf 'music 200000000\nfilm 200000000\nscan 1000000\nbake 400000000 scan\nicon 1000000 scan\n' > graph
+printf '%s\n' 'music 200000000' 'film 200000000' 'scan 1000000' 'bake 400000000 scan' \
+  'icon 1000000 scan' > graph
 "$PROGRAM" graph /dev/stdout --threads 2 --runs 1 --first bake > bundles 2> report
 grep -q 'checksum f2deaeeb1314e3ed' report
 cmp bundles - << END

@@ -1,20 +1,18 @@
 // These tests run the real main on a simulated machine.
 import random
 import server/scenarios { CommandResult, check_all_or_nothing, read_file, run_command, write_file }
+import ./command/helpers {
+  build_time, bundles_in, diamond, five_steps, five_steps_bundled, numbers_between, outcome_of,
+  piped, planned, refusal, reported_time,
+}
 import ./dag { Dag }
 import ./models { edges_of, graph_lines, longest_chain, random_dag, shuffled }
 import ./plain_moving
 import ./plain_schedule { by_number, estimate }
-import ./rows { Rows }
-
-const diamond = "load 100\nmesh 200 load\nskin 300 load\npack 400 mesh skin\n"
+import ./rows
 
 fn with_tool(scene: fn()) {
   scenarios.run(main, autostart: false, files: [("graph", diamond), ("out", "old")], scene)
-}
-
-fn refusal(exit_code: u8, message: Str) -> CommandResult {
-  CommandResult { exit_code, stderr: "bundle: {message}\n" }
 }
 
 test "it writes the bundles, and reports on them" with scenarios {
@@ -220,22 +218,14 @@ test "bundles that are sent to standard output have it to themselves" with scena
 }
 
 test "the report then goes to standard error, with the part about the runs" with scenarios {
-  graph = "load 100\nmesh 200 load\nskin 3000 load\npack 400 mesh\nship 50 pack skin\n"
-  bundles = """
-    0 cost 100 after steps load
-    1 cost 3000 after 0 steps skin
-    2 cost 600 after 0 steps mesh pack
-    3 cost 50 after 1 2 steps ship
-
-    """
   with_tool(() => {
     for (ending, arguments, reported) in [
       ("\n", "/dev/stdout --handoff 100 --slack 0 --no-run", "dependencies"),
       ("\r", "/dev/fd/1 --handoff 100 --slack 0 --threads 2", "checksum"),
     ] {
-      write_file("graph", graph.replace("\n", ending))
+      write_file("graph", five_steps.replace("\n", ending))
       result = run_command("graph {arguments}")
-      expect result.stdout == bundles
+      expect result.stdout == five_steps_bundled
       expect result.exit_code == 0 and result.stderr.contains(reported)
     }
   })
@@ -311,13 +301,6 @@ test "every kind of mistake in a graph leaves the files alone" with scenarios {
   })
 }
 
-// What a user sees of a run on this graph: all that's printed, and the bundles file.
-fn outcome_of(graph: Str) -> (CommandResult, Text?) {
-  write_file("graph", graph)
-  write_file("out", "old")
-  (run_command("graph out --threads 1 --runs 1"), read_file("out"))
-}
-
 // Some lines are blank or have comments, and about half of the graphs have a mistake.
 fn random_lines(seed: u32, size: Size) -> List<Text> {
   var rng = random.new(seed)
@@ -346,11 +329,6 @@ test "the bundles, checksum and messages are the same with any line endings" (se
       expect outcome_of(graph) == expected
     }
   })
-}
-
-fn numbers_between(line: Str, from: Str, to: Str) -> List<Int> {
-  rest = line.cut_text(from).1 else panic("there's no {from}")
-  rest.cut_text(to).0.words().map(word => word.to_int() else panic("{word} isn't a number"))
 }
 
 test "the file that's written keeps the rules for the file that was read" (
@@ -458,19 +436,8 @@ test "a slack that's given is the most that's tried, and a tie goes to the first
 
 test "the choice is reported on standard error if the bundles are piped" with scenarios {
   with_tool(() => {
-    write_file(
-      "graph",
-      "load 100\nmesh 200 load\nskin 3000 load\npack 400 mesh\nship 50 pack skin\n",
-    )
-    result = run_command("graph /dev/stdout --cores 2 --handoff 100 --threads 1")
-    expect result.stdout == """
-      0 cost 100 after steps load
-      1 cost 3000 after 0 steps skin
-      2 cost 600 after 0 steps mesh pack
-      3 cost 50 after 1 2 steps ship
-
-      """
-    expect result.exit_code == 0 and result.stderr.contains("Chose slack 0%.\n\n")
+    result = piped(five_steps, "--cores 2 --threads 1")
+    expect result.stdout == five_steps_bundled and result.stderr.contains("Chose slack 0%.\n\n")
   })
 }
 
@@ -598,26 +565,6 @@ test "a slack has no commas, so that it can be pasted" with scenarios {
   })
 }
 
-// The report, and the bundles file.
-fn planned(options: Str) -> (Text, Text) {
-  result = run_command("graph out --handoff 20 {options}")
-  expect result.exit_code == 0 and result.stderr == ""
-  (result.stdout, read_file("out") else panic("there are no bundles"))
-}
-
-fn bundles_in(file: Str) -> Dag {
-  lines = file.lines()
-  Dag {
-    costs: lines.map(line => numbers_between(line, "cost", "after")[0]),
-    needs: Rows.of(lines.map(line => numbers_between(line, "after", "steps").map(n => u32(n)))),
-  }
-}
-
-fn reported_time(report: Str, name: Str) -> Int? {
-  row = try report.lines().first_where(line => line.starts_with("{name}  "))
-  (try row.words().last()).replace(",", "").to_int()
-}
-
 test "the file that's chosen has the winner's time, is no slower, and can be had by its slack" (
   seed: u32,
   size: u8,
@@ -636,9 +583,9 @@ test "the file that's chosen has the winner's time, is no slower, and can be had
     (report, file) = planned("{most}--cores {count} --no-run")
     winner = (report.cut_text("Chose ").1 else panic("there's no winner")).trim_suffix(".\n")
     (chosen, usual) = (bundles_in(file), bundles_in(planned("{most}--no-run").1))
-    time = estimate(chosen, by_number(chosen), 20, count).1
+    time = build_time(chosen, count)
     expect reported_time(report, winner) == time and reported_time(report, "steps") == own_time
-    expect time <= own_time and time <= estimate(usual, by_number(usual), 20, count).1
+    expect time <= own_time and time <= build_time(usual, count)
 
     if percent is some(amount) {
       before = longest_chain(steps.costs, edges_of(steps), 20) else panic("a circle")
@@ -658,7 +605,6 @@ test "the file that's chosen has the winner's time, is no slower, and can be had
   })
 }
 
-const five_steps = "load 100\nmesh 200 load\nskin 3000 load\npack 400 mesh\nship 50 pack skin\n"
 const mesh_first = """
   0 cost 100 after steps load
   1 cost 600 after 0 steps mesh pack
@@ -698,13 +644,6 @@ test "--first moves a step's bundle up, and leaves the report alone" with scenar
       == CommandResult { stdout }
     expect read_file("out") == mesh_first
   })
-}
-
-fn piped(graph: Str, options: Str) -> CommandResult {
-  write_file("graph", graph)
-  result = run_command("graph /dev/stdout --handoff 100 {options}")
-  expect result.exit_code == 0
-  result
 }
 
 test "the bundles that move keep their order, and so do the rest" with scenarios {
@@ -919,11 +858,6 @@ test "--first changes only the order and the numbers, and not the report or the 
   })
 }
 
-fn time_of(file: Str, count: Int) -> Int {
-  bundles = bundles_in(file)
-  estimate(bundles, by_number(bundles), 20, count).1
-}
-
 // The steps as bundles, numbered as they start, with `step`'s then moved to the top.
 fn moved_steps(steps: Dag, file_order: [u32], step: Int, count: Int) -> Dag {
   starts = estimate(steps, file_order, 20, count).0
@@ -942,23 +876,25 @@ test "adding --cores to --first never causes a refusal or a slower build" (
   (count, step, file_order) = (2 + rng.below(2), rng.below(steps.size()), shuffled(steps, seed))
   most = if percent is some(amount) { "--slack {amount}% --no-run" } else { "--no-run" }
   unmerged = moved_steps(steps, file_order, step, count)
-  own_time = estimate(unmerged, by_number(unmerged), 20, count).1
+  own_time = build_time(unmerged, count)
   with_tool(() => {
     lines = graph_lines(steps)
     write_file("graph", file_order.map(each => lines[each]).join("\n"))
     (report, file) = planned("{most} --first {step} --cores {count}")
     winner = (report.cut_text("Chose ").1 else panic("there's no winner")).trim_suffix(".\n")
-    time = time_of(file, count)
+    time = build_time(bundles_in(file), count)
     expect reported_time(report, winner) == time and reported_time(report, "steps") == own_time
-    expect time <= own_time and time <= time_of(planned("{most} --first {step}").1, count)
+    expect time <= own_time
+      and time <= build_time(bundles_in(planned("{most} --first {step}").1), count)
     if winner == "steps" { expect bundles_in(file) == unmerged }
 
     // Each row has the time of what its slack writes with the same --first.
     for row in report.lines().filter(line => line.starts_with("slack ")) {
       name = row.cut_text("  ").0
       own_file = planned("--{name} --no-run --first {step}").1
-      expect reported_time(report, name) == time_of(own_file, count)
-      expect time <= time_of(own_file, count) and (name != winner or own_file == file)
+      expect reported_time(report, name) == build_time(bundles_in(own_file), count)
+      expect time <= build_time(bundles_in(own_file), count)
+        and (name != winner or own_file == file)
     }
   })
 }

@@ -1,4 +1,5 @@
-// These tests run the real main on a simulated machine.
+// These tests run the real main on a simulated machine. So do those in command/, which has a file
+// for each subject.
 import random
 import server/scenarios { CommandResult, check_all_or_nothing, read_file, run_command, write_file }
 import ./command/helpers {
@@ -11,7 +12,8 @@ import ./plain_moving
 import ./plain_schedule { by_number, estimate }
 import ./rows
 
-fn with_tool(scene: fn()) {
+// The machine starts with `diamond` in the file "graph", and "old" in the file "out".
+pub fn with_tool(scene: fn()) {
   scenarios.run(main, autostart: false, files: [("graph", diamond), ("out", "old")], scene)
 }
 
@@ -41,333 +43,6 @@ test "it runs both versions, and counts the handoffs saved" with scenarios {
     expect result.stdout.contains("2 threads, best of 2")
     expect result.stdout.contains("Bundling saved 3 of 4 handoffs")
     expect result.stdout.contains("Every step had the same result in every run")
-  })
-}
-
-test "merges that would exceed the slack aren't made" with scenarios {
-  with_tool(() => {
-    expect run_command("graph out --handoff 10 --slack 199").exit_code == 0
-    expect read_file("out") == """
-      0 cost 100 after steps load
-      1 cost 300 after 0 steps skin
-      2 cost 200 after 0 steps mesh
-      3 cost 400 after 1 2 steps pack
-
-      """
-    expect run_command("graph out --handoff 10 --slack 200").exit_code == 0
-    expect read_file("out") == "0 cost 1000 after steps load mesh skin pack\n"
-  })
-}
-
-test "a slack that no merge could use up isn't blamed for any refusal" with scenarios {
-  with_tool(() => {
-    write_file("graph", "load 100\nmesh 100 load\nskin 100 load\n")
-    stdout = """
-                            steps        bundles
-      jobs                      3              1
-      dependencies              2              0
-      critical path (ns)    2,200          1,300
-      longest allowed (ns)         1,000,002,200
-
-      merged along an edge             2
-      merged with a sibling            0
-      refused: could close a circle    0
-      refused: could exceed the slack  0
-
-      """
-    expect run_command("graph out --no-run --slack 1000000000") == CommandResult { stdout }
-  })
-}
-
-// In these two, there's slack for a single bundle, but nothing could then run beside `bake`.
-test "a long step isn't put in the way of steps that don't need it" with scenarios {
-  with_tool(() => {
-    write_file("graph", "scan 1\nbake 200000000 scan\nicon 5 scan\n")
-    expect run_command("graph out --no-run").exit_code == 0
-    expect read_file("out") == """
-      0 cost 1 after steps scan
-      1 cost 200000000 after 0 steps bake
-      2 cost 5 after 0 steps icon
-
-      """
-  })
-}
-
-test "a long step isn't made to wait for steps that it doesn't need" with scenarios {
-  with_tool(() => {
-    write_file("graph", "bake 200000000\nicon 5\nship 1 bake icon\n")
-    expect run_command("graph out --no-run").exit_code == 0
-    expect read_file("out") == """
-      0 cost 200000000 after steps bake
-      1 cost 5 after steps icon
-      2 cost 1 after 0 1 steps ship
-
-      """
-  })
-}
-
-test "a tiny result doesn't share a bundle with a long step that it doesn't need" with scenarios {
-  with_tool(() => {
-    write_file("graph", "scan 1000\nload 200 scan\nicon 20 load\nmovie 10000000000 load\n")
-    expect run_command("graph out --no-run").exit_code == 0
-    expect read_file("out") == """
-      0 cost 1220 after steps scan load icon
-      1 cost 10000000000 after 0 steps movie
-
-      """
-  })
-}
-
-test "a tiny result doesn't wait for a long step that its bundle mate needs" with scenarios {
-  graph = """
-    load 20
-    bake 10000000000
-    icon 20 load
-    menu 50000 load bake
-    level 10000000000 bake
-
-    """
-  with_tool(() => {
-    write_file("graph", graph)
-    expect run_command("graph out --no-run --first icon").exit_code == 0
-    expect read_file("out") == """
-      0 cost 40 after steps load icon
-      1 cost 10000000000 after steps bake
-      2 cost 10000000000 after 1 steps level
-      3 cost 50000 after 0 1 steps menu
-
-      """
-  })
-}
-
-test "an empty graph has no bundles" with scenarios {
-  with_tool(() => {
-    write_file("empty", "# nothing to do\n")
-    expect run_command("empty out").exit_code == 0
-    expect read_file("out") == ""
-  })
-}
-
-test "a CR alone ends a line, and a comment" with scenarios {
-  with_tool(() => {
-    write_file("graph", "# my graph\ra 1\rb 2 a\r")
-    stdout = """
-                            steps  bundles
-      jobs                      2        1
-      dependencies              1        0
-      critical path (ns)    2,003    1,003
-      longest allowed (ns)           2,203
-
-      merged along an edge             1
-      merged with a sibling            0
-      refused: could close a circle    0
-      refused: could exceed the slack  0
-      """
-    expect run_command("graph out --no-run") == CommandResult { stdout: stdout + "\n" }
-    expect read_file("out") == "0 cost 3 after steps a b\n"
-  })
-}
-
-test "no step is lost where line endings are mixed" with scenarios {
-  with_tool(() => {
-    write_file("graph", "a 1\nb 2 a # note\rc 3 b\r\n")
-    expect run_command("graph out --no-run").exit_code == 0
-    expect read_file("out") == "0 cost 6 after steps a b c\n"
-  })
-}
-
-test "each kind of ending counts once in a message's line number" with scenarios {
-  with_tool(() => {
-    write_file("graph", "a 1\r\n\rb 2 a\nc 3 nope\r")
-    expect run_command("graph out --no-run") == refusal(1, "line 4: there is no step named nope")
-    expect read_file("out") == "old"
-  })
-}
-
-test "a CR isn't a space between words" with scenarios {
-  with_tool(() => {
-    write_file("graph", "a 1\nb 2\ra\n")
-    expect run_command("graph out --no-run")
-      == refusal(1, "line 3: expected the cost of a, as a whole number of nanoseconds")
-  })
-}
-
-test "files that begin with a byte-order mark can be joined" with scenarios {
-  with_tool(() => {
-    write_file("graph", "\u{feff}a 1\r\n\u{feff}b 2 a\r\nc 3 b\r\n")
-    expect run_command("graph out --no-run").exit_code == 0
-    expect read_file("out") == "0 cost 6 after steps a b c\n"
-  })
-}
-
-test "a byte-order mark doesn't hide a repeated name" with scenarios {
-  with_tool(() => {
-    write_file("graph", "\u{feff}a 1\n\u{feff}a 2\nc 3 a\n")
-    expect run_command("graph out --no-run") == refusal(1, "line 2: a is already on line 1")
-    expect read_file("out") == "old"
-  })
-}
-
-test "bundles that are sent to standard output have it to themselves" with scenarios {
-  with_tool(() => {
-    write_file("graph", "a 1\nb 2 a # note\rc 3 b\r\n")
-    result = run_command("graph /dev/stdout --no-run")
-    expect result.stdout == "0 cost 6 after steps a b c\n"
-    expect result.exit_code == 0 and result.stderr.contains("jobs")
-  })
-}
-
-test "the report then goes to standard error, with the part about the runs" with scenarios {
-  with_tool(() => {
-    for (ending, arguments, reported) in [
-      ("\n", "/dev/stdout --handoff 100 --slack 0 --no-run", "dependencies"),
-      ("\r", "/dev/fd/1 --handoff 100 --slack 0 --threads 2", "checksum"),
-    ] {
-      write_file("graph", five_steps.replace("\n", ending))
-      result = run_command("graph {arguments}")
-      expect result.stdout == five_steps_bundled
-      expect result.exit_code == 0 and result.stderr.contains(reported)
-    }
-  })
-}
-
-test "a pipe gets just what the file would, and the report is in the same words" (
-  seed: u32,
-  size: u8,
-  no_run: Bool,
-) with scenarios {
-  options = if no_run { "--no-run" } else { "--threads 1 --runs 1" }
-  with_tool(() => {
-    write_file("graph", graph_lines(random_dag(seed, size % 20)).join("\n"))
-    saved = run_command("graph out {options}")
-    expect saved.exit_code == 0 and saved.stderr == ""
-    bundles = read_file("out") else panic("there are no bundles")
-    for pipe in ["/dev/stdout", "/dev/fd/1"] {
-      expect run_command("graph {pipe} {options}")
-        == CommandResult { stdout: bundles, stderr: saved.stdout }
-    }
-  })
-}
-
-test "an empty graph or a bad one sends nothing down the pipe" with scenarios {
-  with_tool(() => {
-    write_file("graph", "# nothing yet\r\r")
-    result = run_command("graph /dev/stdout")
-    expect result.stdout == ""
-    expect result.exit_code == 0 and result.stderr.contains("jobs")
-
-    write_file("graph", "a 1\nb 2\ra\n")
-    expect run_command("graph /dev/stdout --no-run")
-      == refusal(1, "line 3: expected the cost of a, as a whole number of nanoseconds")
-  })
-}
-
-test "it refuses a bad graph or option, and leaves the files alone" with scenarios {
-  with_tool(() => {
-    write_file("bad", "a 1 b\n")
-    expect run_command("bad out") == refusal(1, "line 1: there is no step named b")
-    expect run_command("x out") == refusal(2, "\"x\": no such file or folder")
-    expect run_command("graph ./graph") == refusal(2, "the bundles would overwrite the graph")
-    expect run_command("graph no/out") == refusal(3, "\"no/out\": no such file or folder")
-    expect run_command("graph out --handoff 0").exit_code == 2
-    expect run_command("graph out --threads 257").exit_code == 2
-    expect run_command("graph out --runs 0").exit_code == 2
-    expect run_command("graph out --slack lots").exit_code == 2
-    expect run_command("graph out --handoff 1152921504606846976")
-      == refusal(2, "the handoffs add up to more than 2^60 nanoseconds")
-    expect run_command("graph out --slack 1152921504606846977")
-      == refusal(2, "the slack is more than 2^60 nanoseconds")
-    expect read_file("graph") == diamond and read_file("out") == "old"
-  })
-}
-
-test "whatever fails, the bundles are the old ones or the new ones" with scenarios {
-  with_tool(() => check_all_or_nothing("graph out --no-run"))
-}
-
-test "every kind of mistake in a graph leaves the files alone" with scenarios {
-  with_tool(() => {
-    for line in ["ship", "ship 1152921504606846976", "load 1", "ship 1 boat", "a 1 b\nb 1 a"] {
-      write_file("graph", diamond + line)
-      for to in ["out", "new"] {
-        result = run_command("graph {to}")
-        expect result.exit_code == 1 and result.stdout == ""
-        expect result.stderr.starts_with("bundle: line 5: ")
-      }
-
-      expect read_file("graph") == diamond + line
-      expect read_file("out") == "old" and read_file("new") is none
-    }
-  })
-}
-
-// Some lines are blank or have comments, and about half of the graphs have a mistake.
-fn random_lines(seed: u32, size: Size) -> List<Text> {
-  var rng = random.new(seed)
-  var lines =
-    graph_lines(random_dag(seed, size)).map(line => line + ["", " ", "# x 1"][rng.below(3)])
-  for _ in 0..rng.below(5) { lines.push(["", " ", "# y 1"][rng.below(3)]) }
-  if rng.below(2) == 0 { lines.push(["z", "0 1", "z 1 nope", "z 1 z"][rng.below(4)]) }
-  rng.shuffle(edit lines)
-  lines
-}
-
-test "the bundles, checksum and messages are the same with any line endings" (seed: u32, size: u8)
-    with scenarios {
-  lines = random_lines(seed, size % 20)
-  var rng = random.new(seed), mixed = ""
-  for line in lines {
-    mixed.add(line)
-
-    // An LF straight after a CR would be part of the same ending.
-    mixed.add(["\r", "\r\n", "\n"][rng.below(if mixed.ends_with("\r") { 2 } else { 3 })])
-  }
-
-  with_tool(() => {
-    expected = outcome_of(lines.join("\n"))
-    for graph in [lines.join("\r\n"), lines.join("\r"), mixed] {
-      expect outcome_of(graph) == expected
-    }
-  })
-}
-
-test "the file that's written keeps the rules for the file that was read" (
-  seed: u32,
-  size: u8,
-  percent: u8,
-) with scenarios {
-  steps = random_dag(seed, size % 40)
-  var rng = random.new(seed)
-  var graph = graph_lines(steps)
-  rng.shuffle(edit graph)
-
-  with_tool(() => {
-    write_file("graph", graph.join("\n"))
-    expect run_command("graph out --handoff 20 --slack {percent}% --threads 2 --runs 1").exit_code
-      == 0
-    out = read_file("out") else panic("there are no bundles")
-    lines = out.lines()
-    members = lines.map(line => numbers_between(line, "steps", "\n"))
-    order = members.flatten()
-    expect order.sorted() == List.filled_by(steps.size(), step => step)
-
-    costs = members.map(list => list.sum(step => steps.costs[step]))
-    var waits = List<(Int, Int)>(), homes = List.filled(order.size, (0, 0))
-    for bundle, line in lines {
-      expect line.starts_with("{bundle} cost {costs[bundle]} after")
-      for need in numbers_between(line, "after", "steps") { waits.push((need, bundle)) }
-      for at, step in members[bundle] { homes[step] = (bundle, at) }
-    }
-
-    expect waits.all(((need, bundle)) => need < bundle)
-    for (need, step) in edges_of(steps) {
-      (from, to) = (homes[need], homes[step])
-      expect from < to and (from.0 == to.0 or waits.has((from.0, to.0)))
-    }
-
-    before = longest_chain(steps.costs, edges_of(steps), 20) else panic("a circle")
-    expect longest_chain(costs, waits, 20) is some(after)
-      and 100 * after <= (100 + Int(percent)) * before
   })
 }
 

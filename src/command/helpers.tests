@@ -18,6 +18,15 @@ pub const five_steps_bundled = """
 
   """
 
+// The same, with mesh's bundle first.
+pub const mesh_first = """
+  0 cost 100 after steps load
+  1 cost 600 after 0 steps mesh pack
+  2 cost 3000 after 0 steps skin
+  3 cost 50 after 1 2 steps ship
+
+  """
+
 // The handoff for generated graphs.
 pub const drawn_handoff = 20
 

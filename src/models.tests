@@ -45,7 +45,8 @@ pub fn random_dag(seed: u32, size: Size, unit: Int = 1) -> Dag {
 
 // The steps in any order that a graph file might list them in.
 pub fn shuffled(steps: Dag, seed: u32) -> List<u32> {
-  var rng = random.new(seed), order = List.filled_by(steps.size(), step => u32(step))
+  // The graph often comes from the same seed, and the order shouldn't follow its draws.
+  var rng = random.new(~seed), order = List.filled_by(steps.size(), step => u32(step))
   rng.shuffle(edit order)
   order
 }
@@ -56,6 +57,12 @@ pub fn graph_lines(steps: Dag) -> List<Text> {
     steps.size(),
     n => "{n} {steps.costs[n]} {steps.needs.row(n).map(need => "{need}").join(" ")}",
   )
+}
+
+// The same lines, in the order that `shuffled` gives.
+pub fn shuffled_lines(steps: Dag, seed: u32) -> List<Text> {
+  lines = graph_lines(steps)
+  shuffled(steps, seed).map(step => lines[step])
 }
 
 // Returns the graph of groups, where node `n` is in group `group_of[n]`. Each group lists the other

@@ -1,5 +1,5 @@
 import random
-import ./models { random_dag }
+import ./models { random_dag, shuffled }
 import ./plain_schedule { by_number }
 import ./rows { Rows }
 
@@ -38,8 +38,7 @@ test "it agrees with the plain version, however the jobs are numbered" (
 ) {
   var rng = random.new(seed)
   in_order = random_dag(seed, size % 80)
-  var order = by_number(in_order)
-  if is_shuffled { rng.shuffle(edit order) }
+  order = if is_shuffled { shuffled(in_order, seed) } else { by_number(in_order) }
   jobs = in_order.reordered(order, rows.positions_in(order))
   (handoff, cores) = (1 + rng.below(4).pow(3), 1 + rng.below(12))
 

@@ -1,5 +1,5 @@
 import random
-import ./models { Sketch, dag_of, edges_of, graph_lines, random_dag }
+import ./models { Sketch, dag_of, edges_of, graph_lines, random_dag, shuffled_lines }
 import ./plain_steps
 
 fn Steps.name_list(self) -> List<Text> { List.filled_by(@dag.size(), step => @names.text(step)) }
@@ -46,11 +46,9 @@ test "a long circle is shortened" {
 
 test "a graph reads back the same from shuffled lines" (sketches: List<Sketch>, seed: u8) {
   written = dag_of(sketches)
-  var lines = graph_lines(written)
-  expect parse(lines.join("\n"), seed).dag == written
+  expect parse(graph_lines(written).join("\n"), seed).dag == written
 
-  var rng = random.new(seed)
-  rng.shuffle(edit lines)
+  lines = shuffled_lines(written, seed)
   text = lines.join("\n")
   read = parse(text, seed)
   numbers = read.name_list().map(name => name.to_int() else panic("the names are numbers"))

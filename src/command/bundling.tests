@@ -1,9 +1,8 @@
 // Which merges the command makes.
-import random
 import server/scenarios { CommandResult, read_file, run_command, write_file }
 import ../main { with_tool }
-import ../models { edges_of, graph_lines, longest_chain, random_dag }
-import ./helpers { numbers_between }
+import ../models { edges_of, random_dag }
+import ./helpers { bundles_in, expect_within_slack, members_in, planned, write_shuffled }
 
 test "merges that would exceed the slack aren't made" with scenarios {
   with_tool(() => {
@@ -108,36 +107,28 @@ test "the file that's written keeps the rules for the file that was read" (
   percent: u8,
 ) with scenarios {
   steps = random_dag(seed, size % 40)
-  var rng = random.new(seed)
-  var graph = graph_lines(steps)
-  rng.shuffle(edit graph)
-
   with_tool(() => {
-    write_file("graph", graph.join("\n"))
-    expect run_command("graph out --handoff 20 --slack {percent}% --threads 2 --runs 1").exit_code
-      == 0
-    out = read_file("out") else panic("there are no bundles")
-    lines = out.lines()
-    members = lines.map(line => numbers_between(line, "steps", "\n"))
+    write_shuffled(steps, seed)
+    file = planned("--slack {percent}% --threads 2 --runs 1").1
+    members = members_in(file)
     order = members.flatten()
     expect order.sorted() == List.filled_by(steps.size(), step => step)
 
-    costs = members.map(list => list.sum(step => steps.costs[step]))
-    var waits = List<(Int, Int)>(), homes = List.filled(order.size, (0, 0))
-    for bundle, line in lines {
-      expect line.starts_with("{bundle} cost {costs[bundle]} after")
-      for need in numbers_between(line, "after", "steps") { waits.push((need, bundle)) }
+    var homes = List.filled(order.size, (0, 0))
+    for bundle, line in file.lines() {
+      cost = members[bundle].sum(step => steps.costs[step])
+      expect line.starts_with("{bundle} cost {cost} after")
       for at, step in members[bundle] { homes[step] = (bundle, at) }
     }
 
+    bundles = bundles_in(file)
+    waits = edges_of(bundles)
     expect waits.all(((need, bundle)) => need < bundle)
     for (need, step) in edges_of(steps) {
       (from, to) = (homes[need], homes[step])
       expect from < to and (from.0 == to.0 or waits.has((from.0, to.0)))
     }
 
-    before = longest_chain(steps.costs, edges_of(steps), 20) else panic("a circle")
-    expect longest_chain(costs, waits, 20) is some(after)
-      and 100 * after <= (100 + Int(percent)) * before
+    expect_within_slack(bundles, steps, percent)
   })
 }

@@ -1,11 +1,11 @@
 // Choosing a plan with --cores.
-import random
 import server/scenarios { CommandResult, read_file, run_command, write_file }
 import ../main { with_tool }
-import ../models { edges_of, graph_lines, longest_chain, random_dag }
-import ../plain_schedule { by_number, estimate }
+import ../models { random_dag, shuffled }
+import ../plain_schedule { estimate }
 import ./helpers {
-  build_time, bundles_in, five_steps, five_steps_bundled, piped, planned, refusal, reported_time,
+  bundles_in, drawn_handoff, expect_harmless_choice, expect_within_slack, five_steps,
+  five_steps_bundled, piped, planned, refusal, slack_option, write_shuffled,
 }
 
 const eight_steps = "a 100\nb 100\nc 100\nd 100\ne 100\nf 100\ng 100\nh 100\n"
@@ -206,38 +206,24 @@ test "the file that's chosen has the winner's time, is no slower, and can be had
   seed: u32,
   size: u8,
   percent: u8?,
+  extra: u8,
 ) with scenarios {
-  steps = random_dag(seed, size % 30)
-  var rng = random.new(seed), file_order = by_number(steps)
-  rng.shuffle(edit file_order)
-  count = 1 + rng.below(6)
-  most = if percent is some(amount) { "--slack {amount}% " } else { "" }
-  own_time = estimate(steps, file_order, 20, count).1
-
+  (steps, count, most) = (random_dag(seed, size % 30), 1 + Int(extra) % 6, slack_option(percent))
+  own_time = estimate(steps, shuffled(steps, seed), drawn_handoff, count).1
   with_tool(() => {
-    lines = graph_lines(steps)
-    write_file("graph", file_order.map(step => lines[step]).join("\n"))
-    (report, file) = planned("{most}--cores {count} --no-run")
-    winner = (report.cut_text("Chose ").1 else panic("there's no winner")).trim_suffix(".\n")
-    (chosen, usual) = (bundles_in(file), bundles_in(planned("{most}--no-run").1))
-    time = build_time(chosen, count)
-    expect reported_time(report, winner) == time and reported_time(report, "steps") == own_time
-    expect time <= own_time and time <= build_time(usual, count)
+    write_shuffled(steps, seed)
+    chosen = expect_harmless_choice(most, count, own_time)
+    bundles = bundles_in(chosen.file)
+    if percent is some(amount) { expect_within_slack(bundles, steps, amount) }
 
-    if percent is some(amount) {
-      before = longest_chain(steps.costs, edges_of(steps), 20) else panic("a circle")
-      expect longest_chain(chosen.costs, edges_of(chosen), 20) is some(after)
-        and 100 * after <= (100 + Int(amount)) * before
-    }
-
-    if winner != "steps" {
-      (alone, same) = planned("--{winner} --no-run")
-      expect same == file and report.starts_with("{alone}\ncores: {count}  ")
+    if chosen.winner != "steps" {
+      (alone, same) = planned("--{chosen.winner} --no-run")
+      expect same == chosen.file and chosen.report.starts_with("{alone}\ncores: {count}  ")
     }
 
     // The runs come after the choice, compare the winner with the steps, and change nothing.
-    (with_runs, same) = planned("{most}--cores {count} --threads 3 --runs 1")
-    expect same == file and with_runs.starts_with("{report}\n3 threads")
-    expect with_runs.contains("saved {steps.size() - chosen.size()} of {steps.size()} handoffs")
+    (with_runs, same) = planned("{most} --cores {count} --threads 3 --runs 1")
+    expect same == chosen.file and with_runs.starts_with("{chosen.report}\n3 threads")
+    expect with_runs.contains("saved {steps.size() - bundles.size()} of {steps.size()} handoffs")
   })
 }

@@ -3,15 +3,18 @@ import random
 import server/scenarios { CommandResult, run_command, write_file }
 import ../dag { Dag }
 import ../main { with_tool }
-import ../models { graph_lines, random_dag, shuffled }
+import ../models { random_dag, shuffled }
 import ../plain_moving
 import ../plain_schedule { estimate }
 import ../rows
-import ./helpers { build_time, bundles_in, five_steps, mesh_first, piped, planned, reported_time }
+import ./helpers {
+  build_time, bundles_in, drawn_handoff, expect_harmless_choice, five_steps, mesh_first, piped,
+  planned, reported_time, slack_option, write_shuffled,
+}
 
 // The steps as bundles, numbered as they start, with `step`'s then moved to the top.
 fn moved_steps(steps: Dag, file_order: [u32], step: Int, count: Int) -> Dag {
-  starts = estimate(steps, file_order, 20, count).0
+  starts = estimate(steps, file_order, drawn_handoff, count).0
   order = file_order.sorted_by(each => starts[each])
   number_of = rows.positions_in(order)
   plain_moving.moved(steps.renumbered(order, number_of), number_of[step]).1
@@ -101,28 +104,21 @@ test "adding --cores to --first never causes a refusal or a slower build" (
 ) with scenarios {
   steps = random_dag(seed, 1 + size % 20)
   var rng = random.new(seed)
-  (count, step, file_order) = (2 + rng.below(2), rng.below(steps.size()), shuffled(steps, seed))
-  most = if percent is some(amount) { "--slack {amount}% --no-run" } else { "--no-run" }
-  unmerged = moved_steps(steps, file_order, step, count)
-  own_time = build_time(unmerged, count)
+  (count, step) = (2 + rng.below(2), rng.below(steps.size()))
+  unmerged = moved_steps(steps, shuffled(steps, seed), step, count)
+  options = "{slack_option(percent)} --first {step}"
   with_tool(() => {
-    lines = graph_lines(steps)
-    write_file("graph", file_order.map(each => lines[each]).join("\n"))
-    (report, file) = planned("{most} --first {step} --cores {count}")
-    winner = (report.cut_text("Chose ").1 else panic("there's no winner")).trim_suffix(".\n")
-    time = build_time(bundles_in(file), count)
-    expect reported_time(report, winner) == time and reported_time(report, "steps") == own_time
-    expect time <= own_time
-      and time <= build_time(bundles_in(planned("{most} --first {step}").1), count)
-    if winner == "steps" { expect bundles_in(file) == unmerged }
+    write_shuffled(steps, seed)
+    chosen = expect_harmless_choice(options, count, build_time(unmerged, count))
+    if chosen.winner == "steps" { expect bundles_in(chosen.file) == unmerged }
 
     // Each row has the time of what its slack writes with the same --first.
-    for row in report.lines().filter(line => line.starts_with("slack ")) {
+    for row in chosen.report.lines().filter(line => line.starts_with("slack ")) {
       name = row.cut_text("  ").0
-      own_file = planned("--{name} --no-run --first {step}").1
-      expect reported_time(report, name) == build_time(bundles_in(own_file), count)
-      expect time <= build_time(bundles_in(own_file), count)
-        and (name != winner or own_file == file)
+      file = planned("--{name} --no-run --first {step}").1
+      time = build_time(bundles_in(file), count)
+      expect reported_time(chosen.report, name) == time and chosen.time <= time
+      expect name != chosen.winner or file == chosen.file
     }
   })
 }

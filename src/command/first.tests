@@ -1,11 +1,11 @@
 // Moving a step's bundle to the top with --first.
-import random
 import server/scenarios { CommandResult, read_file, run_command, write_file }
-import ../dag { Dag }
 import ../main { with_tool }
-import ../models { graph_lines, random_dag }
+import ../models { random_dag }
 import ../plain_moving
-import ./helpers { bundles_in, five_steps, mesh_first, numbers_between, piped, planned, refusal }
+import ./helpers {
+  bundles_in, five_steps, members_in, mesh_first, piped, planned, refusal, write_shuffled,
+}
 
 const game = """
   scan 50000
@@ -21,7 +21,7 @@ const game = """
 
 // What --first should make of a bundles file, whose steps are named by numbers.
 fn moved_file(file: Str, step: Int) -> Text {
-  members = file.lines().map(line => numbers_between(line, "steps", "\n"))
+  members = members_in(file)
   own = members.find_where(steps => steps.has(step)) else panic("it's in no bundle")
   (order, bundles) = plain_moving.moved(bundles_in(file), u32(own))
   var out = ""
@@ -32,12 +32,6 @@ fn moved_file(file: Str, step: Int) -> Text {
   }
 
   out
-}
-
-fn write_shuffled(steps: Dag, edit rng: random.Rng) {
-  var lines = graph_lines(steps)
-  rng.shuffle(edit lines)
-  write_file("graph", lines.join("\n"))
 }
 
 test "--first moves a step's bundle up, and leaves the report alone" with scenarios {
@@ -165,12 +159,12 @@ test "--first changes only the order and the numbers, and not the report or the 
   seed: u32,
   size: u8,
   percent: u8,
+  pick: u32,
 ) with scenarios {
   steps = random_dag(seed, 1 + size % 40)
-  var rng = random.new(seed)
   with_tool(() => {
-    write_shuffled(steps, edit rng)
-    (options, step) = ("--slack {percent % 30}% --threads 1 --runs 1", rng.below(steps.size()))
+    write_shuffled(steps, seed)
+    (options, step) = ("--slack {percent % 30}% --threads 1 --runs 1", Int(pick) % steps.size())
     (report, file) = planned(options)
     expect planned("{options} --first {step}") == (report, moved_file(file, step))
   })

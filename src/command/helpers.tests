@@ -2,6 +2,7 @@
 // it wrote.
 import server/scenarios { CommandResult, read_file, run_command, write_file }
 import ../dag { Dag }
+import ../models { edges_of, longest_chain, shuffled_lines }
 import ../plain_schedule { by_number, estimate }
 import ../rows { Rows }
 
@@ -34,6 +35,14 @@ pub fn refusal(exit_code: u8, message: Str) -> CommandResult {
   CommandResult { exit_code, stderr: "bundle: {message}\n" }
 }
 
+pub fn write_shuffled(steps: Dag, seed: u32) {
+  write_file("graph", shuffled_lines(steps, seed).join("\n"))
+}
+
+pub fn slack_option(percent: u8?) -> Text {
+  if percent is some(amount) { "--slack {amount}%" } else { "" }
+}
+
 // Bundles the file "graph" with `drawn_handoff`. Returns the report, and the bundles file.
 pub fn planned(options: Str) -> (Text, Text) {
   result = run_command("graph out --handoff {drawn_handoff} {options}")
@@ -56,7 +65,7 @@ pub fn outcome_of(graph: Str) -> (CommandResult, Text?) {
   (run_command("graph out --threads 1 --runs 1"), read_file("out"))
 }
 
-pub fn numbers_between(line: Str, from: Str, to: Str) -> List<Int> {
+fn numbers_between(line: Str, from: Str, to: Str) -> List<Int> {
   rest = line.cut_text(from).1 else panic("there's no {from}")
   rest.cut_text(to).0.words().map(word => word.to_int() else panic("{word} isn't a number"))
 }
@@ -69,6 +78,11 @@ pub fn bundles_in(file: Str) -> Dag {
   }
 }
 
+// Each bundle's steps, which have to be named by numbers.
+pub fn members_in(file: Str) -> List<List<Int>> {
+  file.lines().map(line => numbers_between(line, "steps", "\n"))
+}
+
 // The time that a plan's row has in the report of --cores.
 pub fn reported_time(report: Str, name: Str) -> Int? {
   row = try report.lines().first_where(line => line.starts_with("{name}  "))
@@ -78,4 +92,27 @@ pub fn reported_time(report: Str, name: Str) -> Int? {
 // What the plain estimate gives for some bundles, with `drawn_handoff`.
 pub fn build_time(bundles: Dag, cores: Int) -> Int {
   estimate(bundles, by_number(bundles), drawn_handoff, cores).1
+}
+
+// The bundles have no circle, and their longest chain is at most `percent` longer than the steps'.
+pub fn expect_within_slack(bundles: Dag, steps: Dag, percent: u8) {
+  before = longest_chain(steps.costs, edges_of(steps), drawn_handoff) else panic("a circle")
+  expect longest_chain(bundles.costs, edges_of(bundles), drawn_handoff) is some(after)
+    and 100 * after <= (100 + Int(percent)) * before
+}
+
+// What --cores has made of the file "graph". `winner` is its name in the report.
+pub data Chosen { report: Text, file: Text, winner: Text, time: Int }
+
+// Adds --cores to some options, and checks that the file has the winner's time, and is no slower
+// than the steps, which take `own_time`, or than what those options give alone.
+pub fn expect_harmless_choice(options: Str, cores: Int, own_time: Int) -> Chosen {
+  (report, file) = planned("{options} --no-run --cores {cores}")
+  winner = (report.cut_text("Chose ").1 else panic("there's no winner")).trim_suffix(".\n")
+  time = build_time(bundles_in(file), cores)
+  expect reported_time(report, winner) == time and reported_time(report, "steps") == own_time
+
+  usual = bundles_in(planned("{options} --no-run").1)
+  expect time <= own_time and time <= build_time(usual, cores)
+  Chosen { report, file, winner, time }
 }

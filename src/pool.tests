@@ -27,7 +27,10 @@ test "whatever order the threads take their turns in, each job runs once, after 
   simulate(only: [], () => expect_right_results(jobs, steps, 9, 3))
 }
 
-test "so it does in other graphs, and for bundles" (seed: u32, extra: u8) {
+test "any graph's steps and bundles give the right results, in any order of the threads' turns" (
+  seed: u32,
+  extra: u8,
+) {
   steps = random_dag(seed, 14)
   plan = merging.merge(steps, 5, steps.critical_path(5)).plan
   threads = 2 + Int(extra) % 3

@@ -6,7 +6,8 @@ import ./helpers { bundles_in, expect_within_slack, members_in, planned, write_s
 
 test "merges that would exceed the slack aren't made" with scenarios {
   with_tool(() => {
-    expect run_command("graph out --handoff 10 --slack 199").exit_code == 0
+    tight = run_command("graph out --handoff 10 --slack 199")
+    expect tight.exit_code == 0 and tight.stdout.contains("1,029")
     expect read_file("out") == """
       0 cost 100 after steps load
       1 cost 300 after 0 steps skin
@@ -14,7 +15,8 @@ test "merges that would exceed the slack aren't made" with scenarios {
       3 cost 400 after 1 2 steps pack
 
       """
-    expect run_command("graph out --handoff 10 --slack 200").exit_code == 0
+    enough = run_command("graph out --handoff 10 --slack 200")
+    expect enough.exit_code == 0 and enough.stdout.contains("1,030")
     expect read_file("out") == "0 cost 1000 after steps load mesh skin pack\n"
   })
 }

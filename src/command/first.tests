@@ -155,6 +155,16 @@ test "any step's name can be given, however odd" with scenarios {
   })
 }
 
+test "a name that begins with a dash goes above a step that's too long to merge with it"
+    with scenarios {
+  with_tool(() => {
+    write_file("graph", "a 101000\n-x 101000\n")
+    result = run_command("graph /dev/stdout --no-run --slack 1000% --first -x")
+    expect result.exit_code == 0
+    expect result.stdout == "0 cost 101000 after steps -x\n1 cost 101000 after steps a\n"
+  })
+}
+
 test "--first changes only the order and the numbers, and not the report or the checksum" (
   seed: u32,
   size: u8,

@@ -24,6 +24,27 @@ test "an empty graph has no bundles" with scenarios {
   })
 }
 
+test "tabs part words, a repeated need counts once, and a need may come later" with scenarios {
+  with_tool(() => {
+    write_file("graph", "b\t7 a a\ta\na 5\n")
+    stdout = """
+                            steps  bundles
+      jobs                      2        1
+      dependencies              1        0
+      critical path (ns)    2,012    1,012
+      longest allowed (ns)           2,213
+
+      merged along an edge             1
+      merged with a sibling            0
+      refused: could close a circle    0
+      refused: could exceed the slack  0
+
+      """
+    expect run_command("graph out --no-run") == CommandResult { stdout }
+    expect read_file("out") == "0 cost 12 after steps a b\n"
+  })
+}
+
 test "a CR alone ends a line, and a comment" with scenarios {
   with_tool(() => {
     write_file("graph", "# my graph\ra 1\rb 2 a\r")

@@ -19,6 +19,27 @@ test "it refuses a bad graph or option, and leaves the files alone" with scenari
     expect run_command("graph out --slack 1152921504606846977")
       == refusal(2, "the slack is more than 2^60 nanoseconds")
     expect read_file("graph") == diamond and read_file("out") == "old"
+    expect read_file("no/out") is none
+  })
+}
+
+test "a circle is spelled out, without the step that only leads to it" with scenarios {
+  with_tool(() => {
+    graph = "x 1 a\na 1 b\nb 1 c\nc 1 a\n"
+    write_file("graph", graph)
+    expect run_command("graph out")
+      == refusal(1, "line 2: steps need each other in a circle: a needs b needs c needs a")
+    expect read_file("graph") == graph and read_file("out") == "old"
+  })
+}
+
+test "too large a total cost is blamed on the line that passes the limit" with scenarios {
+  with_tool(() => {
+    graph = "a 1\nb 1152921504606846976\n"
+    write_file("graph", graph)
+    expect run_command("graph out --no-run")
+      == refusal(1, "line 2: the costs add up to more than 2^60 nanoseconds")
+    expect read_file("graph") == graph and read_file("out") == "old"
   })
 }
 

@@ -107,6 +107,11 @@ pub data Tally {
   may_stretch_path: Int = 0,
 }
 
+inline fn Tally.count_refusal(edit self, verdict: Verdict) {
+  @may_stretch_path += Int(verdict.may_stretch_path)
+  @may_close_circle += Int(verdict.may_close_circle)
+}
+
 // A *final* result is that of a step which nothing needs. It's wanted for its own sake, so it never
 // just passes between two merged parts.
 pub data Rules {
@@ -140,10 +145,7 @@ type Sweep<T: Time> {
   bundle_of: List<u32>,
   earlier: List<u32>,
   newest_root: u32 = no_bundle,  // The bundle that last took in a node which needs nothing.
-  along_edges: Int = 0,
-  of_siblings: Int = 0,
-  stretches: Int = 0,  // The merges that may have ended too late for the limit.
-  circles: Int = 0,    // Those that may have closed a circle.
+  tally: Tally,
 }
 
 // Every bundle takes some time, and ends by the limit.
@@ -202,7 +204,7 @@ pub simd fn run<T: Time>(
       and have_true_lengths(result.slots, result.bundle_of, ahead, rules.handoff, ahead.size)
   }
 
-  var sweep = Sweep<T>.new(ahead.size, rules)
+  var sweep = Sweep<T>.new(ahead.size, rules, tally)
   var prices = Prices(rules.max_price, rules.handoff, rules.limit)
   for at, node in ahead {
     // The timetable is true of the nodes behind, and leaves time for all of those ahead.
@@ -222,10 +224,7 @@ pub simd fn run<T: Time>(
     }
   }
 
-  tally.along_edges += sweep.along_edges
-  tally.of_siblings += sweep.of_siblings
-  tally.may_close_circle += sweep.circles
-  tally.may_stretch_path += sweep.stretches
+  tally = sweep.tally
   Round {
     bundle_of: take sweep.bundle_of,
     earlier: take sweep.earlier,
@@ -235,7 +234,7 @@ pub simd fn run<T: Time>(
   }
 }
 
-inline fn Sweep.new<T: Time>(size: Size, rules: Rules) -> Sweep<T> {
+inline fn Sweep.new<T: Time>(size: Size, rules: Rules, tally: Tally) -> Sweep<T> {
   (zero, limit) = (T.of_ns(0), T.of_ns(rules.limit))
   deadline = Deadline { time: limit, owner: nobody, otherwise: limit }
   var slots = List<Slot<T>>(), members = List<Members>()
@@ -265,6 +264,7 @@ inline fn Sweep.new<T: Time>(size: Size, rules: Rules) -> Sweep<T> {
     members,
     bundle_of,
     earlier: List.filled(size, 0),
+    tally,
   }
 }
 
@@ -377,14 +377,11 @@ inline fn Sweep.join_any<T: Time>(
   // In the early rounds every sibling is too dear, so there's nothing to do but count the refusals.
   var tried = arrival.last_needed
   if prices.sibling_delay < 0 {
-    var stretches = 0, circles = 0
     for need in needs {
       verdict = judge(@slots[@next_sibling(need, arrival, edit tried)], arrival, arrival.ready)
-      stretches += Int(verdict.may_stretch_path)
-      circles += Int(verdict.may_close_circle)
+      @tally.count_refusal(verdict)
     }
 
-    (@stretches, @circles) = (@stretches + stretches, @circles + circles)
     return no_bundle
   }
 
@@ -438,7 +435,7 @@ inline fn Sweep.try_edge<T: Time>(
 
   bundle = arrival.last_needed
   verdict = judge(@slots[bundle], arrival, arrival.others_ready)
-  @count(verdict)
+  @tally.count_refusal(verdict)
   promised_end = @promised_end(bundle, arrival)
   if verdict.end > min(verdict.latest_end, promised_end + prices.edge_delay) { return false }
 
@@ -449,7 +446,7 @@ inline fn Sweep.try_edge<T: Time>(
   if not prices.offer(edge_price(verdict.end - promised_end, edge_count)) { return false }
   @join(bundle, arrival, verdict, promised_end)
   @members[bundle].user_count -= 1
-  @along_edges += 1
+  @tally.along_edges += 1
   true
 }
 
@@ -465,7 +462,7 @@ inline fn Sweep.try_sibling<T: Time>(
   }
 
   verdict = judge(@slots[bundle], arrival, arrival.ready)
-  @count(verdict)
+  @tally.count_refusal(verdict)
   latest_end = min(verdict.latest_end, arrival.own_end + prices.sibling_delay)
   if verdict.end > pick(bundle == no_bundle, -1, latest_end) { return false }
 
@@ -474,13 +471,8 @@ inline fn Sweep.try_sibling<T: Time>(
   promised_end = @promised_end(bundle, arrival)
   if not prices.offer(sibling_price(verdict.end - promised_end, @handoff)) { return false }
   @join(bundle, arrival, verdict, promised_end)
-  @of_siblings += 1
+  @tally.of_siblings += 1
   true
-}
-
-inline fn Sweep.count<T: Time>(edit self, verdict: Verdict) {
-  @stretches += Int(verdict.may_stretch_path)
-  @circles += Int(verdict.may_close_circle)
 }
 
 // If nothing but the new node needs a bundle, then it doesn't matter when its members end, unless

@@ -118,7 +118,7 @@ pub data Rules {
   handoff: Handoff,
   limit: Int,
   max_price: i128,            // A dearer merge is left for a later round.
-  finals: List<u32> = [],     // For each final result, the node that has it.
+  finals: List<u32>,          // For each final result, the node that has it.
   is_backward: Bool = false,  // If so, a node's results are ready as it starts.
 }
 

@@ -1,11 +1,12 @@
 import ./dag { Dag }
-import ./models { Sketch, dag_of, edges_of, grouped, longest_chain }
+import ./models { Sketch, dag_of, edges_of, grouped, longest_chain, needed_by_nothing }
 
 // Returns each node's bundle, counted from 0, with a handoff of 100.
 fn swept(graph: Dag, limit: Int, max_price: Int = 9999) -> (List<u32>, Tally) {
   var tally = Tally {}
   ahead = nodes.of_graph<u32>(graph, 100, limit)
-  round = run(ahead, graph.needs, Rules { handoff: 100, limit, max_price }, edit tally)
+  rules = Rules { handoff: 100, limit, max_price, finals: needed_by_nothing(graph) }
+  round = run(ahead, graph.needs, rules, edit tally)
   (round.bundle_of.map(bundle => bundle - 1), tally)
 }
 

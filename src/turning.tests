@@ -1,4 +1,5 @@
-import ./models { edges_of, grouped, random_dag }
+import ./models { edges_of, grouped, needed_by_nothing, random_dag }
+import ./rows
 import ./sweep { Tally }
 
 // This is the condition of the claim on `sweep.run`, which says nothing about a round without it.
@@ -8,7 +9,8 @@ test "each round gets the last one's bundles, with deadlines that can be met" (
   slack: u8,
 ) {
   var graph = random_dag(seed, size % 64), tally = Tally {}
-  var rules = Rules { handoff: 10, limit: graph.critical_path(10) + slack, max_price: 0 }
+  limit = graph.critical_path(10) + slack
+  var rules = Rules { handoff: 10, limit, max_price: 0, finals: needed_by_nothing(graph) }
   var ahead = nodes.of_graph<u32>(graph, rules.handoff, rules.limit)
   for _ in 0..5 {
     claim nodes.can_meet(ahead, graph.needs, rules.handoff, rules.limit)
@@ -20,5 +22,7 @@ test "each round gets the last one's bundles, with deadlines that can be met" (
     expect ahead.map(node => node.cost.ns()) == graph.costs
     expect edges_of(graph).sorted() == forward.map(((from, to)) => (to, from)).sorted()
     rules.max_price += 30
+    rules.is_backward = not rules.is_backward
+    rows.rename(edit rules.finals, turned.next_of)
   }
 }

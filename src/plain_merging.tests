@@ -323,9 +323,6 @@ fn Sweep.is_too_hasty(
 
 fn Slot.latest_start(self) -> Int { @deadline.time - (@end - @start) }
 
-// Prices only decide which merges get the slack first, so they can't break a rule. Their weights
-// come from trying the shapes in examples/make-graph.sh.
-//
 // A merge beside a node with many edges takes slack from every one of them, to save one handoff.
 fn edge_price(delay: Int, edge_count: Int) -> i128 { i128(delay) * max(1, edge_count - 8) }
 

@@ -1,9 +1,11 @@
-// Which merges a round may make. Prices only decide which get the slack first, so they can't break
-// a rule. Their weights come from trying the shapes in examples/make-graph.sh.
+// Which merges a round may make. Prices decide which get the slack first, and their weights come
+// from trying the shapes in examples/make-graph.sh.
+//
+// They also keep the rule that only small merges are made (small_merges.stet). That relies on the
+// top price, on an edge's price being at least its delay, and on the whole of `sibling_price`.
 import ./dag { Handoff }
 
-// Saving one handoff isn't worth a higher price than this, so large steps stay apart and can be
-// spread over the threads.
+// No round allows a higher price than this. It's the limit of 200 handoffs in NOTES.md.
 const top_price_in_handoffs = 200
 
 // A merge beside a node with many edges takes slack from every one of them, to save one handoff.

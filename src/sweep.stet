@@ -8,7 +8,7 @@
 //
 // Most of the merges that are tried aren't made, for reasons that a processor can't predict. So
 // they're judged and counted without a branch, and only a promising one is priced.
-part proofs/sweep
+part small_merges, proofs/sweep
 
 import ./dag { Handoff }
 import ./nodes { Deadline, Node, nobody, pick }
@@ -112,8 +112,7 @@ inline fn Tally.count_refusal(edit self, verdict: Verdict) {
   @may_close_circle += Int(verdict.may_close_circle)
 }
 
-// A *final* result is that of a step which nothing needs. It's wanted for its own sake, so it never
-// just passes between two merged parts.
+// A *final* result is that of a step which nothing needs. small_merges.stet says why those matter.
 pub data Rules {
   handoff: Handoff,
   limit: Int,
@@ -137,9 +136,7 @@ pub data Members { last: u32, user_count: u32 }
 type Sweep<T: Time> {
   handoff: Handoff,
   limit: Int,
-  is_backward: Bool,
-  has_several_finals: Bool,
-  has_final: List<Bool>,  // For each node, whether it or an earlier member of its bundle has one.
+  finals: Finals,
   slots: List<Slot<T>>,
   members: List<Members>,
   bundle_of: List<u32>,
@@ -250,19 +247,13 @@ inline fn Sweep.new<T: Time>(size: Size, rules: Rules, tally: Tally) -> Sweep<T>
   })
 
   members.push(Members { last: nobody, user_count: 0 })
-  var has_final = List.filled(size, false)
-  for node in rules.finals { has_final[node] = true }
-
-  bundle_of = List.filled(size, no_bundle)
   Sweep {
     handoff: rules.handoff,
     limit: rules.limit,
-    is_backward: rules.is_backward,
-    has_several_finals: rules.finals.size > 1,
-    has_final,
+    finals: Finals(size, rules),
     slots,
     members,
-    bundle_of,
+    bundle_of: List.filled(size, no_bundle),
     earlier: List.filled(size, 0),
     tally,
   }
@@ -438,9 +429,7 @@ inline fn Sweep.try_edge<T: Time>(
   @tally.count_refusal(verdict)
   promised_end = @promised_end(bundle, arrival)
   if verdict.end > min(verdict.latest_end, promised_end + prices.edge_delay) { return false }
-
-  if prices.is_never_allowed(@haste(bundle, arrival)) { return false }
-  if prices.is_never_allowed(@setback(bundle, arrival, verdict)) { return false }
+  if not @is_small_edge_merge(bundle, arrival, verdict, prices) { return false }
 
   edge_count = Int(@members[bundle].user_count) + need_count
   if not prices.offer(edge_price(verdict.end - promised_end, edge_count)) { return false }
@@ -465,49 +454,13 @@ inline fn Sweep.try_sibling<T: Time>(
   @tally.count_refusal(verdict)
   latest_end = min(verdict.latest_end, arrival.own_end + prices.sibling_delay)
   if verdict.end > pick(bundle == no_bundle, -1, latest_end) { return false }
-
-  if prices.is_never_allowed(sibling_price(@haste(bundle, arrival), @handoff)) { return false }
+  if not @is_small_sibling_merge(bundle, arrival, prices) { return false }
 
   promised_end = @promised_end(bundle, arrival)
   if not prices.offer(sibling_price(verdict.end - promised_end, @handoff)) { return false }
   @join(bundle, arrival, verdict, promised_end)
   @tally.of_siblings += 1
   true
-}
-
-// If nothing but the new node needs a bundle, then it doesn't matter when its members end, unless
-// that's when a final result is ready.
-inline fn Sweep.may_end_later<T: Time>(self, bundle: u32, arrival: Arrival<T>) -> Bool {
-  slot = @slots[bundle]
-  is_only_user = (slot.deadline.owner == arrival.number) & (slot.deadline.otherwise.ns() == @limit)
-  is_only_user and (@is_backward or not @has_final[@members[bundle].last])
-}
-
-inline fn Sweep.promised_end<T: Time>(self, bundle: u32, arrival: Arrival<T>) -> Int {
-  first_end = min(@slots[bundle].promised_end.ns(), arrival.own_end)
-  pick(@may_end_later(bundle, arrival), arrival.own_end, first_end)
-}
-
-// How much later the bundle's results would be ready. That's up to a handoff more than the delay,
-// if the bundle is ahead of its promise. `haste` covers this if there's just one final result.
-inline fn Sweep.setback<T: Time>(self, bundle: u32, arrival: Arrival<T>, verdict: Verdict) -> Int {
-  if @is_backward or not @has_several_finals or @may_end_later(bundle, arrival) { return 0 }
-  verdict.end - @slots[bundle].end.ns()
-}
-
-// How much sooner the bundle or the node would have to start. A delay doesn't show this, and it's
-// what a round in the other direction would see as the delay. If the node needs nothing but the
-// bundle, then it doesn't matter when it has to start, unless that's when a final result is ready.
-inline fn Sweep.haste<T: Time>(self, bundle: u32, arrival: Arrival<T>) -> Int {
-  slot = @slots[bundle]
-  (length, cost) = (slot.end.ns() - slot.start.ns(), arrival.node.cost.ns())
-  node_deadline = arrival.node.deadline.time.ns()
-  latest_start = min(slot.deadline.time_without(arrival.number), node_deadline) - length - cost
-  of_bundle = slot.deadline.time.ns() - length - latest_start
-  of_node = node_deadline - cost - @handoff - latest_start
-  is_only_need = bundle == arrival.last_needed and arrival.others_ready == 0
-  starts_with_final = @is_backward and @has_final[arrival.number]
-  if is_only_need and not starts_with_final { of_bundle } else { max(of_bundle, of_node) }
 }
 
 inline fn Sweep.join<T: Time>(
@@ -531,6 +484,6 @@ inline fn Sweep.join<T: Time>(
   slot.deadline = slot.deadline.without(arrival.number).and_also(arrival.node.deadline)
   edit members = @members[bundle]
   members.user_count += arrival.node.user_count
-  if @has_final[members.last] { @has_final[arrival.number] = true }
+  @finals.pass_on(members.last, arrival.number)
   @earlier[arrival.number] = arrival.number - replace(edit members.last, arrival.number)
 }

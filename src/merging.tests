@@ -205,6 +205,13 @@ test "a result that one merge has made earlier isn't held up by more than 200 ha
   expect_results_on_time(Dag { costs: [1, 597, 597, 300, 1, 3000, 597, 601], needs }, 3, 1 << 19)
 }
 
+// Steps 10 and 11 share a node by the time that step 7 could hold step 6 up by just over 200.
+test "it makes the plain version's choices once all the final results are in one bundle" {
+  needs = Rows.of([[], [0], [0], [1, 2], [3], [4], [5], [5], [4, 1], [6, 7, 8], [9], [9]])
+  steps = Dag { costs: [0, 597, 597, 300, 1, 1, 597, 601, 0, 3000, 0, 0], needs }
+  expect_plain_choices(steps, 3, 1 << 19)
+}
+
 test "a tiny result doesn't wait for a long chain of short steps, which still merges" {
   chain = List<List<u32>>.filled_by(50, at => [u32(at + 3)])
   needs = Rows.of([[], [0], [1], [1]] + chain)

@@ -14,9 +14,9 @@ const top_price_in_handoffs = 200
 // Returns each step's bundle.
 pub fn merge(steps: Dag, handoff: Handoff, limit: Int) -> (List<u32>, Tally) {
   var bundle_of = List.filled_by(steps.size(), step => u32(step)), graph = copy steps
-  var rules = Rules { handoff, limit, max_price: 0 }, tally = Tally {}
-  var idle_rounds = 0
   finals = needed_by_nothing(steps)
+  var rules = Rules { handoff, limit, max_price: 0, ends_in_one_step: finals.size == 1 }
+  var tally = Tally {}, idle_rounds = 0
   while idle_rounds < 2 or rules.is_backward {
     round = run_round(graph, Set.of(finals.map(step => bundle_of[step])), rules, edit tally)
     next_of = last_to_first(round)
@@ -153,6 +153,7 @@ data Rules {
   handoff: Handoff,
   limit: Int,
   max_price: i128,  // A dearer merge is left for a later round.
+  ends_in_one_step: Bool,
   is_backward: Bool = false,
 }
 
@@ -278,7 +279,7 @@ fn Sweep.join_if_cheap(edit self, bundle: u32, merged: Slot, arrival: Arrival) -
   if @is_too_hasty(slot, merged, arrival, is_along_edge) { return false }
 
   // A graph that ends in a single step is left to the other rules.
-  if @finals.size > 1 and not @rules.is_backward and not @only_passes_to(slot, arrival) {
+  if not @rules.ends_in_one_step and not @rules.is_backward and not @only_passes_to(slot, arrival) {
     if merged.end - slot.end > i128(@rules.handoff) * top_price_in_handoffs { return false }
   }
 

@@ -7,10 +7,11 @@
 4. Merging never stretches the estimated critical path beyond the slack that I allowed. With
    `--cores`, a slack that I give is never exceeded, and if I give none, the limit is the chosen
    one.
-5. Only small merges are made, whatever the slack. None holds up a result by more than 200 handoffs,
-   or 100 for siblings, or needs an input that much sooner. What passes only between the two parts
-   doesn't count, so a plain chain is merged however long its steps are, but the result of a step
-   that nothing needs always counts. The limits are for each merge, and several may add up to more.
+5. Whatever the slack, no merge holds up a step that nothing needs by more than 200 handoffs, or 100
+   for siblings. Nor does one hold up another result by more, or need an input that much sooner,
+   though along an edge those two may be up to a handoff over. What passes only between the two
+   parts doesn't count, so a plain chain is merged however long its steps are. The limits are for
+   each merge, and several may add up to more.
 6. A graph with a mistake in it is refused, and my files are left as they were.
 7. A graph gives the same bundles, checksum and messages whichever of the three line endings it's
    saved with.

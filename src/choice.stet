@@ -1,10 +1,10 @@
 // Tries the unmerged steps and several slacks, and chooses the plan with the shortest build time.
-import ./dag { Dag, Handoff }
+import ./dag { Dag }
 import ./merging { Merged, Proposal }
-import ./moving
 import ./rows
 import ./schedule { Cores, Schedule }
 import ./slack { Slack, usual_slack }
+import ./target { Target }
 
 const percents_to_try = [0, 10, 30, 100, 300, 1000, 3000, 10_000]
 
@@ -18,39 +18,37 @@ pub data Choice { cores: Cores, tried: List<Candidate>, winner: Size }
 data Allowance { slack: Slack, limit: Int }
 
 // Returns the winner's plan. `file_order` lists the steps as the graph file does, and `most` is the
-// most slack that's allowed, which mustn't be too large to have a limit. `first` is a step whose
-// bundle is going to be moved to the top. Each plan is judged as it would be after that move, but
-// the winner's is returned as it is before.
+// most slack that's allowed, which mustn't be too large to have a limit. Each plan is judged as it
+// would be after the target's move, but the winner's is returned as it is before.
 pub fn choose(
   take steps: Dag,
   file_order: [u32],
-  handoff: Handoff,
-  cores: Cores,
+  target: Target,
   most: Slack?,
-  first: u32? = none,
 ) -> (Merged, Choice) {
+  spec handoff = target.handoff
   spec given = old steps
   spec own_path = given.critical_path(handoff)
   spec plan = result.0.plan
   spec choice = result.1
   claim identical(plan.steps, given) and plan.handoff == handoff
-  claim choice.cores == cores and is_best(choice.tried, choice.winner)
+  claim choice.cores == target.cores and is_best(choice.tried, choice.winner)
 
   // Each row has the figures of the plan that it names, so no loser was quicker than it seems.
-  spec as_written = schedule_steps(given, file_order, handoff, cores)
+  spec as_written = schedule_steps(given, file_order, target)
   claim every row in choice.tried {
     if row.slack is some(slack) {
       slack.limit(own_path) is some(limit) and {
         made = merging.propose(given, handoff, limit)
-        row.describes(made.bundles, made.bundle_of, first, handoff, cores)
+        row.describes(made.bundles, made.bundle_of, target)
       }
     } else {
-      row.describes_steps(given, as_written, first, handoff, cores)
+      row.describes_steps(given, as_written, target)
     }
   }
 
   // The plan is the winner's, and it's just what the winner's slack would give by itself.
-  claim choice.tried[choice.winner].describes(plan.bundles, plan.bundle_of, first, handoff, cores)
+  claim choice.tried[choice.winner].describes(plan.bundles, plan.bundle_of, target)
   claim if choice.tried[choice.winner].slack is some(slack) {
     slack.limit(own_path) == plan.limit
       and if merging.merge(given, handoff, plan.limit) returns same { identical(result.0, same) }
@@ -67,38 +65,36 @@ pub fn choose(
   claim (most else usual_slack).limit(own_path) is some(limit)
     and if merging.merge(given, handoff, limit) returns usual {
       any row in choice.tried {
-        row.describes(usual.plan.bundles, usual.plan.bundle_of, first, handoff, cores)
-          and time <= row.build_time
+        row.describes(usual.plan.bundles, usual.plan.bundle_of, target) and time <= row.build_time
       }
     }
 
-  path = steps.critical_path(handoff)
-  alone = schedule_steps(steps, file_order, handoff, cores)
-  var tried: List<Candidate> = [try_steps(steps, alone, first, handoff, cores)]
+  path = steps.critical_path(target.handoff)
+  alone = schedule_steps(steps, file_order, target)
+  var tried: List<Candidate> = [try_steps(steps, alone, target)]
 
   // Only the best bundles so far are kept, since each try's may be as large as the graph.
   var winner: Size = 0, best: Proposal? = none, limit = path
   to_try = allowances(path, most)
   for done, allowed in to_try {
     invariant tried.size == done + 1 and is_best(tried, winner)
-    invariant tried[0].slack is none
-      and tried[0].describes_steps(steps, alone, first, handoff, cores)
+    invariant tried[0].slack is none and tried[0].describes_steps(steps, alone, target)
     invariant every at in 0..done {
-      made = merging.propose(steps, handoff, to_try[at].limit)
+      made = merging.propose(steps, target.handoff, to_try[at].limit)
       tried[at + 1].slack == to_try[at].slack
-        and tried[at + 1].describes(made.bundles, made.bundle_of, first, handoff, cores)
+        and tried[at + 1].describes(made.bundles, made.bundle_of, target)
     }
 
     invariant if best is some(proposal) {
       winner > 0
         and limit == to_try[winner - 1].limit
-        and identical(proposal, merging.propose(steps, handoff, limit))
+        and identical(proposal, merging.propose(steps, target.handoff, limit))
     } else {
       winner == 0 and limit == path
     }
 
-    proposal = merging.propose(steps, handoff, allowed.limit)
-    build_time = final_time(proposal, first, handoff, cores)
+    proposal = merging.propose(steps, target.handoff, allowed.limit)
+    build_time = target.build_time(proposal)
     candidate = Candidate { slack: allowed.slack, jobs: proposal.bundles.size(), build_time }
     if candidate.beats(tried[winner]) {
       (winner, limit) = (tried.size, allowed.limit)
@@ -108,53 +104,20 @@ pub fn choose(
     tried.push(candidate)
   }
 
-  chosen = best else unmerged(steps, alone, handoff, cores)
-  (chosen.checked(steps, handoff, limit), Choice { cores, tried, winner })
-}
-
-// Whether some bundles have this build time, once any step has been put first.
-spec fn is_final_time(
-  time: Int,
-  bundles: Dag,
-  bundle_of: [u32],
-  first: u32?,
-  handoff: Handoff,
-  cores: Cores,
-) -> Bool {
-  opaque
-
-  if first is some(step) {
-    bundle_of.get(step) is some(own)
-      and time == schedule.of(moving.to_top(bundles, own).bundles, handoff, cores).build_time
-  } else {
-    time == schedule.of(bundles, handoff, cores).build_time
-  }
-}
-
-fn final_time(proposal: Proposal, first: u32?, handoff: Handoff, cores: Cores) -> Int {
-  claim is_final_time(result, proposal.bundles, proposal.bundle_of, first, handoff, cores)
-
-  step = first else return schedule.of(proposal.bundles, handoff, cores).build_time
-  moved = moving.to_top(proposal.bundles, proposal.bundle_of[step])
-  schedule.of(moved.bundles, handoff, cores).build_time
+  chosen = best else unmerged(steps, alone, target)
+  (chosen.checked(steps, target.handoff, limit), Choice { cores: target.cores, tried, winner })
 }
 
 // The steps only have to be made into bundles if one of those is going to be moved.
-fn try_steps(
-  steps: Dag,
-  alone: Schedule,
-  first: u32?,
-  handoff: Handoff,
-  cores: Cores,
-) -> Candidate {
-  claim result.slack is none and result.describes_steps(steps, alone, first, handoff, cores)
+fn try_steps(steps: Dag, alone: Schedule, target: Target) -> Candidate {
+  claim result.slack is none and result.describes_steps(steps, alone, target)
 
-  if first is none {
+  if target.first is none {
     return Candidate { slack: none, jobs: steps.size(), build_time: alone.build_time }
   }
 
   own = merging.unmerged(steps, alone.order)
-  build_time = final_time(own, first, handoff, cores)
+  build_time = target.build_time(own)
   Candidate { slack: none, jobs: own.bundles.size(), build_time }
 }
 
@@ -168,32 +131,18 @@ spec fn is_best(tried: [Candidate], winner: Int) -> Bool {
   }
 }
 
-spec fn Candidate.describes(
-  self,
-  bundles: Dag,
-  bundle_of: [u32],
-  first: u32?,
-  handoff: Handoff,
-  cores: Cores,
-) -> Bool {
-  @jobs == bundles.size() and is_final_time(@build_time, bundles, bundle_of, first, handoff, cores)
+spec fn Candidate.describes(self, bundles: Dag, bundle_of: [u32], target: Target) -> Bool {
+  @jobs == bundles.size() and target.takes(@build_time, bundles, bundle_of)
 }
 
 // `alone` is the steps' own schedule.
-spec fn Candidate.describes_steps(
-  self,
-  steps: Dag,
-  alone: Schedule,
-  first: u32?,
-  handoff: Handoff,
-  cores: Cores,
-) -> Bool {
-  if first is none {
+spec fn Candidate.describes_steps(self, steps: Dag, alone: Schedule, target: Target) -> Bool {
+  if target.first is none {
     return @jobs == steps.size() and @build_time == alone.build_time
   }
 
   own = merging.unmerged(steps, alone.order)
-  @describes(own.bundles, own.bundle_of, first, handoff, cores)
+  @describes(own.bundles, own.bundle_of, target)
 }
 
 fn Candidate.beats(self, other: Candidate) -> Bool {
@@ -220,21 +169,21 @@ fn allowance(slack: Slack, path: Int) -> Allowance? {
 }
 
 // Steps go by their order in the graph file, which needn't be that of their numbers.
-fn schedule_steps(steps: Dag, file_order: [u32], handoff: Handoff, cores: Cores) -> Schedule {
+fn schedule_steps(steps: Dag, file_order: [u32], target: Target) -> Schedule {
   as_written = steps.reordered(file_order, rows.positions_in(file_order))
-  var found = schedule.of(as_written, handoff, cores)
+  var found = schedule.of(as_written, target.handoff, target.cores)
   rows.rename(edit found.order, file_order)
   found
 }
 
 // Bundles go by number, so if they're numbered as the steps start, each starts when its step did.
-fn unmerged(steps: Dag, alone: Schedule, handoff: Handoff, cores: Cores) -> Proposal {
+fn unmerged(steps: Dag, alone: Schedule, target: Target) -> Proposal {
   claim identical(result, merging.unmerged(steps, alone.order))
   claim result.bundles.size() == alone.order.size
-  claim schedule.of(result.bundles, handoff, cores).build_time == alone.build_time
+  claim schedule.of(result.bundles, target.handoff, target.cores).build_time == alone.build_time
 
   proposal = merging.unmerged(steps, alone.order)
-  if schedule.of(proposal.bundles, handoff, cores).build_time != alone.build_time {
+  if schedule.of(proposal.bundles, target.handoff, target.cores).build_time != alone.build_time {
     panic("numbering the steps changed their build time")
   }
 

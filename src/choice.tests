@@ -1,5 +1,5 @@
 import random
-import ./dag { max_time }
+import ./dag { Handoff, max_time }
 import ./models { random_dag, shuffled }
 import ./plain_moving
 import ./plain_schedule { by_number, estimate }
@@ -80,7 +80,7 @@ test "it tries each slack as merging alone would, and keeps the first of the bes
   file_order = shuffled(steps, seed)
   (starts, own_time) = estimate(steps, file_order, handoff, cores)
 
-  (merged, choice) = choose(steps, file_order, handoff, cores, most, none)
+  (merged, choice) = choose(steps, file_order, Target { handoff, cores, first: none }, most)
   expect (merged, choice)
     == plain_choice(entrants(steps, starts, file_order, handoff, most), cores, none)
   expect choice.tried[0] == Candidate { slack: none, jobs: steps.size(), build_time: own_time }
@@ -103,7 +103,8 @@ test "with a step first, each plan is estimated as it's moved, and the first of 
   file_order = shuffled(steps, seed)
   all = entrants(steps, estimate(steps, file_order, handoff, cores).0, file_order, handoff, most)
   for step in by_number(steps) {
-    expect choose(steps, file_order, handoff, cores, most, step) == plain_choice(all, cores, step)
+    target = Target { handoff, cores, first: step }
+    expect choose(steps, file_order, target, most) == plain_choice(all, cores, step)
   }
 }
 
@@ -118,9 +119,9 @@ test "unmerged steps start just when they did, once they're numbered as bundles"
   file_order = shuffled(steps, seed)
 
   starts = estimate(steps, file_order, handoff, cores).0
-  alone = schedule_steps(steps, file_order, handoff, cores)
-  plan = unmerged(steps, alone, handoff, cores)
-    .checked(steps, handoff, steps.critical_path(handoff)).plan
+  target = Target { handoff, cores, first: none }
+  alone = schedule_steps(steps, file_order, target)
+  plan = unmerged(steps, alone, target).checked(steps, handoff, steps.critical_path(handoff)).plan
   expect plan.members.items == file_order.sorted_by(step => starts[step])
   expect estimate(plan.bundles, by_number(plan.bundles), handoff, cores).0
     == plan.members.items.map(step => starts[step])

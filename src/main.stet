@@ -15,6 +15,7 @@ import ./report
 import ./schedule { Cores }
 import ./slack { Slack, usual_slack }
 import ./steps { Steps }
+import ./target { Target }
 import ./trial { Repeats }
 
 // Nothing else changes a file, so `run`'s claims cover all that's saved.
@@ -163,8 +164,10 @@ fn run(options: Options) {
   // With --cores, it's the plan that was chosen, with the steps in the graph file's order.
   claim before write_bundles(_, plan, _) {
     if options.cores is some(count) {
-      any choice.choose(_, _, _, given, most, _) returned chosen {
-        given == count and most == options.slack and is_at_most_moved(plan, chosen.0.plan, options)
+      any choice.choose(_, _, target, most) returned chosen {
+        target.cores == count
+          and most == options.slack
+          and is_at_most_moved(plan, chosen.0.plan, options)
       }
     }
   }
@@ -180,23 +183,23 @@ fn run(options: Options) {
 
   // With both, the plans were judged as they'd be with that same step first.
   claim before moving.with_first(_, step) {
-    options.cores is none or any choice.choose(_, _, _, _, _, first) returned _ { first == step }
+    options.cores is none or any choice.choose(_, _, target, _) returned _ { target.first == step }
   }
 
   // Whatever is chosen is written, so the choice is never a reason to refuse.
-  claim after choice.choose(_, _, _, _, _, _) returned _ { write_bundles called }
+  claim after choice.choose(_, _, _, _) returned _ { write_bundles called }
 
-  claim before choice.choose(_, file_order, _, _, _, _) {
+  claim before choice.choose(_, file_order, _, _) {
     any steps.parse(_, _) returned read { file_order == read.file_order() }
   }
 
   // The choice that's reported is the one that was made, and its winner has the written plan's
   // time, even after a move. So all that `choose` claims of that time is true of what's written.
   claim before report.of_choice(reported) {
-    any choice.choose(_, _, _, count, _, _) returned chosen {
+    any choice.choose(_, _, target, _) returned chosen {
       chosen.1 == reported and any write_bundles(_, plan, _) returned _ {
         reported.tried[reported.winner].build_time
-          == schedule.of(plan.bundles, options.handoff, count).build_time
+          == schedule.of(plan.bundles, options.handoff, target.cores).build_time
       }
     }
   }
@@ -233,8 +236,8 @@ fn run(options: Options) {
   file_order = build.file_order()
   var chosen: Choice? = none
   var merged = if options.cores is some(count) {
-    (best, made) =
-      choice.choose(take build.dag, file_order, options.handoff, count, options.slack, first)
+    target = Target { handoff: options.handoff, cores: count, first }
+    (best, made) = choice.choose(take build.dag, file_order, target, options.slack)
     chosen = made
     best
   } else {

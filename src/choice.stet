@@ -1,8 +1,8 @@
 // Tries the unmerged steps and several slacks, and chooses the plan with the shortest build time.
+import ./baseline
 import ./dag { Dag }
 import ./merging { Merged, Proposal }
-import ./rows
-import ./schedule { Cores, Schedule }
+import ./schedule { Cores }
 import ./slack { Slack, usual_slack }
 import ./target { Target }
 
@@ -35,7 +35,7 @@ pub fn choose(
   claim choice.cores == target.cores and is_best(choice.tried, choice.winner)
 
   // Each row has the figures of the plan that it names, so no loser was quicker than it seems.
-  spec as_written = schedule_steps(given, file_order, target)
+  spec own_time = baseline.of(given, file_order, target).build_time
   claim every row in choice.tried {
     if row.slack is some(slack) {
       slack.limit(own_path) is some(limit) and {
@@ -43,7 +43,7 @@ pub fn choose(
         row.describes(made.bundles, made.bundle_of, target)
       }
     } else {
-      row.describes_steps(given, as_written, target)
+      row.jobs == given.size() and row.build_time == own_time
     }
   }
 
@@ -70,15 +70,15 @@ pub fn choose(
     }
 
   path = steps.critical_path(target.handoff)
-  alone = schedule_steps(steps, file_order, target)
-  var tried: List<Candidate> = [try_steps(steps, alone, target)]
+  unmerged = baseline.of(steps, file_order, target)
+  own_row = Candidate { slack: none, jobs: steps.size(), build_time: unmerged.build_time }
+  var tried: List<Candidate> = [own_row]
 
   // Only the best bundles so far are kept, since each try's may be as large as the graph.
   var winner: Size = 0, best: Proposal? = none, limit = path
   to_try = allowances(path, most)
   for done, allowed in to_try {
-    invariant tried.size == done + 1 and is_best(tried, winner)
-    invariant tried[0].slack is none and tried[0].describes_steps(steps, alone, target)
+    invariant tried.size == done + 1 and tried[0] == own_row and is_best(tried, winner)
     invariant every at in 0..done {
       made = merging.propose(steps, target.handoff, to_try[at].limit)
       tried[at + 1].slack == to_try[at].slack
@@ -104,21 +104,8 @@ pub fn choose(
     tried.push(candidate)
   }
 
-  chosen = best else unmerged(steps, alone, target)
+  chosen = best else unmerged.to_bundles(steps, target)
   (chosen.checked(steps, target.handoff, limit), Choice { cores: target.cores, tried, winner })
-}
-
-// The steps only have to be made into bundles if one of those is going to be moved.
-fn try_steps(steps: Dag, alone: Schedule, target: Target) -> Candidate {
-  claim result.slack is none and result.describes_steps(steps, alone, target)
-
-  if target.first is none {
-    return Candidate { slack: none, jobs: steps.size(), build_time: alone.build_time }
-  }
-
-  own = merging.unmerged(steps, alone.order)
-  build_time = target.build_time(own)
-  Candidate { slack: none, jobs: own.bundles.size(), build_time }
 }
 
 // The shortest build time wins. A tie goes to the fewest jobs, and then to the one tried first.
@@ -133,16 +120,6 @@ spec fn is_best(tried: [Candidate], winner: Int) -> Bool {
 
 spec fn Candidate.describes(self, bundles: Dag, bundle_of: [u32], target: Target) -> Bool {
   @jobs == bundles.size() and target.takes(@build_time, bundles, bundle_of)
-}
-
-// `alone` is the steps' own schedule.
-spec fn Candidate.describes_steps(self, steps: Dag, alone: Schedule, target: Target) -> Bool {
-  if target.first is none {
-    return @jobs == steps.size() and @build_time == alone.build_time
-  }
-
-  own = merging.unmerged(steps, alone.order)
-  @describes(own.bundles, own.bundle_of, target)
 }
 
 fn Candidate.beats(self, other: Candidate) -> Bool {
@@ -166,26 +143,4 @@ fn allowances(path: Int, most: Slack?) -> List<Allowance> {
 
 fn allowance(slack: Slack, path: Int) -> Allowance? {
   Allowance { slack, limit: try slack.limit(path) }
-}
-
-// Steps go by their order in the graph file, which needn't be that of their numbers.
-fn schedule_steps(steps: Dag, file_order: [u32], target: Target) -> Schedule {
-  as_written = steps.reordered(file_order, rows.positions_in(file_order))
-  var found = schedule.of(as_written, target.handoff, target.cores)
-  rows.rename(edit found.order, file_order)
-  found
-}
-
-// Bundles go by number, so if they're numbered as the steps start, each starts when its step did.
-fn unmerged(steps: Dag, alone: Schedule, target: Target) -> Proposal {
-  claim identical(result, merging.unmerged(steps, alone.order))
-  claim result.bundles.size() == alone.order.size
-  claim schedule.of(result.bundles, target.handoff, target.cores).build_time == alone.build_time
-
-  proposal = merging.unmerged(steps, alone.order)
-  if schedule.of(proposal.bundles, target.handoff, target.cores).build_time != alone.build_time {
-    panic("numbering the steps changed their build time")
-  }
-
-  proposal
 }

@@ -27,8 +27,6 @@ pub fn Jobs.of_steps(graph: Dag, take file_order: List<u32>) -> Jobs {
   lay_out(graph, file_order, none)
 }
 
-pub fn Jobs.empty() -> Jobs { Jobs.of_steps(Dag { costs: [], needs: Rows.new() }, []) }
-
 pub fn Jobs.of_bundles(plan: Plan) -> Jobs {
   // Each job has the steps of the bundle that's written with its number.
   claim result.steps == plan.members.items

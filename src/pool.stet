@@ -16,13 +16,13 @@ type Activity = busy | asleep | waking
 type Turn = work(u32) | sleep | stop
 
 type JobBoard {
-  queue: JobQueue,
+  queue: JobQueue?,  // This is none once the board is closed.
   activities: List<Activity>,
   sleepers: List<Int> = [],
   waking_count: Size = 0,
 }
 
-locked port Board = JobBoard { trade, is_called, finish }
+locked port Board = JobBoard { trade, is_called, close }
 
 // Each thread derives its own alarm from this, so that one job doesn't wake the whole pool.
 const alarms = tasks.Notify.new()
@@ -38,25 +38,27 @@ fn JobBoard.trade(edit self, jobs: Jobs, edit desk: Desk) -> Turn {
     @waking_count -= 1
   }
 
-  if desk.job.take() is some(done) { @queue.finish(done, desk.values.outputs) }
+  edit queue = @queue else panic("the board is closed")
+  if desk.job.take() is some(done) { queue.finish(done, desk.values.outputs) }
 
-  if @queue.taken() == jobs.count() { return :stop }
-  job = @queue.next() else {
+  if queue.taken() == jobs.count() { return :stop }
+  job = queue.next() else {
     @activities[desk.thread] = :asleep
     @sleepers.push(desk.thread)
     return :sleep
   }
 
   desk.job = job
-  jobs.load(job, @queue.results(), edit desk.values)
+  jobs.load(job, queue.results(), edit desk.values)
   if not @sleepers.is_empty() { @call_sleepers(jobs) }
   :work(job)
 }
 
 // Wakes a thread for each job that's waiting, or all of them once the last job has been taken.
 fn JobBoard.call_sleepers(edit self, jobs: Jobs) {
+  edit queue = @queue else panic("the board is closed")
   while @sleepers.last() is some(thread) {
-    if @queue.taken() < jobs.count() and not @queue.has_ready(@waking_count + 1) { return }
+    if queue.taken() < jobs.count() and not queue.has_ready(@waking_count + 1) { return }
     @sleepers.pop()
     @activities[thread] = :waking
     @waking_count += 1
@@ -66,11 +68,8 @@ fn JobBoard.call_sleepers(edit self, jobs: Jobs) {
 
 fn JobBoard.is_called(self, thread: Int) -> Bool { @activities[thread] == :waking }
 
-// A queue can't do without its results, so this leaves one that has no jobs.
-fn JobBoard.finish(edit self) -> (List<u64>, Int) {
-  handoffs = @queue.taken()
-  (replace(edit @queue, JobQueue(Frozen.of(Jobs.empty()))).into_results(), handoffs)
-}
+// Gives up the queue, with its results, once every thread has stopped.
+fn JobBoard.close(edit self) -> JobQueue { @queue.take() else panic("the board is closed") }
 
 fn work_until_done(jobs: Jobs, thread: Int) {
   var desk = Desk { thread }
@@ -97,7 +96,7 @@ pub fn run(jobs: Frozen<Jobs>, threads: Threads) -> Run {
     start = Clock.monotonic()
     cores.each(threads, thread => work_until_done(jobs, thread))
     time = Clock.monotonic() - start
-    (results, handoffs) = Board.finish()
-    Run { results, handoffs, time }
+    queue = Board.close()
+    Run { handoffs: queue.taken(), results: queue.into_results(), time }
   }
 }

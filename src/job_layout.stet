@@ -22,9 +22,13 @@ spec fn Jobs.starts_one_below(self, place: Int, job: Int) -> Bool {
   }
 }
 
-// The number of a job's bundle or step, which is in dependency order.
+// The number of a job's step or bundle, which is in dependency order. A single step's job goes by
+// the graph file's order instead, so its own number won't do.
 pub spec fn Jobs.rank(self, job: Int) -> Int {
-  if @bundles is not none { job } else { @steps.get(job) else 0 }
+  match @grouping {
+    :single_steps => @steps.get(job) else 0
+    :bundles(_) => job
+  }
 }
 
 pub spec fn Jobs.is_start(self, place: Int) -> Bool {
@@ -42,7 +46,8 @@ pub fn Jobs.check_layout(self) {
 fn Jobs.check_places(self) {
   claim @have_own_places()
 
-  if @bundles is none { return }
+  // A single step's place is its job's number, so there's nothing to check.
+  if @grouping is :single_steps { return }
   for job in 0..@count() {
     if @start(u32(job)) >= @start(u32(job + 1)) { panic("a job has no place of its own") }
   }
@@ -62,7 +67,11 @@ inline fn Jobs.is_lower_start(self, place: u32, job: Int) -> Bool {
   proved require 0 <= job < @count()
   claim if result { @starts_one_below(place, job) }
 
-  some(bundles) = @bundles else return place < @steps.size and @steps[place] < @steps[job]
-  other = u32(bundles.starts.partition_point(start => start < place))
-  other < job and @start(other) == place
+  match @grouping {
+    :single_steps => place < @steps.size and @steps[place] < @steps[job]
+    :bundles(bundles) => {
+      other = u32(bundles.starts.partition_point(start => start < place))
+      other < job and @start(other) == place
+    }
+  }
 }

@@ -14,8 +14,15 @@ pub type Jobs {
   pub readonly steps: List<u32>,
   pub readonly places: List<u32>,  // For each step, its place.
   by_place: Dag,                   // The steps' costs and needs, with places for numbers.
-  bundles: Bundles?,               // Without these, each step is a job.
+  grouping: Grouping,
 }
+
+// Single steps could be laid out as bundles of one, but their starts are just their numbers and
+// their waits are just their needs. Storing those again would take 12 MB for a million steps, and
+// would slow the run that the bundles are measured against.
+//
+// The queue and the pool see no difference, since they only use `count`, `start` and `waits`.
+type Grouping = single_steps | bundles(Bundles)
 
 // For each bundle, its first place, and those of the bundles that it waits for.
 type Bundles { starts: List<u32>, waits: Rows }
@@ -24,7 +31,7 @@ type Bundles { starts: List<u32>, waits: Rows }
 pub fn Jobs.of_steps(graph: Dag, take file_order: List<u32>) -> Jobs {
   claim result.steps == old file_order and every job: u32 { result.start_of(job) == job }
 
-  lay_out(graph, file_order, none)
+  lay_out(graph, file_order, :single_steps)
 }
 
 pub fn Jobs.of_bundles(plan: Plan) -> Jobs {
@@ -34,39 +41,55 @@ pub fn Jobs.of_bundles(plan: Plan) -> Jobs {
 
   var waits = plan.bundles.needs
   waits.rename_items(plan.members.bounds)
-  lay_out(plan.steps, plan.members.items, Bundles { starts: plan.members.bounds, waits })
+  bundles = Bundles { starts: plan.members.bounds, waits }
+  lay_out(plan.steps, plan.members.items, :bundles(bundles))
 }
 
-fn lay_out(graph: Dag, take steps: List<u32>, take bundles: Bundles?) -> Jobs {
+fn lay_out(graph: Dag, take steps: List<u32>, take grouping: Grouping) -> Jobs {
   places = rows.positions_in(steps)
-  Jobs { by_place: graph.reordered(steps, places), steps, places, bundles }
+  Jobs { by_place: graph.reordered(steps, places), steps, places, grouping }
 }
 
 pub inline fn Jobs.count(self) -> Int {
-  if @bundles is some(bundles) { bundles.waits.count() } else { @steps.size }
+  match @grouping {
+    :single_steps => @steps.size
+    :bundles(bundles) => bundles.waits.count()
+  }
 }
 
 // A job's first place. The job after the last begins at the end.
 pub inline fn Jobs.start(self, job: u32) -> u32 {
   claim result == @start_of(job)
 
-  if @bundles is some(bundles) { bundles.starts[job] } else { job }
+  match @grouping {
+    :single_steps => job
+    :bundles(bundles) => bundles.starts[job]
+  }
 }
 
 // The first places of the jobs that have to end before this one starts.
 pub inline fn Jobs.waits(self, job: u32) -> [u32] {
   claim result == @waits_of(job)
 
-  if @bundles is some(bundles) { bundles.waits.row(job) } else { @by_place.needs.row(job) }
+  match @grouping {
+    :single_steps => @by_place.needs.row(job)
+    :bundles(bundles) => bundles.waits.row(job)
+  }
 }
 
 // `start` and `waits`, as claims see them.
 pub spec fn Jobs.start_of(self, job: Int) -> Int {
-  if @bundles is some(bundles) { bundles.starts.get(job) else 0 } else { job }
+  match @grouping {
+    :single_steps => job
+    :bundles(bundles) => bundles.starts.get(job) else 0
+  }
 }
 
 pub spec fn Jobs.waits_of(self, job: Int) -> [u32] {
-  if @bundles is some(bundles) { bundles.waits.listed(job) } else { @by_place.needs.listed(job) }
+  match @grouping {
+    :single_steps => @by_place.needs.listed(job)
+    :bundles(bundles) => bundles.waits.listed(job)
+  }
 }
 
 // The values that a thread's job reads and writes.

@@ -12,11 +12,12 @@ pub spec fn Jobs.have_own_places(self) -> Bool {
 // Every wait is for a job of a lower rank, so there's no circle.
 pub spec fn Jobs.wait_for_lower(self) -> Bool {
   every job in 0..@count() {
-    every place in @waits_of(job) { @starts_one_below(place, job) }
+    every place in @waits_of(job) { @is_start_of_lower_rank(place, job) }
   }
 }
 
-spec fn Jobs.starts_one_below(self, place: Int, job: Int) -> Bool {
+// Whether some job starts at `place`, and has a lower rank than `job`.
+spec fn Jobs.is_start_of_lower_rank(self, place: Int, job: Int) -> Bool {
   any other: u32 {
     other < @count() and @start_of(other) == place and @rank(other) < @rank(job)
   }
@@ -57,15 +58,15 @@ fn Jobs.check_waits(self) {
   claim @wait_for_lower()
 
   parallel.each_index(@count(), job => {
-    if not @waits(u32(job)).all(place => @is_lower_start(place, job)) {
+    if not @waits(u32(job)).all(place => @finds_lower_rank_at(place, job)) {
       panic("a job waits for something other than a job of a lower rank")
     }
   })
 }
 
-inline fn Jobs.is_lower_start(self, place: u32, job: Int) -> Bool {
+inline fn Jobs.finds_lower_rank_at(self, place: u32, job: Int) -> Bool {
   proved require 0 <= job < @count()
-  claim if result { @starts_one_below(place, job) }
+  claim if result { @is_start_of_lower_rank(place, job) }
 
   match @grouping {
     :single_steps => place < @steps.size and @steps[place] < @steps[job]

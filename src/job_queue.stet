@@ -7,6 +7,7 @@ part proofs/job_queue
 
 import ./jobs { Jobs }
 import ./parking { Parking, Spot }
+import ./schedule { is_lower }
 
 pub type JobQueue { state: State, jobs: Frozen<Jobs> }
   claim @jobs.is_laid_out()
@@ -62,8 +63,6 @@ pub fn JobQueue.new(take jobs: Frozen<Jobs>) -> JobQueue {
   JobQueue { state, jobs }
 }
 
-fn is_earlier(a: u32, b: u32) -> Bool { a < b }
-
 // Takes the first job that's ready, if there is one.
 pub inline fn JobQueue.next(edit self) -> u32? {
   // No job is given out twice, or before all that it waits for have ended.
@@ -88,7 +87,7 @@ pub inline fn JobQueue.next(edit self) -> u32? {
 
   claim @ended() == (old self).ended() and @state.results == old @state.results
 
-  job = @state.ready.pop(is_earlier) else @state.next_unseen(@jobs) else return none
+  job = @state.ready.pop(is_lower) else @state.next_unseen(@jobs) else return none
 
   @state.taken += 1
   @state.given = proof_only(@state.given + [job])
@@ -105,7 +104,7 @@ pub fn JobQueue.has_ready(edit self, count: Int) -> Bool {
 
   while @state.ready.size < count {
     job = @state.next_unseen(@jobs) else return false
-    @state.ready.push(job, is_earlier)
+    @state.ready.push(job, is_lower)
   }
 
   true
@@ -173,7 +172,7 @@ fn State.release(edit self, jobs: Jobs, place: u32) {
       @parking.move_top(place, spot)
     } else {
       @parking.remove_top(place)
-      @ready.push(waiter.job, is_earlier)
+      @ready.push(waiter.job, is_lower)
     }
   }
 }

@@ -57,6 +57,7 @@ pub fn of(jobs: Dag, handoff: Handoff, cores: Cores) -> Schedule {
   Schedule { order, build_time: now }
 }
 
-fn is_lower(a: u32, b: u32) -> Bool { a < b }
+// The order in which ready jobs start, in this estimate and in the pool's queue.
+pub fn is_lower(a: u32, b: u32) -> Bool { a < b }
 
 fn ends_sooner(a: Running, b: Running) -> Bool { a.end < b.end }

@@ -16,7 +16,7 @@ spec fn State.times_held(self, job: u32) -> Int {
 
 spec fn State.knows_who_is_ready(self, jobs: Jobs) -> Bool {
   @shows_ends(jobs)
-    and is_heap(@ready.items(), is_earlier)
+    and is_heap(@ready.items(), is_lower)
     and (every job in @ready.items() { can_start(jobs, job, @ended) })
     and every job in 0..@parking.spots.size {
       if @parking.spots[job] is some(spot) { is_last_wait(jobs.waits_of(job), spot, @ended) }

@@ -19,10 +19,11 @@ pub type JobQueue { state: State, jobs: Frozen<Jobs> }
 // A job has ended if its first result is there. That's so if it isn't 0, or else is in `zeros`.
 //
 // The first two fields change with every job. They share a cache line with the pool's lock, and
-// the gap keeps the rest off that line, so that each core can hold a copy of them.
+// the gap keeps the rest off that line, so that each core can hold a copy of them. The two fit in
+// one word, so that no line can end between them, wherever on the stack the queue is.
 type State {
-  taken: Int = 0,
-  unseen: Int = 0,  // The first job that hasn't had its turn.
+  taken: u32 = 0,
+  unseen: u32 = 0,  // The first job that hasn't had its turn.
   gap: [u64; 8] = [0; 8],
   results: List<u64>,
   zeros: Set<u32>,
@@ -187,7 +188,7 @@ inline fn State.next_unseen(edit self, jobs: Jobs) -> u32? {
   while @unseen < jobs.count() {
     invariant @accounts_for_all(jobs, none)
 
-    job = u32(@unseen)
+    job = @unseen
     spot = @blocked_at(jobs, job, jobs.waits(job).size) else {
       @unseen += 1
       return job

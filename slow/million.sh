@@ -4,30 +4,19 @@
 set -eu
 top=$(cd "$(dirname "$0")/.." && pwd)
 PROGRAM=$(realpath "$1")
-. "$top/test/try-shape.inc"
+. "$top/test/checks.inc"
 
-scratch=$(mktemp -d)
-trap 'rm -r "$scratch"' EXIT
-cd "$scratch"
+# try_shape SHAPE MOST_BUNDLES FIRST_STEP
+try_shape() {
+  check shape_is_bundled "$1" 1000000 "$2"
+  check first_only_moves_bundles "$1" 1000000 "$3"
+  check choice_is_as_reported "$1" 1000000 4
+}
 
-try_shape assets 1000000 25000
-try_first pack.90000
-try_cores graph 4
-try_shape layers 1000000 170000
-try_first s750000
-try_cores graph 4
-try_shape grid 1000000 60000
-try_first s750000
-try_cores graph 4
-try_shape tangle 1000000 100000
-try_first s750000
-try_cores graph 4
-try_shape tree 1000000 32000
-try_first s750000
-try_cores graph 4
-try_shape chain 1000000 1
-try_first s750000
-try_cores graph 4
-try_shape fan 1000000 270000
-try_first s750000
-try_cores graph 4
+try_shape assets 25000 pack.90000
+try_shape layers 170000 s750000
+try_shape grid 60000 s750000
+try_shape tangle 100000 s750000
+try_shape tree 32000 s750000
+try_shape chain 1 s750000
+try_shape fan 270000 s750000

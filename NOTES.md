@@ -47,11 +47,6 @@
 - A report that can't be written gives exit code 3, whichever stream it was for.
 
 ### Merging
-- In the estimate of the critical path, a bundle takes one handoff plus its steps' costs. It starts
-  when every bundle that it needs has ended, and there are as many threads as it takes. The path
-  before merging is the same estimate, with each step as a bundle of its own.
-- The slack is measured from the path before any merging, so many small stretches can't add up to
-  more.
 - No merge exceeds the slack in the hope that later ones will win it back. So two chains that need
   each other at every step aren't merged at all with `--slack 0`.
 - Steps are siblings if they need the same bundle, are needed by the same one, or have no needs or

@@ -4,6 +4,15 @@ set -eu
 top=$(cd "$(dirname "$0")/.." && pwd)
 . "$top/test/checks.inc"
 
+# Only the times and the number of threads may differ from what README.md shows.
+readme_example_runs_as_shown() {
+  "$PROGRAM" "$top/examples/five-steps.txt" bundles --handoff 100 --slack 10% > report
+  expect_same_results report
+  sed '/best of/,/^One thread/d' report | cat "$top/examples/five-steps.txt" bundles - > untimed
+  sed 's/^    //' "$top/README.md" > shown
+  [ -z "$(grep -vxF -f shown untimed)" ]
+}
+
 default_options_work() {
   printf 'a 5\nb 7 a\n' > graph
   "$PROGRAM" graph bundles > report
@@ -41,6 +50,7 @@ lost_report_gives_exit_code_3_on_either_stream() {
   [ "$("$PROGRAM" graph /dev/stdout > bundles 2> /dev/full || echo $?)" = 3 ]
 }
 
+check readme_example_runs_as_shown
 check default_options_work
 check order_of_the_runs_leaves_the_checksum_alone
 check first_matches_a_name_byte_for_byte

@@ -200,7 +200,7 @@ test "no merge holds up a step that nothing needs by more than 200 handoffs, or 
 }
 
 // A merge saves step 6 a handoff, and in the same round, step 7 could hold it up by just over 200.
-test "a result that one merge has made earlier isn't held up by more than 200 handoffs by the next" {
+test "the limit of 200 handoffs holds even for a result that the last merge made earlier" {
   needs = Rows.of([[], [0], [0], [1, 2], [3], [4], [5], [5]])
   expect_results_on_time(Dag { costs: [1, 597, 597, 300, 1, 3000, 597, 601], needs }, 3, 1 << 19)
 }
